@@ -1,0 +1,17 @@
+# Notes
+
+## Open questions about the spec
+- **How does spacing give a count?** Taken as a square grid: area / spacing², rounded up. A triangular grid would need about 15% more plants.
+- **Which patches match?** Those of the dropped plant and of its substitute, in one bed. Their areas are added first, and rounded once. Two patches of any other plant stay as they were drawn.
+- **What if no substitute suits a bed?** That bed keeps the dropped plant, and the designer is told why. The plan's other beds still change.
+- **Do a bed's conditions and a client's exclusions bind what the designer draws herself?** Taken as no, since the spec says it only of substitutes.
+- **Is it one practice?** Taken as yes. Designers share the catalog and the list of people, but not their plans.
+
+## Rules that must always hold
+1. A plan that I approved changes only when I accept the revision.
+2. A substitute always suits my bed's light and soil, and is never something that I excluded.
+3. Each bed gets the first of my substitutes that suits it.
+4. A plant count is a whole number, rounded up, so no patch is left short.
+5. A substitution leaves the planted area of each bed the same, and my other plants alone.
+6. The list that I install from is the one that the client approved.
+7. Nobody sees my plan but its designer, its client and its installer.
