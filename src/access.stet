@@ -1,12 +1,14 @@
 // Who is calling, and which rows they may reach. A statement takes each table from one of these
 // functions, so a handler can't forget whose rows it may touch.
 
+import error
 import json { Json }
 import keys
 import sql { Row }
 import server/auth
 import server/http { MaybeStaff, SignedIn, Staff }
 import server/tables
+import server/verbs { NoDatabase }
 
 // ## Callers
 
@@ -36,6 +38,29 @@ pub fn sign_in(request: http.SignInRequest, admin_token: keys.Key) -> auth.SignI
   })
 }
 
+// Anyone who's signed in. A higher rank doesn't include a lower one's rights: not even the admin
+// may approve a plan for its client.
+pub check User { pub id: Int, pub role: Role }
+
+fn user_of(caller: SignedIn<Text>) -> User {
+  User { id: caller.id.to_int() else panic("sign_in gives a number"), role: Role.all[caller.role] }
+}
+
+fn id_in_role(caller: SignedIn<Text>, role: Role) -> Int {
+  user = user_of(caller)
+  if user.role != role { fail error.forbidden() }
+  user.id
+}
+
+pub check Designer { pub id: Int }
+
+pub Designer is verbs.Caller<Text> {
+  checks = ["designer"]
+  fn admit(take by: SignedIn<Text>, _given: (), edit _tx: NoDatabase) -> Designer {
+    Designer { id: id_in_role(by, :designer) }
+  }
+}
+
 // ## Accounts
 
 pub type Accounts {}
@@ -48,3 +73,16 @@ Accounts is tables.Shared {
 pub fn accounts_for_admin(_: Staff<Text>) -> sql.Writable<Accounts, sql.Everyone> {
   Accounts.rows()
 }
+
+// ## The catalog
+
+pub type Plants {}
+
+Plants is tables.Shared {
+  name = "plant"
+  fixed = ["name", "name_key"]
+}
+
+pub fn plants() -> sql.Rows<Plants> { Plants.rows().read_only() }
+
+pub fn plants_to_change(_: Designer) -> sql.Writable<Plants, sql.Everyone> { Plants.rows() }

@@ -21,5 +21,19 @@ pub Migrations is db.Schema {
         insert into account (name, role) values ('admin', 'admin')
         """,
     ),
+    db.step(
+      "create_plant",
+      """
+        create table plant (
+          id bigserial primary key,
+          name text not null,
+          name_key text not null unique,
+          spacing_cm bigint not null check (spacing_cm between 1 and 10000),
+          lights text[] not null,
+          soils text[] not null,
+          traits text[] not null,
+          is_available boolean not null)
+        """,
+    ),
   ]
 }

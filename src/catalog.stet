@@ -1,0 +1,62 @@
+// The routes for the catalog of plants, which designers keep and everyone reads.
+import error
+import json { Json }
+import sql { Row }
+import unicode
+import server/db { Page, Tx }
+import server/http { Created, SignedIn }
+import server/owned
+import server/verbs { Verbs }
+import ./access { Designer }
+import ./plant { Light, Name, Plant, PlantId, Soil, Spacing, Trait }
+
+pub fn add_routes(edit router: http.Router<Text>) {
+  router.read("GET /plants", list_plants)
+  router.change("POST /plants", add_plant)
+  router.change("PATCH /plants/:id", change_plant)
+}
+
+fn list_plants(_: SignedIn<Text>, paging: owned.Wanted<100>) -> Page<Plant> {
+  db.page<Plant>(access.plants(), "id", paging.page())
+}
+
+// `traits` has no default, so that a toxic plant can't pass for harmless by an oversight.
+data NewPlant is Json {
+  name: Name,
+  spacing_cm: Spacing,
+  lights: Set<Light>,
+  soils: Set<Soil>,
+  traits: Set<Trait>,
+  is_available: Bool = true,
+}
+
+data Added is Json { id: PlantId }
+
+fn add_plant(designer: Designer, edit tx: Tx, new: NewPlant) -> Created<Added> {
+  id = tx.execute_one<PlantId>("""
+    insert into {access.plants_to_change(designer)}
+      (name, name_key, spacing_cm, lights, soils, traits, is_available)
+    values ({new.name}, {unicode.name_key(new.name)}, {new.spacing_cm}, {new.lights}::text[],
+      {new.soils}::text[], {new.traits}::text[], {new.is_available})
+    on conflict (name_key) do nothing returning id
+    """)
+    else fail error.conflict("The catalog has a plant of that name.", code: "name_taken")
+  Created(Added { id })
+}
+
+// The name isn't here. Clients approve and exclude a plant by it, so it has to stay that plant's.
+data Facts is Json, Row {
+  spacing_cm: Spacing,
+  lights: Set<Light>,
+  soils: Set<Soil>,
+  traits: Set<Trait>,
+  is_available: Bool,
+}
+
+data Editable is Row { id: Int, facts: Facts }
+
+fn change_plant(designer: Designer, edit tx: Tx, id: Int, changes: http.Patch<Facts>) {
+  plants = access.plants_to_change(designer)
+  current = error.found(tx.find<Editable>(plants, id))
+  tx.save(plants, current, Editable { id, facts: changes.applied_to(current.facts) })
+}

@@ -1,0 +1,42 @@
+// What's known about a plant.
+import json { Json }
+import sql { Row }
+import unicode
+
+pub type Light = full_sun | part_shade | full_shade
+pub Light is Json
+pub Light is Row
+
+pub type Soil = clay | loam | sand | silt | chalk | peat
+pub Soil is Json
+pub Soil is Row
+
+// What a client may exclude plants for. These are cases, so that a misspelling can't let one by.
+pub type Trait = toxic | thorny | allergenic | invasive | attracts_bees | strongly_scented
+pub Trait is Json
+pub Trait is Row
+
+pub type Name = Text where is_name(it), "must have 1 to 100 printable characters"
+
+fn is_name(text: Str) -> Bool {
+  not unicode.trim(text).is_empty()
+    and text.char_count() <= 100
+    and not text.char_list().any(character => character.is_unsafe_to_print())
+}
+
+pub type PlantId = distinct Int
+pub PlantId is Json
+pub PlantId is Row
+
+// Centimeters from one plant to the next.
+pub type Spacing = Int where 1 <= it <= 10_000
+
+pub data Plant is Json, Row {
+  id: PlantId,
+  name: Name,
+  spacing_cm: Spacing,
+  lights: List<Light>,
+  soils: List<Soil>,
+  traits: List<Trait>,
+  is_available: Bool,
+}
