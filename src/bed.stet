@@ -1,5 +1,6 @@
-// A bed, its patches, and how many plants each patch takes.
+// A bed, how many plants each of its patches takes, and how one plant is swapped for another in it.
 import json { Json }
+import ./choice { Exclusions, suits }
 import ./plant { Light, Name, Plant, PlantId, Soil, Spacing }
 
 pub type SquareMeters = Decimal(2)
@@ -19,6 +20,9 @@ pub type Patch {
   pub readonly area_m2: Area,
   pub readonly spacing_cm: Spacing,
   pub readonly count: Count,
+
+  // The plants that this one is a substitute for. It's empty if the patch is as it was drawn.
+  pub readonly replaces: List<Name>,
 }
   // The plants cover the patch, and one fewer wouldn't. A unit of area is 100 square centimeters.
   claim @count * (@spacing_cm * @spacing_cm) >= @area_m2.units * 100
@@ -26,13 +30,14 @@ pub type Patch {
 
 pub Patch is Json
 
-pub fn Patch.new(planted: Plant, area_m2: Area) -> Patch {
+pub fn Patch.new(planted: Plant, area_m2: Area, take replaces: List<Name> = []) -> Patch {
   Patch {
     plant_id: planted.id,
     plant_name: planted.name,
     area_m2,
     spacing_cm: planted.spacing_cm,
     count: (area_m2.units * 100).ceil_div(planted.spacing_cm * planted.spacing_cm),
+    replaces,
   }
 }
 
@@ -50,4 +55,62 @@ pub Bed is Json
 pub fn Bed.new(name: Name, light: Light, soil: Soil, take patches: List<Patch>) -> Bed? {
   if patches.sum(patch => patch.area_m2.units) > max_area.units { return none }
   Bed { name, light, soil, patches }
+}
+
+pub fn Bed.has(self, id: PlantId) -> Bool { @patches.any(patch => patch.plant_id == id) }
+
+spec fn planted_area(bed: Bed) -> Int { bed.patches.sum(patch => patch.area_m2.units) }
+
+// Whether `after` is `before`, with one patch of `chosen` in place of its own and `dropped`'s.
+spec fn is_swap(before: Bed, after: Bed, dropped: Plant, chosen: Plant) -> Bool {
+  others =
+    before.patches.filter(patch => patch.plant_id != dropped.id and patch.plant_id != chosen.id)
+  after.patches.last() is some(added)
+    and after.patches == others + [added]
+    and added.plant_id == chosen.id
+    and added.plant_name == chosen.name
+    and added.spacing_cm == chosen.spacing_cm
+    and added.replaces.has(dropped.name)
+}
+
+// Returns the bed with `dropped` replaced by the first of `candidates` that suits it. If it hasn't
+// that plant, or none of them suits it, it's returned as it is.
+pub fn Bed.substituted(self, dropped: Plant, candidates: [Plant], exclusions: Exclusions) -> Bed {
+  claim result.name == @name and result.light == @light and result.soil == @soil
+  claim planted_area(result) == planted_area(self)
+  claim if (any patch in @patches { patch.plant_id == dropped.id })
+      and choice.first_suitable(candidates, @light, @soil, exclusions) is some(at) {
+    is_swap(self, result, dropped, candidates[at])
+  } else {
+    result == self
+  }
+
+  // Nothing is put in that would die there, or that the client has ruled out.
+  claim every patch in result.patches {
+    @patches.has(patch) or any candidate in candidates {
+      candidate.id == patch.plant_id and suits(candidate, @light, @soil, exclusions)
+    }
+  }
+
+  if not @has(dropped.id) { return self }
+  first = choice.first_suitable(candidates, @light, @soil, exclusions) else return self
+  @swapped(dropped, candidates[first])
+}
+
+fn Bed.swapped(self, dropped: Plant, chosen: Plant) -> Bed {
+  require @has(dropped.id)
+  claim is_swap(self, result, dropped, chosen)
+  claim planted_area(result) == planted_area(self)
+
+  others = @patches.filter(patch => patch.plant_id != dropped.id and patch.plant_id != chosen.id)
+  matching = @patches.filter(patch => patch.plant_id == dropped.id or patch.plant_id == chosen.id)
+  prove others.sum(patch => patch.area_m2.units) + matching.sum(patch => patch.area_m2.units)
+    == planted_area(self)
+
+  var replaces = Set.of(matching.flat_map(patch => patch.replaces)).keys()
+  replaces.push_unique(dropped.name)
+
+  // The areas are added before the plants are counted, so the count is rounded only once.
+  area = SquareMeters.units(matching.sum(patch => patch.area_m2.units))
+  Bed { name: @name, light: @light, soil: @soil, patches: others + [Patch(chosen, area, replaces)] }
 }
