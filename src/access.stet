@@ -46,6 +46,11 @@ fn user_of(caller: SignedIn<Text>) -> User {
   User { id: caller.id.to_int() else panic("sign_in gives a number"), role: Role.all[caller.role] }
 }
 
+pub User is verbs.Caller<Text> {
+  checks = []
+  fn admit(take by: SignedIn<Text>, _given: (), edit _tx: NoDatabase) -> User { user_of(by) }
+}
+
 fn id_in_role(caller: SignedIn<Text>, role: Role) -> Int {
   user = user_of(caller)
   if user.role != role { fail error.forbidden() }
@@ -74,6 +79,9 @@ pub fn accounts_for_admin(_: Staff<Text>) -> sql.Writable<Accounts, sql.Everyone
   Accounts.rows()
 }
 
+// A designer looks people up to put them on a plan.
+pub fn directory(_: Designer) -> sql.Rows<Accounts> { Accounts.rows().read_only() }
+
 // ## The catalog
 
 pub type Plants {}
@@ -86,3 +94,49 @@ Plants is tables.Shared {
 pub fn plants() -> sql.Rows<Plants> { Plants.rows().read_only() }
 
 pub fn plants_to_change(_: Designer) -> sql.Writable<Plants, sql.Everyone> { Plants.rows() }
+
+// ## Plans
+
+pub type Plans {}
+
+Plans is tables.Shared {
+  name = "plan"
+  fixed = ["designer_id", "client_id"]
+}
+
+pub fn plans_seen_by(user: User) -> sql.Rows<Plans> {
+  Plans.rows()
+    .where(match user.role {
+      :designer => "designer_id = {user.id}"
+      :client => "client_id = {user.id}"
+      :installer | :admin => "false"
+    })
+    .read_only()
+}
+
+pub fn plans_by(designer: Designer) -> sql.Writable<Plans, sql.Everyone> {
+  Plans.rows().restrict_to("designer_id = {designer.id}")
+}
+
+// ## Revisions
+
+pub type Revisions {}
+
+Revisions is tables.Shared {
+  name = "revision"
+  fixed = ["plan_id", "layout", "plant_ids"]
+}
+
+pub fn revisions_seen_by(user: User) -> sql.Rows<Revisions> {
+  Revisions.rows().where("plan_id in (select plan.id from {plans_seen_by(user)})").read_only()
+}
+
+// A designer can make a proposal or take it back. She can't approve one, or touch what's approved.
+pub fn proposals_by(designer: Designer) -> sql.Writable<Revisions, sql.Everyone> {
+  Revisions.rows()
+    .restrict_to("plan_id in (select plan.id from {plans_by(designer)})")
+    .restrict_to(
+      "status = 'proposed'",
+      after_write: "status in ('proposed', 'superseded', 'withdrawn')",
+    )
+}

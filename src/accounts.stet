@@ -1,4 +1,5 @@
 // The admin adds accounts, and hands out their tokens.
+import error
 import json { Json }
 import sql { Row }
 import server/auth
@@ -6,7 +7,8 @@ import server/db { Tx }
 import server/http { Created, Staff }
 import server/row
 import server/verbs { Verbs }
-import ./access { Role }
+import ./access { Designer, Role }
+import ./plant { Name }
 
 pub fn add_routes(edit router: http.Router<Text>) {
   router.change("POST /accounts", add_account)
@@ -14,8 +16,6 @@ pub fn add_routes(edit router: http.Router<Text>) {
   // A token is never stored, so a retry can't be sent the same one. It gets a new one.
   router.change("POST /accounts/:id/token", replace_token, key: :ignored)
 }
-
-type Name = Text where 1 <= it.char_count() <= 100
 
 data NewAccount is Json { name: Name, role: Role }
 data Added is Json, Row { id: Int }
@@ -34,4 +34,11 @@ fn replace_token(admin: Staff<Text>, edit tx: Tx, id: Int) -> http.Response {
     "update {access.accounts_for_admin(admin)} set token_hash = {token.hash} where id = {id}"
   )
   http.json_with_token(201, "token", token)
+}
+
+// Fails with 400 unless the account has this role.
+pub fn check_role(edit tx: Tx, designer: Designer, id: Int, role: Role) {
+  if tx.one<Role>("select role from {access.directory(designer)} where id = {id}") != role {
+    fail error.bad_request("There's no {role} {id}.", code: "unknown_account")
+  }
 }

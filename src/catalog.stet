@@ -60,3 +60,21 @@ fn change_plant(designer: Designer, edit tx: Tx, id: Int, changes: http.Patch<Fa
   current = error.found(tx.find<Editable>(plants, id))
   tx.save(plants, current, Editable { id, facts: changes.applied_to(current.facts) })
 }
+
+// The plants that one request needs.
+pub type Found { by_id: Map<PlantId, Plant> }
+
+pub fn Found.get(self, id: PlantId) -> read Plant {
+  @by_id.get(id) else panic("this plant's id was passed to look_up")
+}
+
+// Fails with 400 unless each id is a plant's.
+pub fn look_up(edit tx: Tx, ids: [PlantId]) -> Found {
+  plants = tx.all<Plant>("select * from {access.plants()} where id = any({ids})")
+  by_id = Map.of(plants, found => (found.id, copy found))
+  if ids.first_where(id => not by_id.has(id)) is some(missing) {
+    fail error.bad_request("There's no plant {Int(missing)}.", code: "unknown_plant")
+  }
+
+  Found { by_id }
+}

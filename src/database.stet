@@ -35,5 +35,31 @@ pub Migrations is db.Schema {
           is_available boolean not null)
         """,
     ),
+    // A revision's beds are one document, since they're written once and always read together.
+    // `plant_ids` lists the plants in it, to find the plans that use one.
+    db.step(
+      "create_plan_and_revision",
+      """
+        create table plan (
+          id bigserial primary key,
+          name text not null,
+          designer_id bigint not null references account,
+          client_id bigint not null references account);
+        create index plan_by_designer on plan (designer_id, id);
+        create index plan_by_client on plan (client_id, id);
+
+        create table revision (
+          id bigserial primary key,
+          plan_id bigint not null references plan,
+          status text not null check (
+            status in ('proposed', 'approved', 'rejected', 'withdrawn', 'superseded', 'retired')),
+          layout jsonb not null,
+          plant_ids bigint[] not null,
+          created_at timestamptz not null default now());
+        create index revision_by_plan on revision (plan_id, id);
+        create unique index one_current_revision on revision (plan_id, status)
+          where status in ('proposed', 'approved')
+        """,
+    ),
   ]
 }

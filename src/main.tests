@@ -2,7 +2,7 @@
 import json
 import keys { FakeKeys }
 import server/db { Schema }
-import server/scenarios { TestClient, anonymous, as_user }
+import server/scenarios { Reply, TestClient, anonymous, as_user }
 import server/test_db
 import ./plant { Light, Soil, Trait }
 
@@ -89,5 +89,88 @@ test "a plant needs a name of its own, a spacing and known traits" {
     expect dana.api.patch("/plants/{id}", `{"traits":["Toxic"]}`).status() == 400
     expect dana.api.patch("/plants/{id}", `{"name":"Yew"}`).status() == 400
     expect dana.api.patch("/plants/99", `{"spacing_cm":5}`).status() == 404
+  })
+}
+
+// ## Plans
+
+data SentPatch is json.Json { plant_id: Int, area_m2: F64 }
+data SentBed is json.Json { name: Text, light: Light, soil: Soil, patches: List<SentPatch> }
+
+fn bed(name: Str, patches: [(Int, F64)], light: Light = :full_sun, soil: Soil = :loam) -> SentBed {
+  SentBed {
+    name,
+    light,
+    soil,
+    patches: patches.map(((plant_id, area_m2)) => SentPatch { plant_id, area_m2 }),
+  }
+}
+
+// A designer, her client and some shrubs. Box is the one that the nursery drops.
+data Practice { dana: Person, cleo: Person, box: Int, lavender: Int, yew: Int, holly: Int }
+
+fn practice() -> Practice {
+  dana = add_person("dana", :designer)
+  Practice {
+    cleo: add_person("cleo", :client),
+    box: dana.add_plant(plant_json("Box", 50)),
+    lavender: dana.add_plant(plant_json("Lavender", 40, lights: [:full_sun], soils: [:loam])),
+    yew: dana.add_plant(plant_json("Yew", 80, traits: [:toxic])),
+    holly: dana.add_plant(plant_json("Holly", 100, traits: [:thorny])),
+    dana,
+  }
+}
+
+fn Person.send_plan(self, client: Person, beds: [SentBed], name: Str = "Garden") -> Reply {
+  @api.post(
+    "/plans",
+    json.object().put("name", name).put("client_id", client.id).put("beds", beds).finish(),
+  )
+}
+
+// Returns the id of a new plan for Cleo.
+fn Practice.draft(self, beds: [SentBed]) -> Int { @dana.send_plan(@cleo, beds).int_at("id") }
+
+fn Person.plan(self, id: Int) -> Reply { @api.get("/plans/{id}") }
+
+test "a new plan is counted, and only its designer and its client see it" {
+  with_server(() => {
+    the = practice()
+    id = the.draft([bed("Front", [(the.box, 4.1)])])
+    for party in [the.dana, the.cleo] {
+      expect party.plan(id).int_at("proposed.beds.0.patches.0.count") == 17
+      expect party.plan(id).json_at("approved") == "null"
+      expect party.api.get("/plans").int_at("items.size") == 1
+    }
+
+    for role in Role.all {
+      stranger = add_person(role.name, role)
+      expect stranger.plan(id).status() == 404
+      expect stranger.api.get("/plans").int_at("items.size") == 0
+    }
+  })
+}
+
+test "a plan that makes no sense is refused" {
+  with_server(() => {
+    the = practice()
+    refused: List<(List<SentBed>, Text)> = [
+      ([bed("Front", [(99, 1.0)])], "unknown_plant"),
+      ([bed("Front", []), bed("front", [])], "duplicate_bed"),
+      ([bed("Front", [(the.box, 1_000_000.0), (the.yew, 0.01)])], "bed_too_large"),
+      ([bed("Front", List.filled(1_001, (the.box, 1.0)))], "too_many_patches"),
+    ]
+    for (beds, code) in refused {
+      expect the.dana.send_plan(the.cleo, beds).text_at("code") == code
+    }
+
+    for area in [0.0, -1.0, 1.005, 1e30] {
+      expect the.dana.send_plan(the.cleo, [bed("Front", [(the.box, area)])]).status() == 400
+    }
+
+    expect the.dana.send_plan(the.cleo, []).status() == 400
+    expect the.dana.send_plan(the.dana, [bed("Front", [])]).text_at("code") == "unknown_account"
+    expect the.cleo.send_plan(the.cleo, [bed("Front", [])]).status() == 403
+    expect the.dana.api.get("/plans").int_at("items.size") == 0
   })
 }

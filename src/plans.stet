@@ -1,0 +1,88 @@
+// The routes for drawing plans and looking at them.
+import error
+import json { Json }
+import sql { Row }
+import unicode
+import server/db { Page, Tx }
+import server/http { Created }
+import server/owned
+import server/row
+import server/verbs { Verbs }
+import ./access { Designer, User }
+import ./accounts
+import ./bed { Area, Bed, Patch }
+import ./catalog
+import ./plant { Light, Name, PlantId, Soil }
+import ./revisions { Revision }
+
+pub fn add_routes(edit router: http.Router<Text>) {
+  router.with(http.Options { max_body: 256 << 10 }, drawings => {
+    drawings.change("POST /plans", add_plan)
+  })
+
+  router.read("GET /plans", list_plans)
+  router.query("GET /plans/:id", show_plan)
+}
+
+pub data Plan is Json, Row { id: Int, name: Text, designer_id: Int, client_id: Int }
+
+// ## Drawing
+
+const max_beds = 100
+const max_patches = 1_000
+
+data DrawnPatch is Json { plant_id: PlantId, area_m2: Area }
+data DrawnBed is Json { name: Name, light: Light, soil: Soil, patches: List<DrawnPatch> }
+type Drawing = List<DrawnBed> where 1 <= it.size <= max_beds
+
+// Checks a drawing, and counts its plants.
+fn beds_of(edit tx: Tx, drawing: Drawing) -> List<Bed> {
+  if Set.of(drawing.map(drawn => unicode.name_key(drawn.name))).size < drawing.size {
+    fail error.bad_request("Two beds have the same name.", code: "duplicate_bed")
+  }
+
+  plant_ids = drawing.flat_map(drawn => drawn.patches.map(patch => patch.plant_id))
+  if plant_ids.size > max_patches {
+    fail error.bad_request("A plan has at most {max_patches} patches.", code: "too_many_patches")
+  }
+
+  plants = catalog.look_up(edit tx, plant_ids)
+  drawing.map(drawn => {
+    patches = drawn.patches.map(patch => Patch(plants.get(patch.plant_id), patch.area_m2))
+    Bed.new(drawn.name, drawn.light, drawn.soil, patches) else fail error.bad_request(
+      "A bed's patches add up to too large an area.",
+      code: "bed_too_large",
+    )
+  })
+}
+
+data NewPlan is Json { name: Name, client_id: Int, beds: Drawing }
+data Drawn is Json { id: Int, revision_id: Int }
+
+fn add_plan(designer: Designer, edit tx: Tx, new: NewPlan) -> Created<Drawn> {
+  accounts.check_role(edit tx, designer, new.client_id, :client)
+  beds = beds_of(edit tx, new.beds)
+  id = row.required(tx.execute_one<Int>("""
+    insert into {access.plans_by(designer)} (name, designer_id, client_id)
+    values ({new.name}, {designer.id}, {new.client_id})
+    returning id
+    """))
+  Created(Drawn { id, revision_id: revisions.propose(edit tx, designer, id, beds) })
+}
+
+// ## Looking
+
+fn list_plans(user: User, paging: owned.Wanted<100>) -> Page<Plan> {
+  db.page<Plan>(access.plans_seen_by(user), "id", paging.page())
+}
+
+data PlanView { plan: Plan, approved: Revision?, proposed: Revision? }
+PlanView is Json { writes_null = true }
+
+fn show_plan(user: User, edit tx: Tx, id: Int) -> PlanView {
+  plan = error.found(tx.find<Plan>(access.plans_seen_by(user), id))
+  visible = access.revisions_seen_by(user)
+  approved = revisions.current(edit tx, visible, id, :approved)
+  proposed = revisions.current(edit tx, visible, id, :proposed)
+  PlanView { plan, approved, proposed }
+}

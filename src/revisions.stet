@@ -1,0 +1,69 @@
+// A revision is one version of all of a plan's beds. They're never edited: a change to a plan is a
+// new revision, which waits for the client.
+import json { Json }
+import sql { Row }
+import server/db { Tx }
+import server/row
+import ./access { Designer, Revisions }
+import ./bed { Bed }
+
+// A plan has at most one revision that's proposed, and one that's approved.
+pub type Status =
+  | proposed
+  | approved
+  | rejected
+  | withdrawn
+  | superseded  // A later proposal took its place before the client had decided.
+  | retired     // It was approved, until the client accepted a later one.
+
+pub Status is Json
+pub Status is Row
+
+pub data Layout { beds: List<Bed> }
+pub Layout is Json { is_saved = true }
+
+pub data Revision is Json {
+  id: Int,
+  plan_id: Int,
+  status: Status,
+  created_at: Moment,
+  beds: List<Bed>,
+}
+
+data Stored is Row {
+  id: Int,
+  plan_id: Int,
+  status: Status,
+  created_at: Moment,
+  layout: json.AsText<Layout>,
+}
+
+fn Stored.revision(take self) -> Revision {
+  Revision {
+    id: @id,
+    plan_id: @plan_id,
+    status: @status,
+    created_at: @created_at,
+    beds: @layout.value.beds,
+  }
+}
+
+// Returns the plan's approved or proposed revision.
+pub fn current(edit tx: Tx, rows: sql.Rows<Revisions>, plan_id: Int, status: Status) -> Revision? {
+  stored =
+    try tx.one<Stored>("select * from {rows} where plan_id = {plan_id} and status = {status}")
+  stored.revision()
+}
+
+// Makes `beds` the plan's proposal, in place of any that it has, and returns the new revision's id.
+pub fn propose(edit tx: Tx, designer: Designer, plan_id: Int, take beds: List<Bed>) -> Int {
+  proposals = access.proposals_by(designer)
+  plant_ids = Set.of(beds.flat_map(one => one.patches.map(patch => patch.plant_id)))
+  layout = json.AsText(Layout { beds })
+  tx.execute("update {proposals} set status = 'superseded' where plan_id = {plan_id}")
+  row.required(tx.execute_one<Int>("""
+    insert into {proposals} (plan_id, status, layout, plant_ids)
+    values ({plan_id}, 'proposed', {layout}, {plant_ids}::bigint[])
+    returning id
+    """))
+}
