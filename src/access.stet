@@ -66,6 +66,19 @@ pub Designer is verbs.Caller<Text> {
   }
 }
 
+pub fn Designer.user(self) -> User { User { id: @id, role: :designer } }
+
+pub check Client { pub id: Int }
+
+pub Client is verbs.Caller<Text> {
+  checks = ["client"]
+  fn admit(take by: SignedIn<Text>, _given: (), edit _tx: NoDatabase) -> Client {
+    Client { id: id_in_role(by, :client) }
+  }
+}
+
+pub fn Client.user(self) -> User { User { id: @id, role: :client } }
+
 // ## Accounts
 
 pub type Accounts {}
@@ -139,4 +152,8 @@ pub fn proposals_by(designer: Designer) -> sql.Writable<Revisions, sql.Everyone>
       "status = 'proposed'",
       after_write: "status in ('proposed', 'superseded', 'withdrawn')",
     )
+}
+
+pub fn revisions_to_decide(client: Client) -> sql.Writable<Revisions, sql.Everyone> {
+  Revisions.rows().restrict_to("plan_id in (select plan.id from {plans_seen_by(client.user())})")
 }

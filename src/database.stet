@@ -61,5 +61,13 @@ pub Migrations is db.Schema {
           where status in ('proposed', 'approved')
         """,
     ),
+    db.step(
+      "record_acceptance",
+      """
+        alter table revision
+          add accepted_by bigint references account,
+          add accepted_at timestamptz
+        """,
+    ),
   ]
 }

@@ -1,6 +1,7 @@
 // These tests run the real server beside an empty database, on a simulated network and clock.
 import json
 import keys { FakeKeys }
+import tasks
 import server/db { Schema }
 import server/scenarios { Reply, TestClient, anonymous, as_user }
 import server/test_db
@@ -172,5 +173,46 @@ test "a plan that makes no sense is refused" {
     expect the.dana.send_plan(the.dana, [bed("Front", [])]).text_at("code") == "unknown_account"
     expect the.cleo.send_plan(the.cleo, [bed("Front", [])]).status() == 403
     expect the.dana.api.get("/plans").int_at("items.size") == 0
+  })
+}
+
+// ## Decisions
+
+fn Person.decide(self, verb: Str, revision: Int) -> Reply {
+  @api.post("/revisions/{revision}/{verb}", "")
+}
+
+fn Practice.proposal(self, plan: Int) -> Int { @cleo.plan(plan).int_at("proposed.id") }
+
+test "only a plan's own client accepts or rejects it" {
+  with_server(() => {
+    the = practice()
+    plan = the.draft([bed("Front", [(the.box, 4.0)])])
+    proposal = the.proposal(plan)
+    for verb in ["accept", "reject"] {
+      expect the.dana.decide(verb, proposal).status() == 403
+      expect admin().post("/revisions/{proposal}/{verb}", "").status() == 403
+      expect add_person("carl", :client).decide(verb, proposal).status() == 404
+    }
+
+    expect add_person("drew", :designer).decide("withdraw", proposal).status() == 404
+    expect the.cleo.decide("accept", proposal).status() == 204
+    expect the.dana.plan(plan).int_at("approved.id") == proposal
+    expect the.dana.plan(plan).json_at("proposed") == "null"
+  })
+}
+
+test "when a proposal is accepted, rejected and withdrawn at once, only one of those happens" {
+  with_server(() => {
+    the = practice()
+    plan = the.draft([bed("Front", [(the.box, 4.0)])])
+    proposal = the.proposal(plan)
+    acts = [(the.cleo, "accept"), (the.cleo, "reject"), (the.dana, "withdraw")]
+    statuses = tasks.map_index(3, i => acts[i].0.decide(acts[i].1, proposal).status())
+    expect statuses.sorted() == [204, 409, 409]
+    expect (the.cleo.plan(plan).json_at("approved") != "null") == (statuses[0] == 204)
+    for (person, verb) in acts {
+      expect person.decide(verb, proposal).text_at("code") == "not_proposed"
+    }
   })
 }

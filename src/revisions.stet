@@ -27,6 +27,7 @@ pub data Revision is Json {
   plan_id: Int,
   status: Status,
   created_at: Moment,
+  accepted_at: Moment?,
   beds: List<Bed>,
 }
 
@@ -35,6 +36,7 @@ data Stored is Row {
   plan_id: Int,
   status: Status,
   created_at: Moment,
+  accepted_at: Moment?,
   layout: json.AsText<Layout>,
 }
 
@@ -44,8 +46,14 @@ fn Stored.revision(take self) -> Revision {
     plan_id: @plan_id,
     status: @status,
     created_at: @created_at,
+    accepted_at: @accepted_at,
     beds: @layout.value.beds,
   }
+}
+
+pub fn find(edit tx: Tx, rows: sql.Rows<Revisions>, id: Int) -> Revision? {
+  stored = try tx.find<Stored>(rows, id)
+  stored.revision()
 }
 
 // Returns the plan's approved or proposed revision.

@@ -1,0 +1,46 @@
+// The routes that end a proposal. Each names a revision and not a plan, so a client can't accept
+// something that took the place of what they were looking at.
+import error
+import server/db { Tx }
+import server/http
+import server/verbs { Verbs }
+import ./access { Client, Designer, User }
+import ./revisions { Revision }
+
+pub fn add_routes(edit router: http.Router<Text>) {
+  router.change("POST /revisions/:id/accept", accept)
+  router.change("POST /revisions/:id/reject", reject)
+  router.change("POST /revisions/:id/withdraw", withdraw)
+}
+
+fn open_proposal(edit tx: Tx, user: User, id: Int) -> Revision {
+  revision = error.found(revisions.find(edit tx, access.revisions_seen_by(user), id))
+  if revision.status != :proposed {
+    fail error.conflict("That revision is {revision.status}.", code: "not_proposed")
+  }
+
+  revision
+}
+
+fn accept(client: Client, edit tx: Tx, id: Int) {
+  proposal = open_proposal(edit tx, client.user(), id)
+  own = access.revisions_to_decide(client)
+  tx.execute("""
+    update {own} set status = 'retired' where plan_id = {proposal.plan_id} and status = 'approved'
+    """)
+  tx.must_change("""
+    update {own} set status = 'approved', accepted_by = {client.id}, accepted_at = now()
+    where id = {id}
+    """)
+}
+
+fn reject(client: Client, edit tx: Tx, id: Int) {
+  _ = open_proposal(edit tx, client.user(), id)
+  own = access.revisions_to_decide(client)
+  tx.must_change("update {own} set status = 'rejected' where id = {id}")
+}
+
+fn withdraw(designer: Designer, edit tx: Tx, id: Int) {
+  _ = open_proposal(edit tx, designer.user(), id)
+  tx.must_change("update {access.proposals_by(designer)} set status = 'withdrawn' where id = {id}")
+}
