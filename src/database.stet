@@ -1,5 +1,6 @@
 // The tables, and the rules that the database keeps whoever writes to it.
 import server/db
+import server/db_rules
 import server/idempotency_sql
 
 pub type Migrations {}
@@ -67,6 +68,31 @@ pub Migrations is db.Schema {
         alter table revision
           add accepted_by bigint references account,
           add accepted_at timestamptz
+        """,
+    ),
+    db_rules.on_insert("revision_starts_as_proposal", "revision", "new.status = 'proposed'"),
+    db_rules.on_delete("revision_is_kept", "revision", "false"),
+    db_rules.on_update(
+      "revision_keeps_its_beds",
+      "revision",
+      "new.plan_id = old.plan_id and new.layout = old.layout and new.plant_ids = old.plant_ids",
+    ),
+    db_rules.on_update(
+      "only_its_client_approves",
+      "revision",
+      """
+        new.status <> 'approved'
+          or new.accepted_by = (select client_id from plan where plan.id = new.plan_id)
+        """,
+    ),
+    db_rules.on_update(
+      "decision_is_final",
+      "revision",
+      """
+        (old.status = 'proposed' and new.status <> 'retired')
+          or (old.status = 'approved' and new.status = 'retired' and exists (
+            select 1 from revision later
+            where later.plan_id = new.plan_id and later.id > new.id and later.status = 'approved'))
         """,
     ),
   ]

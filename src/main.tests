@@ -1,6 +1,7 @@
 // These tests run the real server beside an empty database, on a simulated network and clock.
 import json
 import keys { FakeKeys }
+import sql
 import tasks
 import server/db { Schema }
 import server/scenarios { Reply, TestClient, anonymous, as_user }
@@ -213,6 +214,47 @@ test "when a proposal is accepted, rejected and withdrawn at once, only one of t
     expect (the.cleo.plan(plan).json_at("approved") != "null") == (statuses[0] == 204)
     for (person, verb) in acts {
       expect person.decide(verb, proposal).text_at("code") == "not_proposed"
+    }
+  })
+}
+
+// Returns the id of a new plan that Cleo has approved.
+fn Practice.approved(self, beds: [SentBed]) -> Int {
+  plan = @draft(beds)
+  expect @cleo.decide("accept", @proposal(plan)).status() == 204
+  plan
+}
+
+// Sends a statement as another program would, and returns whether it was saved.
+fn is_saved(statement: sql.Statement) -> Bool {
+  with db.Pool = db.new_pool(), Db = test_db.of_scene() {
+    db.transaction(tx => tx.execute(statement)) catch _ { return false }
+  }
+
+  true
+}
+
+test "the database refuses to change an approved plan without its client" {
+  with_server(() => {
+    the = practice()
+    plan = the.approved([bed("Front", [(the.box, 4.0)])])
+    _ = the.draft([bed("Back", [(the.box, 4.0)])])
+    before = the.cleo.plan(plan).body
+    expect not is_saved("update revision set layout = '[]' where status = 'approved'")
+    expect not is_saved("update revision set layout = '[]' where status = 'proposed'")
+    expect not is_saved("update revision set status = 'retired' where status = 'approved'")
+    expect not is_saved("update revision set status = 'withdrawn' where status = 'approved'")
+    expect not is_saved("delete from revision where status = 'approved'")
+    expect not is_saved("""
+      insert into revision (plan_id, status, layout, plant_ids)
+      select plan_id, 'approved', layout, plant_ids from revision where status = 'proposed'
+      """)
+    expect the.cleo.plan(plan).body == before
+
+    for person in [the.dana, the.cleo] {
+      expect (person.id == the.cleo.id) == is_saved("""
+        update revision set status = 'approved', accepted_by = {person.id} where status = 'proposed'
+        """)
     }
   })
 }
