@@ -157,3 +157,26 @@ pub fn proposals_by(designer: Designer) -> sql.Writable<Revisions, sql.Everyone>
 pub fn revisions_to_decide(client: Client) -> sql.Writable<Revisions, sql.Everyone> {
   Revisions.rows().restrict_to("plan_id in (select plan.id from {plans_seen_by(client.user())})")
 }
+
+// ## Exclusions
+
+pub type ExclusionLists {}
+
+ExclusionLists is tables.Shared {
+  name = "exclusions"
+  fixed = ["client_id"]
+}
+
+pub fn exclusions_seen_by(user: User) -> sql.Rows<ExclusionLists> {
+  ExclusionLists.rows()
+    .where(match user.role {
+      :designer => "client_id in (select plan.client_id from {plans_seen_by(user)})"
+      :client => "client_id = {user.id}"
+      :installer | :admin => "false"
+    })
+    .read_only()
+}
+
+pub fn own_exclusions(client: Client) -> sql.Writable<ExclusionLists, sql.Everyone> {
+  ExclusionLists.rows().restrict_to("client_id = {client.id}")
+}

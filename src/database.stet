@@ -95,5 +95,14 @@ pub Migrations is db.Schema {
             where later.plan_id = new.plan_id and later.id > new.id and later.status = 'approved'))
         """,
     ),
+    db.step(
+      "create_exclusions",
+      """
+        create table exclusions (
+          client_id bigint primary key references account,
+          plant_ids bigint[] not null,
+          traits text[] not null)
+        """,
+    ),
   ]
 }

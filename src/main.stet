@@ -11,6 +11,7 @@ import server/http
 import ./access { Role }
 import ./accounts
 import ./database
+import ./exclusions
 import ./decisions
 import ./plans
 import ./catalog
@@ -20,6 +21,7 @@ fn add_routes(edit router: http.Router<Text>) {
   catalog.add_routes(edit router)
   plans.add_routes(edit router)
   decisions.add_routes(edit router)
+  exclusions.add_routes(edit router)
   router.health("/healthz", () => true)
 }
 
