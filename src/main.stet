@@ -11,6 +11,7 @@ import server/http
 import ./access { Role }
 import ./accounts
 import ./database
+import ./substitutions
 import ./exclusions
 import ./decisions
 import ./plans
@@ -22,6 +23,7 @@ fn add_routes(edit router: http.Router<Text>) {
   plans.add_routes(edit router)
   decisions.add_routes(edit router)
   exclusions.add_routes(edit router)
+  substitutions.add_routes(edit router)
   router.health("/healthz", () => true)
 }
 

@@ -281,3 +281,116 @@ test "a client sets their exclusions, and their designer can only read them" {
     expect add_person("carl", :client).api.get("/exclusions").body == `{"plant_ids":[],"traits":[]}`
   })
 }
+
+// ## Substitutions
+
+fn Person.substitute(self, plant_id: Int, substitute_ids: [Int], only: List<Int>? = none) -> Reply {
+  body = json.object().put("plant_id", plant_id).put("substitute_ids", substitute_ids)
+  @api.post(
+    "/substitutions",
+    if only is some(ids) { body.put("plan_ids", ids).finish() } else { body.finish() },
+  )
+}
+
+// Describes a plan's "approved" or "proposed" beds, as in "16 Box, 4 Holly; 7 Yew".
+fn Person.planting(self, plan: Int, which: Str) -> Text {
+  shown = json.parse(@plan(plan).json_at("{which}.beds"))
+  beds = shown.root().items().map(one => {
+    patches = one.at("patches").items()
+    patches.map(patch => "{patch.at("count").int()} {patch.at("plant_name").text()}").join(", ")
+  })
+
+  beds.join("; ")
+}
+
+test "each bed of each plan gets the first substitute that suits it and its client" {
+  with_server(() => {
+    (the, carl) = (practice(), add_person("carl", :client))
+    beds = [
+      bed("Sunny", [(the.box, 2.0), (the.lavender, 2.0)]),
+      bed("Shady", [(the.box, 4.0)], light: :full_shade),
+      bed("Heavy", [(the.box, 1.5)], soil: :clay),
+    ]
+    (cleos, carls) = (the.approved(beds), the.dana.send_plan(carl, beds).int_at("id"))
+    untouched = the.approved([bed("Hedge", [(the.yew, 4.0)])])
+    _ = carl.exclude(traits: [:toxic])
+    expect the.dana.api.get("/plans?plant_id={the.box}").int_at("items.size") == 2
+
+    report = the.dana.substitute(the.box, [the.lavender, the.yew, the.holly])
+    expect the.cleo.planting(cleos, "proposed") == "25 Lavender; 7 Yew; 3 Yew"
+    expect carl.planting(carls, "proposed") == "25 Lavender; 4 Holly; 2 Holly"
+    expect the.cleo.plan(untouched).json_at("proposed") == "null"
+
+    expect report.int_at("plans.size") == 2
+    expect report.int_at("plans.0.revision_id") == the.proposal(cleos)
+    expect report.int_at("plans.1.beds.1.substitute_id") == the.holly
+    expect report.text_at("plans.1.beds.1.passed_over.0.reason") == "wrong_light"
+    expect report.text_at("plans.1.beds.1.passed_over.1.reason") == "excluded_trait"
+  })
+}
+
+test "an approved plan changes only when its client accepts the revision" {
+  with_server(() => {
+    the = practice()
+    plan = the.approved([bed("Front", [(the.box, 4.0)])])
+    before = the.cleo.plan(plan).json_at("approved")
+    _ = the.dana.api.patch("/plants/{the.box}", `{"spacing_cm":10,"is_available":false}`)
+    for (person, verb) in [(the.cleo, "reject"), (the.dana, "withdraw"), (the.cleo, "accept")] {
+      _ = the.dana.substitute(the.box, [the.yew])
+      expect the.cleo.plan(plan).json_at("approved") == before
+      expect person.decide(verb, the.proposal(plan)).status() == 204
+    }
+
+    expect the.cleo.planting(plan, "approved") == "7 Yew"
+  })
+}
+
+test "a bed that no substitute suits keeps its plant, and the designer is told" {
+  with_server(() => {
+    the = practice()
+    plan =
+      the.approved([bed("Sunny", [(the.box, 4.0)]), bed("Shady", [(the.box, 4.0)], :full_shade)])
+    _ = the.dana.api.patch("/plants/{the.yew}", `{"is_available":false}`)
+    first = the.dana.substitute(the.box, [the.yew, the.lavender])
+    expect first.json_at("plans.0.beds.1.substitute_id") == "null"
+    expect first.text_at("plans.0.beds.1.passed_over.0.reason") == "unavailable"
+    expect the.cleo.planting(plan, "proposed") == "25 Lavender; 16 Box"
+
+    expect the.dana.substitute(the.box, [the.lavender]).text_at("plans.0.outcome")
+      == "no_substitute"
+    expect the.proposal(plan) == first.int_at("plans.0.revision_id")
+  })
+}
+
+test "a second substitution builds on the open proposal, which then can't be accepted" {
+  with_server(() => {
+    the = practice()
+    plan = the.approved([bed("Front", [(the.box, 4.0), (the.yew, 4.0)])])
+    stale = the.dana.substitute(the.box, [the.lavender]).int_at("plans.0.revision_id")
+    expect the.dana.substitute(the.box, [the.holly]).text_at("plans.0.outcome")
+      == "already_proposed"
+    _ = the.dana.substitute(the.yew, [the.holly])
+    expect the.cleo.decide("accept", stale).text_at("code") == "not_proposed"
+    expect the.cleo.planting(plan, "approved") == "16 Box, 7 Yew"
+    expect the.cleo.planting(plan, "proposed") == "25 Lavender, 4 Holly"
+  })
+}
+
+test "a substitution reaches only the designer's own plans, or those that she names" {
+  with_server(() => {
+    (the, drew) = (practice(), add_person("drew", :designer))
+    beds = [bed("Front", [(the.box, 4.0)])]
+    (named, other) = (the.draft(beds), the.draft(beds))
+    expect drew.substitute(the.box, [the.holly]).int_at("plans.size") == 0
+    expect drew.substitute(the.box, [the.holly], only: [named]).text_at("code") == "unknown_plan"
+    expect the.cleo.substitute(the.box, [the.holly]).status() == 403
+    expect the.dana.substitute(the.box, [the.holly], only: []).int_at("plans.size") == 0
+    expect the.dana.substitute(the.box, [the.holly, the.box]).text_at("code") == "own_substitute"
+    expect the.dana.substitute(the.box, [the.holly, 99]).text_at("code") == "unknown_plant"
+    expect the.dana.substitute(the.box, []).status() == 400
+
+    _ = the.dana.substitute(the.box, [the.yew], only: [named])
+    expect the.cleo.planting(named, "proposed") == "7 Yew"
+    expect the.cleo.planting(other, "proposed") == "16 Box"
+  })
+}

@@ -8,7 +8,7 @@ import server/http { Created }
 import server/owned
 import server/row
 import server/verbs { Verbs }
-import ./access { Designer, User }
+import ./access { Designer, Plans, User }
 import ./accounts
 import ./bed { Area, Bed, Patch }
 import ./catalog
@@ -72,8 +72,27 @@ fn add_plan(designer: Designer, edit tx: Tx, new: NewPlan) -> Created<Drawn> {
 
 // ## Looking
 
-fn list_plans(user: User, paging: owned.Wanted<100>) -> Page<Plan> {
-  db.page<Plan>(access.plans_seen_by(user), "id", paging.page())
+// The user's plans that have this plant in their approved revision or their open proposal.
+pub fn using(user: User, plant_id: PlantId) -> sql.Rows<Plans> {
+  access.plans_seen_by(user).where("""
+    exists (
+      select 1 from {access.revisions_seen_by(user)}
+      where revision.plan_id = plan.id
+        and revision.status in ('proposed', 'approved')
+        and {plant_id} = any(revision.plant_ids))
+    """)
+}
+
+data Filter is http.Query { plant_id: Int? = none }
+
+fn list_plans(user: User, filter: Filter, paging: owned.Wanted<100>) -> Page<Plan> {
+  rows = if filter.plant_id is some(id) {
+    using(user, PlantId(id))
+  } else {
+    access.plans_seen_by(user)
+  }
+
+  db.page<Plan>(rows, "id", paging.page())
 }
 
 data PlanView { plan: Plan, approved: Revision?, proposed: Revision? }

@@ -1,0 +1,119 @@
+// The route that replaces a plant across a designer's plans. It's one transaction, so either every
+// plan gets its proposal or none does.
+import error
+import json { Json }
+import server/db { Tx }
+import server/http
+import server/row_ids
+import server/verbs { Verbs }
+import ./access { Designer }
+import ./bed { Bed }
+import ./catalog
+import ./choice { Exclusions, Objection }
+import ./exclusions
+import ./plans
+import ./plant { Plant, PlantId }
+import ./revisions
+
+pub fn add_routes(edit router: http.Router<Text>) {
+  router.change("POST /substitutions", substitute)
+}
+
+const max_substitutes = 20
+const max_plans = 200
+
+type Preferences = List<PlantId> where 1 <= it.size <= max_substitutes
+
+// Without `plan_ids`, it's for all of the designer's plans.
+data Substitution { plant_id: PlantId, substitute_ids: Preferences, plan_ids: List<Int>? }
+Substitution is Json { null_is_none = false }
+
+type Outcome =
+  | proposed          // At least one bed has a substitute, in a new revision.
+  | no_substitute     // None suits any bed that has the plant.
+  | already_proposed  // The approved revision has the plant, but the open proposal doesn't.
+
+data PassedOver { plant_id: PlantId, reason: Objection }
+data BedReport { name: Text, substitute_id: PlantId?, passed_over: List<PassedOver> }
+data PlanReport { plan_id: Int, outcome: Outcome, revision_id: Int?, beds: List<BedReport> }
+data Report is Json { plans: List<PlanReport> }
+BedReport is Json { writes_null = true }
+PlanReport is Json { writes_null = true }
+
+// No revision is ever deleted, so a repeat of the request may show its beds' names.
+BedReport is row_ids.Searchable { skip name }
+
+fn substitute(designer: Designer, edit tx: Tx, wanted: Substitution) -> Report {
+  if wanted.substitute_ids.has(wanted.plant_id) {
+    fail error.bad_request("A plant can't be its own substitute.", code: "own_substitute")
+  }
+
+  plants = catalog.look_up(edit tx, [wanted.plant_id] + wanted.substitute_ids)
+  dropped = plants.get(wanted.plant_id)
+  candidates = wanted.substitute_ids.map(id => copy plants.get(id))
+  affected = affected_plans(edit tx, designer, wanted)
+  Report { plans: affected.map(id => revise(edit tx, designer, id, dropped, candidates)) }
+}
+
+fn affected_plans(edit tx: Tx, designer: Designer, wanted: Substitution) -> List<Int> {
+  var rows = plans.using(designer.user(), wanted.plant_id)
+  if wanted.plan_ids is some(named) {
+    own = tx.all<Int>("select id from {access.plans_by(designer)} where id = any({named})")
+    if Set.of(own) != Set.of(named) {
+      fail error.bad_request("One of those isn't a plan of yours.", code: "unknown_plan")
+    }
+
+    rows = rows.where("id = any({own})")
+  }
+
+  ids = tx.all<Int>("select id from {rows} order by id limit {max_plans + 1}")
+  if ids.size > max_plans {
+    fail error.bad_request(
+      "Over {max_plans} plans have that plant. Name some at a time in plan_ids.",
+      code: "too_many_plans",
+    )
+  }
+
+  ids
+}
+
+// This starts from the plan's open proposal, if it has one, so that the client has a single
+// revision to decide on, with every substitution in it.
+fn revise(
+  edit tx: Tx,
+  designer: Designer,
+  plan_id: Int,
+  dropped: Plant,
+  candidates: [Plant],
+) -> PlanReport {
+  own = access.revisions_seen_by(designer.user())
+  base = revisions.current(edit tx, own, plan_id, :proposed)
+    else revisions.current(edit tx, own, plan_id, :approved)
+    else panic("the plan was found by one of those revisions")
+  excluded = exclusions.of_plan(edit tx, designer.user(), plan_id)
+
+  beds =
+    base.beds.filter(one => one.has(dropped.id)).map(one => report_on(one, candidates, excluded))
+  if beds.is_empty() {
+    return PlanReport { plan_id, outcome: :already_proposed, revision_id: base.id, beds }
+  }
+
+  if beds.all(report => report.substitute_id is none) {
+    return PlanReport { plan_id, outcome: :no_substitute, revision_id: none, beds }
+  }
+
+  revised = base.beds.map(one => one.substituted(dropped, candidates, excluded))
+  revision_id = revisions.propose(edit tx, designer, plan_id, revised)
+  PlanReport { plan_id, outcome: :proposed, revision_id, beds }
+}
+
+fn report_on(affected: Bed, candidates: [Plant], excluded: Exclusions) -> BedReport {
+  chosen = choice.first_suitable(candidates, affected.light, affected.soil, excluded)
+  passed_over = candidates[..(chosen else candidates.size)].map(candidate => PassedOver {
+    plant_id: candidate.id,
+    reason: choice.objection(candidate, affected.light, affected.soil, excluded)
+      else panic("it comes before the first that suits"),
+  })
+
+  BedReport { name: affected.name, substitute_id: chosen.map(at => candidates[at].id), passed_over }
+}
