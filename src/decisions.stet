@@ -1,13 +1,16 @@
 // The routes that end a proposal. Each names a revision and not a plan, so a client can't accept
 // something that took the place of what they were looking at.
 import error
+import json { Json }
 import server/db { Tx }
 import server/http
 import server/verbs { Verbs }
 import ./access { Client, Designer, User }
+import ./conflicts { Conflict }
 import ./revisions { Revision }
 
 pub fn add_routes(edit router: http.Router<Text>) {
+  router.query("GET /revisions/:id/conflicts", list_conflicts)
   router.change("POST /revisions/:id/accept", accept)
   router.change("POST /revisions/:id/reject", reject)
   router.change("POST /revisions/:id/withdraw", withdraw)
@@ -22,8 +25,22 @@ fn open_proposal(edit tx: Tx, user: User, id: Int) -> Revision {
   revision
 }
 
+data Conflicts is Json { items: List<Conflict> }
+
+fn list_conflicts(user: User, edit tx: Tx, id: Int) -> Conflicts {
+  proposal = open_proposal(edit tx, user, id)
+  Conflicts { items: conflicts.find(edit tx, user, proposal) }
+}
+
 fn accept(client: Client, edit tx: Tx, id: Int) {
   proposal = open_proposal(edit tx, client.user(), id)
+  if not conflicts.find(edit tx, client.user(), proposal).is_empty() {
+    fail error.conflict(
+      "A substitute no longer suits. See /revisions/{id}/conflicts.",
+      code: "unsuitable_substitute",
+    )
+  }
+
   own = access.revisions_to_decide(client)
   tx.execute("""
     update {own} set status = 'retired' where plan_id = {proposal.plan_id} and status = 'approved'

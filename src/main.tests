@@ -6,6 +6,7 @@ import tasks
 import server/db { Schema }
 import server/scenarios { Reply, TestClient, anonymous, as_user }
 import server/test_db
+import ./choice
 import ./plant { Light, Soil, Trait }
 
 with scenarios
@@ -392,5 +393,85 @@ test "a substitution reaches only the designer's own plans, or those that she na
     _ = the.dana.substitute(the.box, [the.yew], only: [named])
     expect the.cleo.planting(named, "proposed") == "7 Yew"
     expect the.cleo.planting(other, "proposed") == "16 Box"
+  })
+}
+
+// ## What changes while a proposal waits
+
+test "a substitute that has stopped suiting can't be accepted, even inside a later proposal" {
+  with_server(() => {
+    the = practice()
+    plan = the.approved([bed("Front", [(the.box, 4.0), (the.yew, 4.0)])])
+    _ = the.dana.substitute(the.box, [the.lavender])
+
+    (reason, path) = (each(choice.Objection.all), "/plants/{the.lavender}")
+    _ = the.cleo.exclude(traits: [:allergenic])
+    _ = match reason {
+      :unavailable => the.dana.api.patch(path, `{"is_available":false}`)
+      :wrong_light => the.dana.api.patch(path, `{"lights":["full_shade"]}`)
+      :wrong_soil => the.dana.api.patch(path, `{"soils":["chalk"]}`)
+      :excluded_plant => the.cleo.exclude([the.lavender])
+      :excluded_trait => the.dana.api.patch(path, `{"traits":["allergenic"]}`)
+    }
+
+    expect the.cleo.decide("accept", the.proposal(plan)).text_at("code") == "unsuitable_substitute"
+
+    later = the.dana.substitute(the.yew, [the.holly]).int_at("plans.0.revision_id")
+    expect the.cleo.decide("accept", later).text_at("code") == "unsuitable_substitute"
+    expect the.dana.api.get("/revisions/{later}/conflicts").text_at("items.0.reason") == reason.name
+
+    _ = the.dana.substitute(the.lavender, [the.holly])
+    expect the.cleo.decide("accept", the.proposal(plan)).status() == 204
+    expect the.cleo.planting(plan, "approved") == "8 Holly"
+  })
+}
+
+test "a new exclusion doesn't hold up a revision over what's already approved" {
+  with_server(() => {
+    the = practice()
+    plan = the.draft([bed("Front", [(the.box, 4.0), (the.lavender, 4.0)])])
+    _ = the.dana.substitute(the.box, [the.yew])
+    expect the.cleo.decide("accept", the.proposal(plan)).status() == 204
+
+    _ = the.cleo.exclude(traits: [:toxic])
+    _ = the.dana.substitute(the.lavender, [the.yew, the.holly])
+    expect the.cleo.decide("accept", the.proposal(plan)).status() == 204
+    expect the.cleo.planting(plan, "approved") == "7 Yew, 4 Holly"
+  })
+}
+
+test "two substitutions and an acceptance at once lose nothing" {
+  with_server(() => {
+    the = practice()
+    plan = the.approved([bed("Front", [(the.box, 1.0), (the.yew, 2.0), (the.lavender, 4.0)])])
+    seen = the.dana.substitute(the.box, [the.holly]).int_at("plans.0.revision_id")
+    turn = each(0..3)
+    statuses = tasks.map_index(3, i => match (i + turn) % 3 {
+      0 => the.cleo.decide("accept", seen).status()
+      1 => the.dana.substitute(the.yew, [the.holly]).status()
+      else => the.dana.substitute(the.lavender, [the.holly]).status()
+    })
+
+    expect the.cleo.planting(plan, "proposed") == "7 Holly"
+    if statuses.sorted() == [200, 200, 204] {
+      expect the.cleo.planting(plan, "approved") == "4 Yew, 25 Lavender, 1 Holly"
+    } else {
+      expect statuses.sorted() == [200, 200, 409]
+      expect the.cleo.planting(plan, "approved") == "4 Box, 4 Yew, 25 Lavender"
+    }
+  })
+}
+
+test "whatever fails, a substitution revises all of its plans or none, and a retry does it once" {
+  set_time_limit(5m)
+  with_server(() => {
+    the = practice()
+    for _ in 0..2 { _ = the.draft([bed("Front", [(the.box, 4.0)])]) }
+    dana = Person { id: the.dana.id, api: the.dana.api.with_header("idempotency-key", "k") }
+    _ = simulate(() => dana.substitute(the.box, [the.yew]))
+    expect test_db.rows("select id from revision").size is 2 | 4
+
+    expect dana.substitute(the.box, [the.yew]).text_at("plans.1.outcome") == "proposed"
+    expect test_db.rows("select id from revision").size == 4
   })
 }
