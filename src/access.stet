@@ -122,7 +122,8 @@ pub fn plans_seen_by(user: User) -> sql.Rows<Plans> {
     .where(match user.role {
       :designer => "designer_id = {user.id}"
       :client => "client_id = {user.id}"
-      :installer | :admin => "false"
+      :installer => "installer_id = {user.id}"
+      :admin => "false"
     })
     .read_only()
 }
@@ -140,8 +141,11 @@ Revisions is tables.Shared {
   fixed = ["plan_id", "layout", "plant_ids"]
 }
 
+// An installer sees only what's approved, and so can't order from anything else.
 pub fn revisions_seen_by(user: User) -> sql.Rows<Revisions> {
-  Revisions.rows().where("plan_id in (select plan.id from {plans_seen_by(user)})").read_only()
+  rows =
+    Revisions.rows().where("plan_id in (select plan.id from {plans_seen_by(user)})").read_only()
+  if user.role == :installer { rows.where("status = 'approved'") } else { rows }
 }
 
 // A designer can make a proposal or take it back. She can't approve one, or touch what's approved.

@@ -104,5 +104,12 @@ pub Migrations is db.Schema {
           traits text[] not null)
         """,
     ),
+    db.step(
+      "add_installer",
+      """
+        alter table plan add installer_id bigint references account;
+        create index plan_by_installer on plan (installer_id, id)
+        """,
+    ),
   ]
 }

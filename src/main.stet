@@ -11,6 +11,7 @@ import server/http
 import ./access { Role }
 import ./accounts
 import ./database
+import ./installers
 import ./substitutions
 import ./exclusions
 import ./decisions
@@ -24,6 +25,7 @@ fn add_routes(edit router: http.Router<Text>) {
   decisions.add_routes(edit router)
   exclusions.add_routes(edit router)
   substitutions.add_routes(edit router)
+  installers.add_routes(edit router)
   router.health("/healthz", () => true)
 }
 

@@ -8,6 +8,7 @@ import server/scenarios { Reply, TestClient, anonymous, as_user }
 import server/test_db
 import ./choice
 import ./plant { Light, Soil, Trait }
+import ./plant_list
 
 with scenarios
 
@@ -473,5 +474,52 @@ test "whatever fails, a substitution revises all of its plans or none, and a ret
 
     expect dana.substitute(the.box, [the.yew]).text_at("plans.1.outcome") == "proposed"
     expect test_db.rows("select id from revision").size == 4
+  })
+}
+
+// ## Installers
+
+fn Person.assign(self, plan: Int, installer: Person) -> Reply {
+  @api.put("/plans/{plan}/installer", json.object().put("installer_id", installer.id).finish())
+}
+
+fn Person.plant_list(self, plan: Int) -> Text {
+  lines = json.decode<List<plant_list.Line>>(@api.get("/plans/{plan}/plant-list").json_at("plants"))
+  lines.map(line => "{line.count} {line.plant_name}").join(", ")
+}
+
+test "an installer's list is of what the client has approved" {
+  with_server(() => {
+    (the, ivan) = (practice(), add_person("ivan", :installer))
+    plan =
+      the.draft([bed("Front", [(the.yew, 4.0), (the.box, 1.1)]), bed("Back", [(the.box, 1.1)])])
+    _ = the.dana.assign(plan, ivan)
+    expect ivan.api.get("/plans/{plan}/plant-list").text_at("code") == "not_approved"
+    _ = the.cleo.decide("accept", the.proposal(plan))
+    expect ivan.plant_list(plan) == "10 Box, 7 Yew"
+
+    proposal = the.dana.substitute(the.box, [the.holly]).int_at("plans.0.revision_id")
+    for party in [ivan, the.dana, the.cleo] { expect party.plant_list(plan) == "10 Box, 7 Yew" }
+    expect not ivan.plan(plan).contains("Holly")
+    expect ivan.api.get("/revisions/{proposal}/conflicts").status() == 404
+    expect ivan.decide("accept", proposal).status() == 403
+
+    _ = the.cleo.decide("accept", proposal)
+    expect ivan.plant_list(plan) == "4 Holly, 7 Yew"
+  })
+}
+
+test "an installer sees a plan only while it's assigned to them" {
+  with_server(() => {
+    (the, ivan) = (practice(), add_person("ivan", :installer))
+    plan = the.approved([bed("Front", [(the.box, 4.0)])])
+    path = "/plans/{plan}/plant-list"
+    expect add_person("drew", :designer).assign(plan, ivan).status() == 404
+    expect the.dana.assign(plan, the.cleo).text_at("code") == "unknown_account"
+    expect ivan.api.get(path).status() == 404
+    expect the.dana.assign(plan, ivan).status() == 204
+    expect ivan.api.get(path).status() == 200
+    expect the.dana.api.delete("/plans/{plan}/installer").status() == 204
+    expect ivan.api.get(path).status() == 404
   })
 }

@@ -24,7 +24,13 @@ pub fn add_routes(edit router: http.Router<Text>) {
   router.query("GET /plans/:id", show_plan)
 }
 
-pub data Plan is Json, Row { id: Int, name: Text, designer_id: Int, client_id: Int }
+pub data Plan is Json, Row {
+  id: Int,
+  name: Text,
+  designer_id: Int,
+  client_id: Int,
+  installer_id: Int?,
+}
 
 // ## Drawing
 
