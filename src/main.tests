@@ -227,6 +227,19 @@ fn Practice.approved(self, beds: [SentBed]) -> Int {
   plan
 }
 
+test "a plan can be redrawn until it's approved" {
+  with_server(() => {
+    the = practice()
+    plan = the.draft([bed("Front", [(the.box, 4.0)])])
+    drawing = json.object().put("beds", [bed("Front", [(the.holly, 6.0)])]).finish()
+    _ = the.cleo.decide("reject", the.proposal(plan))
+    expect the.dana.api.put("/plans/{plan}/beds", drawing).status() == 200
+    _ = the.cleo.decide("accept", the.proposal(plan))
+    expect the.cleo.planting(plan, "approved") == "6 Holly"
+    expect the.dana.api.put("/plans/{plan}/beds", drawing).text_at("code") == "already_approved"
+  })
+}
+
 // Sends a statement as another program would, and returns whether it was saved.
 fn is_saved(statement: sql.Statement) -> Bool {
   with db.Pool = db.new_pool(), Db = test_db.of_scene() {

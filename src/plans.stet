@@ -18,6 +18,7 @@ import ./revisions { Revision }
 pub fn add_routes(edit router: http.Router<Text>) {
   router.with(http.Options { max_body: 256 << 10 }, drawings => {
     drawings.change("POST /plans", add_plan)
+    drawings.change("PUT /plans/:id/beds", redraw)
   })
 
   router.read("GET /plans", list_plans)
@@ -74,6 +75,20 @@ fn add_plan(designer: Designer, edit tx: Tx, new: NewPlan) -> Created<Drawn> {
     returning id
     """))
   Created(Drawn { id, revision_id: revisions.propose(edit tx, designer, id, beds) })
+}
+
+data NewDrawing is Json { beds: Drawing }
+
+// Once a plan is approved only substitutions revise it, so its beds keep their areas.
+fn redraw(designer: Designer, edit tx: Tx, id: Int, new: NewDrawing) -> Drawn {
+  _ = error.found(tx.find<Plan>(access.plans_by(designer), id))
+  own = access.revisions_seen_by(designer.user())
+  if revisions.current(edit tx, own, id, :approved) is not none {
+    fail error.conflict("An approved plan can't be redrawn.", code: "already_approved")
+  }
+
+  beds = beds_of(edit tx, new.beds)
+  Drawn { id, revision_id: revisions.propose(edit tx, designer, id, beds) }
 }
 
 // ## Looking
