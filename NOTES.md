@@ -5,7 +5,7 @@
 - **Which patches match?** Those of the dropped plant and of its substitute, in one bed. Their areas are added first, and rounded once. Two patches of any other plant stay as they were drawn.
 - **What if no substitute suits a bed?** That bed keeps the dropped plant, and the designer is told why. The plan's other beds still change.
 - **Do a bed's conditions and a client's exclusions bind what the designer draws herself?** Taken as no, since the spec says it only of substitutes.
-- **Is it one practice?** Taken as yes. Designers share the catalog and the list of people, but not their plans.
+- **Is it one practice?** Taken as yes. Designers share the catalog, and may draw for any client by the id that the admin gives them, but don't share their plans.
 
 ## Rules that must always hold
 1. A plan that I approved changes only when I accept the revision.
@@ -15,3 +15,12 @@
 5. A substitution leaves the planted area of each bed the same, and my other plants alone.
 6. The list that I install from is the one that the client approved.
 7. Nobody sees my plan but its designer, its client and its installer.
+
+## Other rules
+- A plan has one open proposal. A substitution builds on it and takes its place, so the client accepts or rejects all of the waiting changes together.
+- A plan that was never approved is just a proposal. If that's rejected or withdrawn, the plan has no beds until it's redrawn.
+- A proposal can't be accepted while a new substitute in it is unavailable, unsuited to its bed or excluded. The designer withdraws it, or substitutes again.
+- A new exclusion, or a change to the catalog, alters no existing patch. Each keeps the spacing that it was counted at.
+- A substitution neither needs the dropped plant to be marked unavailable, nor marks it.
+- A plant's name is unique, whatever its case, and never changes. Plants, plans and revisions are never deleted.
+- The admin sees no plans, and can't decide for a client, but is trusted to hand out everyone's tokens.
