@@ -1,0 +1,75 @@
+#!/usr/bin/env python3
+"""Takes the largest plans through the built server. PLANS=200 tries the largest substitution too."""
+import json, os, subprocess, time, urllib.request
+
+ADMIN = "the-admin-token-for-this-script"
+PLANS = int(os.environ.get("PLANS", 12))
+
+
+def call(token, method, path, body=None):
+    headers = {"Authorization": f"Bearer {token}", "Content-Type": "application/json"}
+    data = None if body is None else json.dumps(body, ensure_ascii=False).encode()
+    request = urllib.request.Request(os.environ["URL"] + path, data, headers, method=method)
+    with urllib.request.urlopen(request, timeout=150) as reply:
+        return json.loads(reply.read() or "null")
+
+
+def wait_for_server():
+    for _ in range(600):
+        try:
+            return call(ADMIN, "GET", "/plants")
+        except OSError:
+            time.sleep(0.1)
+    raise SystemExit("the server didn't start")
+
+
+def add_person(role):
+    id = call(ADMIN, "POST", "/accounts", {"name": role, "role": role})["id"]
+    return id, call(ADMIN, "POST", f"/accounts/{id}/token")["token"]
+
+
+def longest_name(number):
+    return str(number).ljust(100, "\N{HERB}")
+
+
+def run():
+    (_, designer), (client_id, client) = add_person("designer"), add_person("client")
+
+    def add_plant(number, spacing, soil):
+        plant = {"name": longest_name(number), "spacing_cm": spacing,
+                 "lights": ["full_sun"], "soils": [soil], "traits": []}
+        return call(designer, "POST", "/plants", plant)["id"]
+
+    dropped, kept, chosen = add_plant(0, 50, "loam"), add_plant(1, 100, "loam"), add_plant(2, 80, "loam")
+    unsuited = [add_plant(number, 30, "peat") for number in range(3, 22)]
+    patches = [{"plant_id": id, "area_m2": 4.01} for id in [dropped] + [kept] * 9]
+    beds = [{"name": longest_name(number), "light": "full_sun", "soil": "loam", "patches": patches}
+            for number in range(100)]
+    for _ in range(PLANS):
+        drawn = call(designer, "POST", "/plans", {"name": "Park", "client_id": client_id, "beds": beds})
+        call(client, "POST", f"/revisions/{drawn['revision_id']}/accept")
+
+    began = time.time()
+    report = call(designer, "POST", "/substitutions",
+                  {"plant_id": dropped, "substitute_ids": unsuited + [chosen]})
+    print(f"substituted in {PLANS} plans in {time.time() - began:.1f} s")
+    assert [plan["outcome"] for plan in report["plans"]] == ["proposed"] * PLANS
+
+    def counts(plan):
+        listed = call(client, "GET", f"/plans/{plan['plan_id']}/plant-list")
+        return {line["plant_id"]: line["count"] for line in listed["plants"]}
+
+    for plan in report["plans"]:
+        assert len(call(client, "GET", f"/plans/{plan['plan_id']}")["proposed"]["beds"]) == 100
+        assert counts(plan) == {dropped: 1700, kept: 4500}
+        call(client, "POST", f"/revisions/{plan['revision_id']}/accept")
+        assert counts(plan) == {chosen: 700, kept: 4500}
+
+
+server = subprocess.Popen([os.environ["PROGRAM"]], env={**os.environ, "ADMIN_TOKEN": ADMIN})
+try:
+    wait_for_server()
+    run()
+finally:
+    server.terminate()
+    server.wait()
