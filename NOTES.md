@@ -5,7 +5,7 @@
 - **Which patches match?** Those of the dropped plant and of its substitute, in one bed. Their areas are added first, and rounded once. Two patches of any other plant stay as they were drawn.
 - **What if no substitute suits a bed?** That bed keeps the dropped plant, and the designer is told why. The plan's other beds still change.
 - **Do a bed's conditions and a client's exclusions bind what the designer draws herself?** Taken as no, since the spec says it only of substitutes.
-- **Is it one practice?** Taken as yes. Designers share the catalog, and may draw for any client by the id that the admin gives them, but don't share their plans.
+- **Is it one practice?** Taken as yes. Designers share the catalog, and may name any client or installer by their id, but don't share their plans. So any designer can read a client's exclusions, by drawing them a plan.
 
 ## Rules that must always hold
 1. A plan that I approved changes only when I accept the revision.

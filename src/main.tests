@@ -3,6 +3,7 @@ import json
 import keys { FakeKeys }
 import sql
 import tasks
+import server/access_test { Customer }
 import server/db { Schema }
 import server/scenarios { Reply, TestClient, anonymous, as_user }
 import server/test_db
@@ -535,4 +536,38 @@ test "an installer sees a plan only while it's assigned to them" {
     expect the.dana.api.delete("/plans/{plan}/installer").status() == 204
     expect ivan.api.get(path).status() == 404
   })
+}
+
+// ## Keeping plans apart
+
+fn set_up_garden(name: Str) -> Customer {
+  (designer, client) =
+    (add_person("{name} designer", :designer), add_person("{name} client", :client))
+  installer = add_person("{name} installer", :installer)
+
+  // The catalog is shared, so these names mustn't look like the customer's own text.
+  box = designer.add_plant(plant_json("Box {designer.id}", 50))
+  yew = designer.add_plant(plant_json("Yew {designer.id}", 80))
+  beds = [bed("{name} border", [(box, 4.0)])]
+  approved = designer.send_plan(client, beds, "{name} garden")
+  _ = designer.assign(approved.int_at("id"), installer)
+  _ = client.decide("accept", approved.int_at("revision_id"))
+  _ = client.exclude([box], [:thorny])
+
+  draft = designer.send_plan(client, beds, "{name} draft").int_at("id")
+  _ = designer.api.put("/plans/{draft}/beds", json.object().put("beds", beds).finish())
+  _ = designer.substitute(box, [yew], only: [approved.int_at("id")])
+  _ = designer.api.get("/plans?after={designer.api.get("/plans?limit=1").text_at("next")}")
+  Customer { people: [designer.api, client.api, installer.api] }
+}
+
+test "no route lets one garden's people see or change another's" {
+  set_time_limit(5m)
+  access_test.run(with_server, set_up_garden, [
+    :shared("/plants/*"),
+    // It's one practice, so any designer may work with any client or installer.
+    :shared_input("POST /plans", "client_id"),
+    :shared_input("PUT /plans/:id/installer", "installer_id"),
+    :untested("/accounts/*"),  // Only the admin can call these.
+  ])
 }
