@@ -540,30 +540,36 @@ test "an installer sees a plan only while it's assigned to them" {
 
 // ## Keeping plans apart
 
+fn with_catalog(scene: fn()) {
+  with_server(() => {
+    keeper = add_person("keeper", :designer)
+    for name in ["Box", "Yew"] { _ = keeper.add_plant(plant_json(name, 50)) }
+    scene()
+  })
+}
+
 fn set_up_garden(name: Str) -> Customer {
   (designer, client) =
     (add_person("{name} designer", :designer), add_person("{name} client", :client))
   installer = add_person("{name} installer", :installer)
 
-  // The catalog is shared, so these names mustn't look like the customer's own text.
-  box = designer.add_plant(plant_json("Box {designer.id}", 50))
-  yew = designer.add_plant(plant_json("Yew {designer.id}", 80))
+  (box, yew) = (1, 2)  // from with_catalog
   beds = [bed("{name} border", [(box, 4.0)])]
   approved = designer.send_plan(client, beds, "{name} garden")
   _ = designer.assign(approved.int_at("id"), installer)
   _ = client.decide("accept", approved.int_at("revision_id"))
-  _ = client.exclude([box], [:thorny])
 
   draft = designer.send_plan(client, beds, "{name} draft").int_at("id")
   _ = designer.api.put("/plans/{draft}/beds", json.object().put("beds", beds).finish())
   _ = designer.substitute(box, [yew], only: [approved.int_at("id")])
+  _ = client.exclude([box, yew], [:thorny, :toxic])  // so that the proposal has a conflict
   _ = designer.api.get("/plans?after={designer.api.get("/plans?limit=1").text_at("next")}")
   Customer { people: [designer.api, client.api, installer.api] }
 }
 
 test "no route lets one garden's people see or change another's" {
   set_time_limit(5m)
-  access_test.run(with_server, set_up_garden, [
+  access_test.run(with_catalog, set_up_garden, [
     :shared("/plants/*"),
     // It's one practice, so any designer may work with any client or installer.
     :shared_input("POST /plans", "client_id"),
