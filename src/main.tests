@@ -8,6 +8,7 @@ import server/db { Schema }
 import server/scenarios { Reply, TestClient, anonymous, as_user }
 import server/test_db
 import ./choice
+import ./conflicts { Conflict }
 import ./plant { Light, Soil, Trait }
 import ./plant_list
 
@@ -452,6 +453,65 @@ test "a new exclusion doesn't hold up a revision over what's already approved" {
     _ = the.dana.substitute(the.lavender, [the.yew, the.holly])
     expect the.cleo.decide("accept", the.proposal(plan)).status() == 204
     expect the.cleo.planting(plan, "approved") == "7 Yew, 4 Holly"
+  })
+}
+
+// Describes why a revision can't be accepted, as in "Front: 3 is excluded_trait".
+fn Person.conflicts(self, revision: Int) -> Text {
+  items = @api.get("/revisions/{revision}/conflicts").json_at("items")
+  json.decode<List<Conflict>>(items)
+    .map(found => "{found.bed}: {Int(found.plant_id)} is {found.reason}")
+    .join(", ")
+}
+
+test "a substitute that's approved in one bed is still checked when it's new in another" {
+  with_server(() => {
+    the = practice()
+    plan =
+      the.approved([bed("Sunny", [(the.box, 4.0)]), bed("Shady", [(the.box, 4.0)], :full_shade)])
+    _ = the.dana.substitute(the.box, [the.lavender])
+    expect the.cleo.decide("accept", the.proposal(plan)).status() == 204
+
+    _ = the.dana.api.patch("/plants/{the.lavender}", `{"lights":["full_sun","full_shade"]}`)
+    proposal = the.dana.substitute(the.box, [the.lavender]).int_at("plans.0.revision_id")
+    shown = the.cleo.plan(plan)
+    expect shown.json_at("proposed.beds.1.patches") == shown.json_at("approved.beds.0.patches")
+
+    _ = the.cleo.exclude([the.lavender])
+    expect the.cleo.conflicts(proposal) == "Shady: {the.lavender} is excluded_plant"
+    expect the.cleo.decide("accept", proposal).text_at("code") == "unsuitable_substitute"
+    expect the.cleo.planting(plan, "approved") == "25 Lavender; 16 Box"
+  })
+}
+
+test "an approved substitute can't grow once it's excluded, even if it needs no more plants" {
+  with_server(() => {
+    the = practice()
+    (added_area, grown) = each((4.0, "13 Yew"), (0.01, "7 Yew"))
+    plan = the.approved([bed("Front", [(the.box, 4.0), (the.lavender, added_area)])])
+    _ = the.dana.substitute(the.box, [the.yew])
+    expect the.cleo.decide("accept", the.proposal(plan)).status() == 204
+
+    proposal = the.dana.substitute(the.lavender, [the.yew]).int_at("plans.0.revision_id")
+    _ = the.cleo.exclude(traits: [:toxic])
+    expect the.cleo.conflicts(proposal) == "Front: {the.yew} is excluded_trait"
+    expect the.cleo.decide("accept", proposal).text_at("code") == "unsuitable_substitute"
+
+    _ = the.cleo.exclude()
+    expect the.cleo.conflicts(proposal) == ""
+    expect the.cleo.decide("accept", proposal).status() == 204
+    expect the.cleo.planting(plan, "approved") == grown
+  })
+}
+
+test "in a plan that was never approved, substitutes are checked again and drawn patches aren't" {
+  with_server(() => {
+    the = practice()
+    plan = the.draft([bed("Front", [(the.yew, 4.0)]), bed("Back", [(the.box, 4.0)])])
+    proposal = the.dana.substitute(the.box, [the.yew]).int_at("plans.0.revision_id")
+    _ = the.cleo.exclude([the.yew])
+    expect the.cleo.conflicts(proposal) == "Back: {the.yew} is excluded_plant"
+    expect the.cleo.decide("accept", proposal).text_at("code") == "unsuitable_substitute"
   })
 }
 
