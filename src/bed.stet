@@ -61,6 +61,16 @@ pub fn Bed.has(self, id: PlantId) -> Bool { @patches.any(patch => patch.plant_id
 
 spec fn planted_area(bed: Bed) -> Int { bed.patches.sum(patch => patch.area_m2.units) }
 
+// Whether two versions of a plan have the same beds, each with its conditions and planted area.
+pub spec fn same_ground(before: [Bed], after: [Bed]) -> Bool {
+  after.size == before.size and every at, one in before {
+    after[at].name == one.name
+      and after[at].light == one.light
+      and after[at].soil == one.soil
+      and planted_area(after[at]) == planted_area(one)
+  }
+}
+
 // Whether `after` is `before`, with one patch of `chosen` in place of its own and `dropped`'s.
 spec fn is_swap(before: Bed, after: Bed, dropped: Plant, chosen: Plant) -> Bool {
   others =
@@ -73,17 +83,28 @@ spec fn is_swap(before: Bed, after: Bed, dropped: Plant, chosen: Plant) -> Bool 
     and added.replaces.has(dropped.name)
 }
 
+// Whether `after` is what a substitution should make of `before`.
+pub spec fn is_substituted(
+  before: Bed,
+  after: Bed,
+  dropped: Plant,
+  candidates: [Plant],
+  exclusions: Exclusions,
+) -> Bool {
+  first = candidates.find_where(one => suits(one, before.light, before.soil, exclusions))
+  if (any patch in before.patches { patch.plant_id == dropped.id }) and first is some(at) {
+    is_swap(before, after, dropped, candidates[at])
+  } else {
+    after == before
+  }
+}
+
 // Returns the bed with `dropped` replaced by the first of `candidates` that suits it. If it hasn't
 // that plant, or none of them suits it, it's returned as it is.
 pub fn Bed.substituted(self, dropped: Plant, candidates: [Plant], exclusions: Exclusions) -> Bed {
   claim result.name == @name and result.light == @light and result.soil == @soil
   claim planted_area(result) == planted_area(self)
-  claim if (any patch in @patches { patch.plant_id == dropped.id })
-      and choice.first_suitable(candidates, @light, @soil, exclusions) is some(at) {
-    is_swap(self, result, dropped, candidates[at])
-  } else {
-    result == self
-  }
+  claim is_substituted(self, result, dropped, candidates, exclusions)
 
   // Nothing is put in that would die there, or that the client has ruled out.
   claim every patch in result.patches {

@@ -13,7 +13,7 @@ import ./choice { Exclusions, Objection }
 import ./exclusions
 import ./plans
 import ./plant { Plant, PlantId }
-import ./revisions
+import ./revisions { Revision }
 
 pub fn add_routes(edit router: http.Router<Text>) {
   router.change("POST /substitutions", substitute)
@@ -77,8 +77,15 @@ fn affected_plans(edit tx: Tx, designer: Designer, wanted: Substitution) -> List
   ids
 }
 
-// This starts from the plan's open proposal, if it has one, so that the client has a single
-// revision to decide on, with every substitution in it.
+// A substitution starts from the plan's open proposal, if it has one, so that the client has a
+// single revision to decide on, with every substitution in it.
+fn latest(edit tx: Tx, designer: Designer, plan_id: Int) -> Revision {
+  own = access.revisions_seen_by(designer.user())
+  revisions.current(edit tx, own, plan_id, :proposed)
+    else revisions.current(edit tx, own, plan_id, :approved)
+    else panic("the plan was found by one of those revisions")
+}
+
 fn revise(
   edit tx: Tx,
   designer: Designer,
@@ -86,10 +93,36 @@ fn revise(
   dropped: Plant,
   candidates: [Plant],
 ) -> PlanReport {
-  own = access.revisions_seen_by(designer.user())
-  base = revisions.current(edit tx, own, plan_id, :proposed)
-    else revisions.current(edit tx, own, plan_id, :approved)
-    else panic("the plan was found by one of those revisions")
+  // What's saved has every bed of the plan, each substituted under its own client's exclusions.
+  claim before revisions.propose(_, _, revised_id, saved) {
+    revised_id == plan_id and any latest(_, _, read_id) returned from {
+      read_id == plan_id
+        and bed.same_ground(from.beds, saved)
+        and any exclusions.of_plan(_, _, asked_id) returned theirs {
+          asked_id == plan_id and every at, one in from.beds {
+            bed.is_substituted(one, saved[at], dropped, candidates, theirs)
+          }
+        }
+    }
+  }
+
+  // No plan is passed over while one of its beds could have a substitute.
+  claim if succeeds {
+    any latest(_, _, _) returned from {
+      any exclusions.of_plan(_, _, _) returned theirs {
+        (result.outcome is :proposed) == any one in from.beds {
+          (any patch in one.patches { patch.plant_id == dropped.id })
+            and any candidate in candidates { choice.suits(candidate, one.light, one.soil, theirs) }
+        }
+      }
+    }
+  }
+
+  claim if succeeds {
+    (result.outcome is :proposed) == (revisions.propose returned _)
+  }
+
+  base = latest(edit tx, designer, plan_id)
   excluded = exclusions.of_plan(edit tx, designer.user(), plan_id)
 
   beds =
