@@ -63,6 +63,7 @@ fn change_plant(designer: Designer, edit tx: Tx, id: Int, changes: http.Patch<Fa
 
 // The plants that one request needs.
 pub type Found { by_id: Map<PlantId, Plant> }
+  claim every id, found in @by_id { found.id == id }
 
 pub fn Found.get(self, id: PlantId) -> read Plant {
   @by_id.get(id) else panic("this plant's id was passed to look_up")

@@ -44,6 +44,11 @@ PlanReport is Json { writes_null = true }
 BedReport is row_ids.Searchable { skip name }
 
 fn substitute(designer: Designer, edit tx: Tx, wanted: Substitution) -> Report {
+  // Each plan is offered the plants that the designer named, in her order.
+  claim before revise(_, _, _, replaced, offered) {
+    replaced.id == wanted.plant_id and offered.map(one => one.id) == wanted.substitute_ids
+  }
+
   if wanted.substitute_ids.has(wanted.plant_id) {
     fail error.bad_request("A plant can't be its own substitute.", code: "own_substitute")
   }
@@ -141,6 +146,13 @@ fn revise(
 }
 
 fn report_on(affected: Bed, candidates: [Plant], excluded: Exclusions) -> BedReport {
+  // The designer is told of the plant that the bed gets, and of each that she preferred to it.
+  spec first =
+    candidates.find_where(one => choice.suits(one, affected.light, affected.soil, excluded))
+  claim result.substitute_id == first.map(at => candidates[at].id)
+  claim result.passed_over.map(one => one.plant_id)
+    == candidates[..(first else candidates.size)].map(one => one.id)
+
   chosen = choice.first_suitable(candidates, affected.light, affected.soil, excluded)
   passed_over = candidates[..(chosen else candidates.size)].map(candidate => PassedOver {
     plant_id: candidate.id,
