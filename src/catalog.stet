@@ -62,7 +62,7 @@ fn change_plant(designer: Designer, edit tx: Tx, id: Int, changes: http.Patch<Fa
 }
 
 // The plants that one request needs.
-pub type Found { by_id: Map<PlantId, Plant> }
+pub type Found { pub readonly by_id: Map<PlantId, Plant> }
   claim every id, found in @by_id { found.id == id }
 
 pub fn Found.get(self, id: PlantId) -> read Plant {

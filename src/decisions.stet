@@ -6,7 +6,8 @@ import server/db { Tx }
 import server/http
 import server/verbs { Verbs }
 import ./access { Client, Designer, User }
-import ./conflicts { Conflict }
+import ./conflicts
+import ./recheck { Conflict }
 import ./revisions { Revision }
 
 pub fn add_routes(edit router: http.Router<Text>) {

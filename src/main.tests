@@ -8,9 +8,9 @@ import server/db { Schema }
 import server/scenarios { Reply, TestClient, anonymous, as_user }
 import server/test_db
 import ./choice
-import ./conflicts { Conflict }
 import ./plant { Light, Soil, Trait }
 import ./plant_list
+import ./recheck { Conflict }
 
 with scenarios
 
