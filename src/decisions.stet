@@ -42,13 +42,17 @@ fn accept(client: Client, edit tx: Tx, id: Int) {
     )
   }
 
+  approve(edit tx, client, proposal)
+}
+
+fn approve(edit tx: Tx, client: Client, proposal: Revision) {
   own = access.revisions_to_decide(client)
   tx.execute("""
     update {own} set status = 'retired' where plan_id = {proposal.plan_id} and status = 'approved'
     """)
   tx.must_change("""
     update {own} set status = 'approved', accepted_by = {client.id}, accepted_at = now()
-    where id = {id}
+    where id = {proposal.id}
     """)
 }
 

@@ -17,6 +17,27 @@ import ./exclusions
 import ./decisions
 import ./plans
 import ./catalog
+import ./bed
+import ./conflicts
+import ./revisions
+
+// No route approves a revision unless the same transaction has found no conflict in it.
+claim before decisions.approve(_, _, proposal) inside db.change {
+  any conflicts.find(_, _, checked) returned found { checked == proposal and found.is_empty() }
+}
+
+claim never uses access.revisions_to_decide except [decisions.approve, decisions.reject]
+
+// No route proposes other beds or areas for a plan, unless it's new or has never been approved.
+claim before revisions.propose(_, _, id, beds) inside db.change {
+  (any plans.insert_plan(_, _, _) returned new_id { new_id == id })
+    or revisions.current(plan_id: id, status: :approved) returned none
+    or any substitutions.latest(_, _, read_id) returned from {
+      read_id == id and bed.same_ground(from.beds, beds)
+    }
+}
+
+claim never uses access.proposals_by except [revisions.propose, decisions.withdraw]
 
 fn add_routes(edit router: http.Router<Text>) {
   accounts.add_routes(edit router)

@@ -69,12 +69,16 @@ data Drawn is Json { id: Int, revision_id: Int }
 fn add_plan(designer: Designer, edit tx: Tx, new: NewPlan) -> Created<Drawn> {
   accounts.check_role(edit tx, designer, new.client_id, :client)
   beds = beds_of(edit tx, new.beds)
-  id = row.required(tx.execute_one<Int>("""
+  id = insert_plan(edit tx, designer, new)
+  Created(Drawn { id, revision_id: revisions.propose(edit tx, designer, id, beds) })
+}
+
+fn insert_plan(edit tx: Tx, designer: Designer, new: NewPlan) -> Int {
+  row.required(tx.execute_one<Int>("""
     insert into {access.plans_by(designer)} (name, designer_id, client_id)
     values ({new.name}, {designer.id}, {new.client_id})
     returning id
     """))
-  Created(Drawn { id, revision_id: revisions.propose(edit tx, designer, id, beds) })
 }
 
 data NewDrawing is Json { beds: Drawing }
