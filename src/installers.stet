@@ -32,8 +32,18 @@ fn dismiss(designer: Designer, edit tx: Tx, id: Int) {
 data PlantList is Json { revision_id: Int, plants: List<plant_list.Line> }
 
 fn show_plant_list(user: User, edit tx: Tx, id: Int) -> PlantList {
-  plan = error.found(tx.find<Plan>(access.plans_seen_by(user), id))
-  approved = revisions.current(edit tx, access.revisions_seen_by(user), plan.id, :approved)
+  // The list is of the plan's approved revision, whoever asks.
+  claim if succeeds {
+    any revisions.current(_, _, plan_id, status) returned some(listed) {
+      plan_id == id
+        and status == :approved
+        and result.revision_id == listed.id
+        and plant_list.is_list_of(result.plants, listed.beds)
+    }
+  }
+
+  _ = error.found(tx.find<Plan>(access.plans_seen_by(user), id))
+  approved = revisions.current(edit tx, access.revisions_seen_by(user), id, :approved)
     else fail error.conflict("The client hasn't approved this plan yet.", code: "not_approved")
   PlantList { revision_id: approved.id, plants: plant_list.of(approved.beds) }
 }
