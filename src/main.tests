@@ -412,6 +412,50 @@ test "a substitution reaches only the designer's own plans, or those that she na
   })
 }
 
+test "a substitution takes 200 plans, and saves nothing if there's one more" {
+  set_time_limit(5m)
+  with_server(() => {
+    the = practice()
+    beds = [bed("Front", [(the.box, 4.0), (the.lavender, 4.0)])]
+    first_200 = List.filled_by(200, _ => the.draft(beds))
+    extra = the.draft([bed("Front", [(the.box, 4.0)])])
+
+    // Neither another designer's plan nor one without the plant counts toward the limit.
+    _ = add_person("drew", :designer).send_plan(the.cleo, beds)
+    report = the.dana.substitute(the.lavender, [the.holly])
+    expect report.int_at("plans.size") == 200
+    expect test_db.rows("select id from revision where status = 'superseded'").size == 200
+
+    before = test_db.rows("select id, status from revision order by id")
+    for named in [none, some(first_200 + [extra])] {
+      refusal = the.dana.substitute(the.box, [the.yew], only: named)
+      expect refusal.status() == 400 and refusal.text_at("code") == "too_many_plans"
+    }
+
+    expect test_db.rows("select id, status from revision order by id") == before
+
+    // Naming some at a time works, as the refusal says.
+    expect the.dana.substitute(the.box, [the.yew], only: first_200).int_at("plans.size") == 200
+    expect the.cleo.planting(first_200[199], "proposed") == "4 Holly, 7 Yew"
+    expect the.cleo.planting(extra, "proposed") == "16 Box"
+    expect the.dana.substitute(the.box, [the.yew]).int_at("plans.size") == 1
+    expect the.dana.api.get("/plans?plant_id={the.box}").int_at("items.size") == 0
+  })
+}
+
+test "a substitution takes 20 substitutes and a plan 100 beds, and neither takes one more" {
+  with_server(() => {
+    the = practice()
+    beds = List.filled_by(101, at => bed("Bed {at}", [(the.box, 4.0)], :full_shade))
+    expect the.dana.send_plan(the.cleo, beds).status() == 400
+    plan = the.draft(beds[..100])
+
+    expect the.dana.substitute(the.box, List.filled(20, the.lavender) + [the.yew]).status() == 400
+    expect the.dana.substitute(the.box, List.filled(19, the.lavender) + [the.yew]).status() == 200
+    expect the.cleo.planting(plan, "proposed") == "7 Yew" + "; 7 Yew".repeat(99)
+  })
+}
+
 // ## What changes while a proposal waits
 
 test "a substitute that has stopped suiting can't be accepted, even inside a later proposal" {
