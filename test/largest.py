@@ -1,13 +1,15 @@
 #!/usr/bin/env python3
-"""Takes the largest plans through the built server. PLANS=200 tries the largest substitution too."""
-import json, os, subprocess, time, urllib.request
+"""Takes the largest substitution, of the largest plans, through the built server."""
+import json, os, subprocess, time, urllib.error, urllib.request
 
 ADMIN = "the-admin-token-for-this-script"
-PLANS = int(os.environ.get("PLANS", 12))
+PLANS = 200
 
 
-def call(token, method, path, body=None):
+def call(token, method, path, body=None, key=None):
     headers = {"Authorization": f"Bearer {token}", "Content-Type": "application/json"}
+    if key:
+        headers["Idempotency-Key"] = key
     data = None if body is None else json.dumps(body, ensure_ascii=False).encode()
     request = urllib.request.Request(os.environ["URL"] + path, data, headers, method=method)
     with urllib.request.urlopen(request, timeout=150) as reply:
@@ -49,11 +51,18 @@ def run():
         drawn = call(designer, "POST", "/plans", {"name": "Park", "client_id": client_id, "beds": beds})
         call(client, "POST", f"/revisions/{drawn['revision_id']}/accept")
 
+    wanted = {"plant_id": dropped, "substitute_ids": unsuited + [chosen]}
     began = time.time()
-    report = call(designer, "POST", "/substitutions",
-                  {"plant_id": dropped, "substitute_ids": unsuited + [chosen]})
+    report = call(designer, "POST", "/substitutions", wanted, key="once")
     print(f"substituted in {PLANS} plans in {time.time() - began:.1f} s")
     assert [plan["outcome"] for plan in report["plans"]] == ["proposed"] * PLANS
+
+    # A reply this large isn't kept for a retry, which still mustn't replace the proposals.
+    try:
+        call(designer, "POST", "/substitutions", wanted, key="once")
+        raise SystemExit("the retry wasn't refused")
+    except urllib.error.HTTPError as refusal:
+        assert (refusal.code, json.load(refusal)["code"]) == (409, "already_done")
 
     def counts(plan):
         listed = call(client, "GET", f"/plans/{plan['plan_id']}/plant-list")
