@@ -111,5 +111,11 @@ pub Migrations is db.Schema {
         create index plan_by_installer on plan (installer_id, id)
         """,
     ),
+    // Otherwise `only_its_client_approves` could be met by changing who the client is.
+    db_rules.on_update(
+      "plan_keeps_its_people",
+      "plan",
+      "new.client_id = old.client_id and new.designer_id = old.designer_id",
+    ),
   ]
 }

@@ -276,6 +276,41 @@ test "the database refuses to change an approved plan without its client" {
   })
 }
 
+test "the database refuses to hand a plan to someone else, who could then approve it" {
+  with_server(() => {
+    (the, drew) = (practice(), add_person("drew", :designer))
+    _ = the.approved([bed("Front", [(the.box, 4.0)])])
+    expect not is_saved("update plan set client_id = designer_id")
+    expect not is_saved("update plan set designer_id = {drew.id}")
+    expect is_saved("update plan set name = 'Orchard'")
+  })
+}
+
+test "the database refuses to revive a revision, or to approve two of a plan's at once" {
+  with_server(() => {
+    the = practice()
+    plan = the.approved([bed("Front", [(the.box, 4.0)])])
+    for (person, verb) in [(the.cleo, "reject"), (the.dana, "withdraw"), (the.cleo, "accept")] {
+      _ = the.dana.substitute(the.box, [the.yew])
+      _ = person.decide(verb, the.proposal(plan))
+    }
+
+    _ = the.dana.substitute(the.yew, [the.holly])
+    _ = the.dana.substitute(the.holly, [the.box])
+    expect not is_saved("""
+      update revision set status = 'approved', accepted_by = {the.cleo.id} where status = 'proposed'
+      """)
+
+    _ = the.cleo.decide("accept", the.proposal(plan))
+    for ended in ["rejected", "withdrawn", "superseded", "retired"] {
+      expect not is_saved("""
+        update revision set status = 'proposed'
+        where id = (select min(id) from revision where status = {ended})
+        """)
+    }
+  })
+}
+
 // ## Exclusions
 
 fn Person.exclude(self, plant_ids: [Int] = [], traits: [Trait] = []) -> Reply {
