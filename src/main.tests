@@ -616,6 +616,67 @@ test "two substitutions and an acceptance at once lose nothing" {
   })
 }
 
+test "a plan that's accepted and redrawn at once gets only one of those" {
+  set_time_limit(5m)
+  with_server(() => {
+    the = practice()
+    plan = the.draft([bed("Front", [(the.box, 4.0)])])
+    (seen, turn) = (the.proposal(plan), each(0..2))
+    drawing = json.object().put("beds", [bed("Front", [(the.holly, 6.0)])]).finish()
+    statuses = simulate(only: [], () => tasks.map_index(2, i => if i == turn {
+      the.cleo.decide("accept", seen).status()
+    } else {
+      the.dana.api.put("/plans/{plan}/beds", drawing).status()
+    }))
+
+    if statuses[turn] == 204 {
+      expect statuses[1 - turn] == 409
+      expect the.cleo.planting(plan, "approved") == "16 Box"
+      expect the.cleo.plan(plan).json_at("proposed") == "null"
+    } else {
+      expect (statuses[turn], statuses[1 - turn]) == (409, 200)
+      expect the.cleo.plan(plan).json_at("approved") == "null"
+      expect the.cleo.planting(plan, "proposed") == "6 Holly"
+    }
+  })
+}
+
+test "a plant that's excluded just as it's substituted is never approved" {
+  set_time_limit(5m)
+  with_server(() => {
+    the = practice()
+    (plan, turn) = (the.approved([bed("Front", [(the.box, 4.0)])]), each(0..2))
+    statuses = simulate(only: [], () => tasks.map_index(2, i => if i == turn {
+      the.cleo.exclude([the.yew]).status()
+    } else {
+      the.dana.substitute(the.box, [the.yew, the.holly]).status()
+    }))
+
+    expect statuses.sorted() == [200, 204]
+    status = the.cleo.decide("accept", the.proposal(plan)).status()
+    expect (status, the.cleo.planting(plan, "approved")) is (204, "4 Holly") | (409, "16 Box")
+  })
+}
+
+test "whatever fails, an acceptance leaves its plan with one approved revision" {
+  set_time_limit(5m)
+  with_server(() => {
+    the = practice()
+    plan = the.approved([bed("Front", [(the.box, 4.0)])])
+    proposal = the.dana.substitute(the.box, [the.yew]).int_at("plans.0.revision_id")
+    cleo = Person { id: the.cleo.id, api: the.cleo.api.with_header("idempotency-key", "k") }
+    reply = simulate(() => cleo.decide("accept", proposal))
+    statuses = test_db.rows("select status from revision order by id").map(row => row[0] else "")
+    if statuses != ["retired", "approved"] {
+      expect statuses == ["approved", "proposed"]
+      expect reply.end is not :status(204)
+    }
+
+    expect cleo.decide("accept", proposal).status() == 204
+    expect the.cleo.planting(plan, "approved") == "7 Yew"
+  })
+}
+
 test "whatever fails, a substitution revises all of its plans or none, and a retry does it once" {
   set_time_limit(5m)
   with_server(() => {
