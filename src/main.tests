@@ -7,6 +7,7 @@ import server/access_test { Customer }
 import server/db { Schema }
 import server/scenarios { Reply, TestClient, anonymous, as_user }
 import server/test_db
+import server/two_worlds
 import ./choice
 import ./plant { Light, Soil, Trait }
 import ./plant_list
@@ -764,16 +765,87 @@ fn set_up_garden(name: Str) -> Customer {
   _ = designer.substitute(box, [yew], only: [approved.int_at("id")])
   _ = client.exclude([box, yew], [:thorny, :toxic])  // so that the proposal has a conflict
   _ = designer.api.get("/plans?after={designer.api.get("/plans?limit=1").text_at("next")}")
-  Customer { people: [designer.api, client.api, installer.api] }
+  others = [designer.api, installer.api]
+  Customer {
+    people: [designer.api, client.api, installer.api],
+    never_changes: [
+      (others, "select * from revision where status = 'approved' order by id"),
+      (others, "select * from exclusions order by client_id"),
+      ([installer.api], "select * from revision order by id"),
+    ],
+  }
 }
 
 test "no route lets one garden's people see or change another's" {
   set_time_limit(5m)
-  access_test.run(with_catalog, set_up_garden, [
-    :shared("/plants/*"),
-    // It's one practice, so any designer may work with any client or installer.
-    :shared_input("POST /plans", "client_id"),
-    :shared_input("PUT /plans/:id/installer", "installer_id"),
-    :untested("/accounts/*"),  // Only the admin can call these.
-  ])
+  access_test.run(
+    with_catalog,
+    set_up_garden,
+    [
+      :shared("/plants/*"),
+      // It's one practice, so any designer may work with any client or installer.
+      :shared_input("POST /plans", "client_id"),
+      :shared_input("PUT /plans/:id/installer", "installer_id"),
+      :untested("/accounts/*"),  // Only the admin can call these.
+    ],
+    read_rows: test_db.rows,
+  )
+}
+
+test "a plan's installer can't tell that a substitution is waiting" {
+  set_time_limit(5m)
+  two_worlds.run(with_server, worlds => {
+    (the, ivan) = (practice(), add_person("ivan", :installer))
+    _ = the.dana.assign(the.approved([bed("Front", [(the.box, 4.0)])]), ivan)
+    report =
+      worlds.secretly(the.cleo.api, [ivan.api], () => the.dana.substitute(the.box, [the.holly]))
+    worlds.also_get([
+      "/plans?plant_id={the.box}",
+      "/plans?plant_id={the.holly}",
+      "/revisions/{report.int_at("plans.0.revision_id")}/conflicts",
+    ])
+  })
+}
+
+test "nobody else can tell what's in a plan, or whether it's approved" {
+  set_time_limit(5m)
+  two_worlds.run(with_server, worlds => {
+    (the, drew) = (practice(), add_person("drew", :designer))
+    (carl, dismissed) = (add_person("carl", :client), add_person("ivan", :installer))
+    _ = drew.send_plan(the.cleo, [bed("Side", [(the.box, 1.0)])])  // He works for Cleo too.
+    plan = the.draft([bed("Front", [(the.box, 4.0)])])
+    _ = the.dana.assign(plan, dismissed)
+    _ = the.dana.api.delete("/plans/{plan}/installer")
+
+    // Both worlds get as many revisions, since their ids come from one counter.
+    _ = worlds.secretly_either(
+      the.cleo.api,
+      [drew.api, carl.api, dismissed.api, admin(), anonymous()],
+      () => the.cleo.decide(
+        "accept",
+        the.dana.substitute(the.box, [the.yew]).int_at("plans.0.revision_id"),
+      ),
+      () => the.dana.substitute(the.box, [the.holly]),
+    )
+    _ = drew.substitute(the.yew, [the.lavender])
+    _ = drew.substitute(the.yew, [the.lavender], only: [plan])
+    worlds.also_get(["/plans?plant_id={the.yew}", "/plans?plant_id={the.holly}"])
+  })
+}
+
+test "nobody but a client's designers can tell what they exclude" {
+  set_time_limit(5m)
+  two_worlds.run(with_server, worlds => {
+    (the, drew) = (practice(), add_person("drew", :designer))
+    (carl, ivan) = (add_person("carl", :client), add_person("ivan", :installer))
+    _ = drew.send_plan(carl, [bed("Side", [(the.box, 1.0)])])
+    _ = the.dana.assign(the.approved([bed("Front", [(the.box, 4.0)])]), ivan)
+    _ = the.dana.substitute(the.box, [the.yew])
+    _ = worlds.secretly(
+      the.cleo.api,
+      [drew.api, carl.api, ivan.api, admin()],
+      () => the.cleo.exclude([the.holly], [:toxic]),
+    )
+    _ = drew.substitute(the.box, [the.yew, the.holly])
+  })
 }
