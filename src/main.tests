@@ -77,7 +77,13 @@ test "designers keep the catalog, and clients read it" {
     id = dana.add_plant(plant_json("Daphne", 100, traits: [:toxic]))
     expect dana.api.patch("/plants/{id}", `{"is_available":false}`).status() == 204
     expect cleo.api.patch("/plants/{id}", `{"is_available":true}`).status() == 403
-    expect cleo.api.post("/plants", plant_json("Box", 50)).status() == 403
+    for other in [cleo.api, add_person("ivan", :installer).api, admin()] {
+      expect other.post("/plants", plant_json("Box", 50)).status() == 403
+    }
+
+    for stranger in [anonymous(), with_token("eve", "0".repeat(64))] {
+      expect stranger.post("/plants", plant_json("Box", 50)).status() == 401
+    }
 
     listed = cleo.api.get("/plants")
     expect listed.int_at("items.size") == 1
@@ -741,8 +747,14 @@ test "an installer sees a plan only while it's assigned to them" {
 
 // ## Keeping plans apart
 
+// The access test knows whose a row is by its id, so no two tables here have the same ids.
+const ids_apart: Sql = """
+  select setval('account_id_seq', 1000), setval('plan_id_seq', 2000),
+    setval('revision_id_seq', 3000)
+  """
+
 fn with_catalog(scene: fn()) {
-  with_server(() => {
+  test_db.run(main, database.Migrations.steps, inserts: [ids_apart], () => {
     keeper = add_person("keeper", :designer)
     for name in ["Box", "Yew"] { _ = keeper.add_plant(plant_json(name, 50)) }
     scene()
@@ -783,6 +795,8 @@ test "no route lets one garden's people see or change another's" {
     set_up_garden,
     [
       :shared("/plants/*"),
+      // The test would take a new plant for its garden's own, though any client may exclude it.
+      :untested("POST /plants"),
       // It's one practice, so any designer may work with any client or installer.
       :shared_input("POST /plans", "client_id"),
       :shared_input("PUT /plans/:id/installer", "installer_id"),
