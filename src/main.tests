@@ -745,6 +745,174 @@ test "an installer sees a plan only while it's assigned to them" {
   })
 }
 
+// ## A model
+// It's written from the spec and NOTES.md, and uses none of the server's rules.
+
+table Shrub | title: Str {
+  box       | "Box"
+  lavender  | "Lavender"
+  yew       | "Yew"
+  holly     | "Holly"
+}
+
+// An area is in whole square meters.
+data ModelPatch { shrub: Shrub, area: Int, spacing: Int, replaces: List<Shrub> = [] }
+data ModelBed { is_shady: Bool, patches: List<ModelPatch> }
+
+data Model {
+  approved: List<ModelBed>? = none,
+  proposed: List<ModelBed>? = none,
+  spacings: List<Int> = [50, 40, 80, 100],
+  needs_sun: List<Shrub> = [:lavender],
+  unavailable: List<Shrub> = [],
+  excluded: List<Shrub> = [],
+}
+
+fn ModelPatch.count(self) -> Int {
+  var count = 0
+  while count * @spacing * @spacing < @area * 10_000 { count += 1 }
+  count
+}
+
+fn Model.allows(self, shrub: Shrub, home: ModelBed) -> Bool {
+  not (@unavailable.has(shrub) or @excluded.has(shrub) or (home.is_shady and @needs_sun.has(shrub)))
+}
+
+fn Model.substitute(edit self, dropped: Shrub, preferred: [Shrub]) {
+  base = @proposed else @approved else return
+  revised = base.map(home => {
+    if not home.patches.any(patch => patch.shrub == dropped) { return copy home }
+    shrub = preferred.first_where(one => @allows(one, home)) else return copy home
+    var kept = List<ModelPatch>()
+    var merged = ModelPatch { shrub, area: 0, spacing: @spacings[Int(shrub)] }
+    for patch in home.patches {
+      if patch.shrub == dropped or patch.shrub == shrub {
+        merged.area += patch.area
+        for earlier in patch.replaces { merged.replaces.push_unique(earlier) }
+      } else {
+        kept.push(patch)
+      }
+    }
+
+    merged.replaces.push_unique(dropped)
+    ModelBed { is_shady: home.is_shady, patches: kept + [merged] }
+  })
+
+  if revised != base { @proposed = revised }
+}
+
+fn Model.may_accept(self, beds: [ModelBed]) -> Bool {
+  for at, home in beds {
+    for patch in home.patches {
+      if @approved is some(standing) and standing[at].patches.has(patch) { continue }
+      if not patch.replaces.is_empty() and not @allows(patch.shrub, home) { return false }
+    }
+  }
+
+  true
+}
+
+fn Model.expect_shown(self, plan: Int, client: Person, installer: Person) {
+  for (which, revision) in [("approved", @approved), ("proposed", @proposed)] {
+    if revision is some(beds) {
+      expect client.planting(plan, which)
+        == beds
+          .map(home => home.patches.map(patch => "{patch.count()} {patch.shrub.title}").join(", "))
+          .join("; ")
+    } else {
+      expect client.plan(plan).json_at(which) == "null"
+    }
+  }
+
+  patches = (@approved else return).flat_map(home => home.patches)
+  lines = [Shrub.box, :holly, :lavender, :yew].filter_map(shrub => {
+    total = patches.filter(patch => patch.shrub == shrub).sum(patch => patch.count())
+    if total > 0 { some("{total} {shrub.title}") } else { none }
+  })
+
+  expect installer.plant_list(plan) == lines.join(", ")
+}
+
+// Returns whether the list has the shrub afterward.
+fn toggle(edit shrubs: List<Shrub>, shrub: Shrub) -> Bool {
+  if shrubs.has(shrub) { shrubs.retain(one => one != shrub) } else { shrubs.push(shrub) }
+  shrubs.has(shrub)
+}
+
+// In each round the designer substitutes, something changes, and the proposal may be decided.
+type Change = exclusion | availability | light | spacing
+type Ending = accept | leave_open | reject | withdraw
+data Round { dropped: Shrub, preferred: [Shrub; 3], change: Change, changed: Shrub, ending: Ending }
+
+test "the server agrees with a plain model" (starts_approved: Bool, rounds: [Round; 12]) {
+  set_time_limit(5m)
+  with_server(() => {
+    (the, ivan) = (practice(), add_person("ivan", :installer))
+    ids = [the.box, the.lavender, the.yew, the.holly]
+    var model = Model {}
+    drawn = [Shrub.box, :yew, :box, :holly]
+    sent = drawn.map(shrub => (ids[Int(shrub)], 3.0))
+    plan = the.draft([bed("Sunny", sent), bed("Shady", sent, :full_shade)])
+    _ = the.dana.assign(plan, ivan)
+    patches = drawn.map(shrub => ModelPatch { shrub, area: 3, spacing: model.spacings[Int(shrub)] })
+    model.proposed = [false, true].map(is_shady => ModelBed { is_shady, patches })
+    if starts_approved {
+      _ = the.cleo.decide("accept", the.proposal(plan))
+      model.approved = model.proposed.take()
+    }
+
+    for round in rounds {
+      preferred = round.preferred.filter(shrub => shrub != round.dropped)
+      reply = the.dana.substitute(ids[Int(round.dropped)], preferred.map(shrub => ids[Int(shrub)]))
+      expect reply.status() == if preferred.is_empty() { 400 } else { 200 }
+      model.substitute(round.dropped, preferred)
+
+      (changed, path) = (round.changed, "/plants/{ids[Int(round.changed)]}")
+      _ = match round.change {
+        :exclusion => {
+          _ = toggle(edit model.excluded, changed)
+          the.cleo.exclude(model.excluded.map(shrub => ids[Int(shrub)]))
+        }
+        :availability => {
+          is_available = not toggle(edit model.unavailable, changed)
+          the.dana.api.patch(path, json.object().put("is_available", is_available).finish())
+        }
+        :light => {
+          lights = if toggle(edit model.needs_sun, changed) {
+            Light.all[..1]
+          } else {
+            Light.all[..]
+          }
+
+          the.dana.api.patch(path, json.object().put("lights", lights).finish())
+        }
+        :spacing => {
+          model.spacings[Int(changed)] += 7
+          the.dana.api.patch(
+            path,
+            json.object().put("spacing_cm", model.spacings[Int(changed)]).finish(),
+          )
+        }
+      }
+
+      model.expect_shown(plan, the.cleo, ivan)
+      beds = copy model.proposed else continue
+      if round.ending is :leave_open { continue }
+      decider = if round.ending is :withdraw { the.dana } else { the.cleo }
+      decision = decider.decide(round.ending.name, the.proposal(plan))
+      if round.ending is :accept and not model.may_accept(beds) {
+        expect decision.text_at("code") == "unsuitable_substitute"
+      } else {
+        expect decision.status() == 204
+        model.proposed = none
+        if round.ending is :accept { model.approved = beds }
+      }
+
+      model.expect_shown(plan, the.cleo, ivan)
+    }
+  })
+}
+
 // ## Keeping plans apart
 
 // The access test knows whose a row is by its id, so no two tables here have the same ids.
