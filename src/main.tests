@@ -981,10 +981,12 @@ test "a plan's installer can't tell that a substitution is waiting" {
     _ = the.dana.assign(the.approved([bed("Front", [(the.box, 4.0)])]), ivan)
     report =
       worlds.secretly(the.cleo.api, [ivan.api], () => the.dana.substitute(the.box, [the.holly]))
+    hidden = report.int_at("plans.0.revision_id")
+    for verb in ["accept", "reject", "withdraw"] { _ = ivan.decide(verb, hidden) }
     worlds.also_get([
       "/plans?plant_id={the.box}",
       "/plans?plant_id={the.holly}",
-      "/revisions/{report.int_at("plans.0.revision_id")}/conflicts",
+      "/revisions/{hidden}/conflicts",
     ])
   })
 }
