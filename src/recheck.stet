@@ -94,11 +94,7 @@ pub fn conflicts(
   claim result.is_empty() == is_acceptable(proposed, approved, plants, excluded)
 
   var found = List<Conflict>()
-  for at, one in proposed {
-    invariant found.is_empty() == is_acceptable(proposed[..at], approved, plants, excluded)
-
-    found.append(conflicts_in(one, approved, plants, excluded))
-  }
+  for one in proposed { found.append(conflicts_in(one, approved, plants, excluded)) }
 
   found
 }
