@@ -6,6 +6,7 @@
 - **What if no substitute suits a bed?** That bed keeps the dropped plant, and the designer is told why. The plan's other beds still change.
 - **Do a bed's conditions and a client's exclusions bind what the designer draws herself?** Taken as no, since the spec says it only of substitutes.
 - **Is it one practice?** Taken as yes. Designers share the catalog, and may name any client or installer by their id, but don't share their plans. So any designer can read a client's exclusions, by drawing them a plan.
+- **May people tell how many plans there are?** Taken as yes. Plans and revisions are numbered in order, so gaps in my ids show how many others were made, but not whose they are or what's in them.
 
 ## Rules that must always hold
 1. A plan that I approved changes only when I accept the revision.
@@ -23,4 +24,7 @@
 - A new exclusion, or a change to the catalog, alters no existing patch. Each keeps the spacing that it was counted at.
 - A substitution neither needs the dropped plant to be marked unavailable, nor marks it.
 - A plant's name is unique, whatever its case, and never changes. Plants, plans and revisions are never deleted.
+- A plan's client and designer never change.
+- A plan counts toward a substitution's limit while its approved revision has the plant, even if its open proposal doesn't.
+- A substitution's report of over 1 MiB isn't kept, so a retry under the same `Idempotency-Key` gets 409 `already_done`.
 - The admin sees no plans, and can't decide for a client, but is trusted to hand out everyone's tokens.
