@@ -51,6 +51,14 @@ test "only the admin adds accounts and hands out tokens, and a new token ends th
   })
 }
 
+test "the admin's token is a setting, so a request to replace it is refused" {
+  with_server(() => {
+    refusal = admin().post("/accounts/1/token", "")
+    expect refusal.status() == 409 and refusal.text_at("code") == "token_is_setting"
+    expect admin().get("/plants").status() == 200
+  })
+}
+
 // ## The catalog
 
 fn plant_json(
