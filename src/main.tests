@@ -59,6 +59,28 @@ test "the admin's token is a setting, so a request to replace it is refused" {
   })
 }
 
+test "whoever's token is asked for, they're left with just one that works" {
+  with_server(() => {
+    people = [Person { id: 1, api: admin() }] + Role.all.map(role => add_person(role.name, role))
+    for person in people {
+      reply = admin().post("/accounts/{person.id}/token", "")
+      is_replaced = reply.status() == 201
+      expect person.api.get("/plants").status() == if is_replaced { 401 } else { 200 }
+      if is_replaced {
+        expect with_token("new", reply.text_at("token")).get("/plants").status() == 200
+      }
+    }
+  })
+}
+
+test "the database holds no token for the first admin, which would outlast their setting" {
+  with_server(() => {
+    dana = add_person("dana", :designer)
+    expect not is_saved("update account set token_hash = sha256('spare') where id = 1")
+    expect is_saved("update account set token_hash = sha256('spare') where id = {dana.id}")
+  })
+}
+
 // ## The catalog
 
 fn plant_json(
