@@ -117,5 +117,14 @@ pub Migrations is db.Schema {
       "plan",
       "new.client_id = old.client_id and new.designer_id = old.designer_id",
     ),
+    // Their token is ADMIN_TOKEN, and a stored one would still work after that was changed.
+    db.step(
+      "first_admin_has_no_stored_token",
+      """
+        update account set token_hash = null where id = 1;
+        alter table account add constraint first_admin_has_no_stored_token
+          check (id <> 1 or token_hash is null)
+        """,
+    ),
   ]
 }

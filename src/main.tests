@@ -81,6 +81,13 @@ test "the database holds no token for the first admin, which would outlast their
   })
 }
 
+test "a token that an earlier build stored for the first admin is removed" {
+  spare: Sql = "update account set token_hash = sha256('spare')"
+  test_db.run(main, database.Migrations.steps[..3], inserts: [spare], () => {
+    expect test_db.rows("select id from account where token_hash is not null").is_empty()
+  })
+}
+
 // ## The catalog
 
 fn plant_json(
