@@ -472,6 +472,20 @@ test "a second substitution builds on the open proposal, which then can't be acc
   })
 }
 
+test "a plan doesn't grow as one substitute follows another" {
+  with_server(() => {
+    the = practice()
+    plan = the.approved([bed("Front", [(the.box, 4.0)])])
+    chain = [the.box, the.lavender, the.yew, the.holly]
+    for at in 1..chain.size {
+      _ = the.dana.substitute(chain[at - 1], [chain[at]])
+      expect the.cleo.decide("accept", the.proposal(plan)).status() == 204
+    }
+
+    expect the.cleo.plan(plan).json_at("approved.beds.0.patches.0.replaces") == `["Yew"]`
+  })
+}
+
 test "a substitution reaches only the designer's own plans, or those that she names" {
   with_server(() => {
     (the, drew) = (practice(), add_person("drew", :designer))
