@@ -61,6 +61,9 @@ pub fn Bed.has(self, id: PlantId) -> Bool { @patches.any(patch => patch.plant_id
 
 spec fn planted_area(bed: Bed) -> Int { bed.patches.sum(patch => patch.area_m2.units) }
 
+// How much there is to store for these patches. One that replaces several plants counts as several.
+spec fn bulk(patches: [Patch]) -> Int { patches.sum(patch => max(patch.replaces.size, 1)) }
+
 // Whether two versions of a plan have the same beds, each with its conditions and planted area.
 pub spec fn same_ground(before: [Bed], after: [Bed]) -> Bool {
   after.size == before.size and every at, one in before {
@@ -105,6 +108,9 @@ pub fn Bed.substituted(self, dropped: Plant, candidates: [Plant], exclusions: Ex
   claim result.name == @name and result.light == @light and result.soil == @soil
   claim planted_area(result) == planted_area(self)
   claim is_substituted(self, result, dropped, candidates, exclusions)
+
+  // However often it's revised, a bed stays within the limits that its drawing was held to.
+  claim bulk(result.patches) <= bulk(@patches)
 
   // Nothing is put in that would die there, or that the client has ruled out.
   claim every patch in result.patches {
