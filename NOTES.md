@@ -22,6 +22,7 @@
 - A plan that was never approved is just a proposal. If that's rejected or withdrawn, the plan has no beds until it's redrawn.
 - A proposal can't be accepted while a new substitute in it is unavailable, unsuited to its bed or excluded. The designer withdraws it, or substitutes again.
 - A new exclusion, or a change to the catalog, alters no existing patch. Each keeps the spacing that it was counted at.
+- A patch's `replaces` names the plants whose place it took, and not what those had replaced.
 - A substitution neither needs the dropped plant to be marked unavailable, nor marks it.
 - A plant's name is unique, whatever its case, and never changes. Plants, plans and revisions are never deleted.
 - A plan's client and designer never change.

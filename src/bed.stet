@@ -21,7 +21,7 @@ pub type Patch {
   pub readonly spacing_cm: Spacing,
   pub readonly count: Count,
 
-  // The plants that this one is a substitute for. It's empty if the patch is as it was drawn.
+  // The plants whose place this one took. It's empty if the patch is as it was drawn.
   pub readonly replaces: List<Name>,
 }
   // The plants cover the patch, and one fewer wouldn't. A unit of area is 100 square centimeters.
@@ -128,13 +128,21 @@ fn Bed.swapped(self, dropped: Plant, chosen: Plant) -> Bed {
   require @has(dropped.id)
   claim is_swap(self, result, dropped, chosen)
   claim planted_area(result) == planted_area(self)
+  claim bulk(result.patches) <= bulk(@patches)
 
   others = @patches.filter(patch => patch.plant_id != dropped.id and patch.plant_id != chosen.id)
   matching = @patches.filter(patch => patch.plant_id == dropped.id or patch.plant_id == chosen.id)
   prove others.sum(patch => patch.area_m2.units) + matching.sum(patch => patch.area_m2.units)
     == planted_area(self)
 
-  var replaces = Set.of(matching.flat_map(patch => patch.replaces)).keys()
+  // What the dropped plant had replaced isn't carried on, or the list would grow without end.
+  joined = matching.filter(patch => patch.plant_id != dropped.id)
+  var replaces = joined.flat_map(patch => patch.replaces)
+  prove replaces.size == joined.sum(patch => patch.replaces.size)
+  prove replaces.size <= bulk(joined)
+  prove matching.any(patch => patch.plant_id == dropped.id)
+  prove bulk(joined) < bulk(matching)
+  prove bulk(others) + bulk(matching) == bulk(@patches)
   replaces.push_unique(dropped.name)
 
   // The areas are added before the plants are counted, so the count is rounded only once.

@@ -40,6 +40,15 @@ test "matching patches are combined and rounded once, and the others are left ap
     == "1 Shrub 3 in 0.50, 1 Shrub 3 in 0.50, 4 Shrub 2 in 3.30"
 }
 
+test "a patch names each plant whose place it took, and not what those had replaced" {
+  (first, second, between, last) = (shrub(1, 50), shrub(2, 50), shrub(3, 50), shrub(4, 50))
+  after = border([(first, 1), (second, 1)])
+    .substituted(first, [last], nothing)
+    .substituted(second, [between], nothing)
+    .substituted(between, [last], nothing)
+  expect after.patches.map(patch => copy patch.replaces) == [["Shrub 1", "Shrub 3"]]
+}
+
 test "the patches of the largest bed can be combined" {
   (dropped, chosen) = (shrub(1, 50), shrub(2, 1))
   before = border([(dropped, 500_000), (chosen, 500_000)])

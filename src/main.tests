@@ -839,7 +839,7 @@ fn Model.substitute(edit self, dropped: Shrub, preferred: [Shrub]) {
     for patch in home.patches {
       if patch.shrub == dropped or patch.shrub == shrub {
         merged.area += patch.area
-        for earlier in patch.replaces { merged.replaces.push_unique(earlier) }
+        if patch.shrub == shrub { merged.replaces.extend(patch.replaces) }
       } else {
         kept.push(patch)
       }
