@@ -5,7 +5,7 @@ import sql
 import tasks
 import server/access_test { Customer }
 import server/db { Schema }
-import server/scenarios { Reply, TestClient, anonymous, as_user }
+import server/scenarios { Call, Reply, TestClient, anonymous, as_user, set_peer, wait }
 import server/test_db
 import server/two_worlds
 import ./choice
@@ -793,6 +793,47 @@ test "an installer sees a plan only while it's assigned to them" {
     expect ivan.api.get(path).status() == 200
     expect the.dana.api.delete("/plans/{plan}/installer").status() == 204
     expect ivan.api.get(path).status() == 404
+  })
+}
+
+// ## Sharing the server
+
+// Another program keeps every write waiting for this long, as a large substitution may.
+fn hold_up_writes(time: Duration) {
+  set_peer("sql", :slow(20ms))  // so that its statements take some time
+  with db.Pool = db.new_pool(), Db = test_db.of_scene() {
+    db.transaction(tx => {
+      tx.execute("lock table account, plant, plan, revision, exclusions in exclusive mode")
+      until = Clock.monotonic() + time
+      while Clock.monotonic() < until { _ = tx.one<Int>("select 1") }
+    })
+  }
+}
+
+// Sends a write more times at once than the server has connections, and returns the statuses.
+// While they all wait, `reader` has to be shown the plan at once.
+fn flood(write: Call, reader: Person, plan: Int) -> List<Int> {
+  (_, statuses, _) = tasks.all(
+    () => hold_up_writes(3s),
+    () => {
+      wait(400ms)
+      tasks.map_index(20, _ => write.send().status())
+    },
+    () => {
+      wait(1s)
+      expect reader.api.with_timeout(1s).get("/plans/{plan}").end is :status(200)
+    },
+  )
+  statuses
+}
+
+test "a designer who sends many substitutions at once doesn't hold up anyone else" {
+  with_server(() => {
+    the = practice()
+    plan = the.approved([bed("Front", [(the.box, 4.0)])])
+    body = json.object().put("plant_id", the.box).put("substitute_ids", [the.yew]).finish()
+    write = the.dana.api.new_request("POST", "/substitutions", body)
+    expect flood(write, the.cleo, plan) == List.filled(20, 200)
   })
 }
 
