@@ -1,11 +1,14 @@
 // These tests run the real server beside an empty database, on a simulated network and clock.
+import arrays
 import json
 import keys { FakeKeys }
 import sql
 import tasks
 import server/access_test { Customer }
 import server/db { Schema }
-import server/scenarios { Call, Reply, TestClient, anonymous, as_user, set_peer, wait }
+import server/scenarios {
+  Call, Reply, TestClient, anonymous, as_user, served_routes, set_peer, wait,
+}
 import server/test_db
 import server/two_worlds
 import ./choice
@@ -834,6 +837,50 @@ test "a designer who sends many substitutions at once doesn't hold up anyone els
     body = json.object().put("plant_id", the.box).put("substitute_ids", [the.yew]).finish()
     write = the.dana.api.new_request("POST", "/substitutions", body)
     expect flood(write, the.cleo, plan) == List.filled(20, 200)
+  })
+}
+
+// Returns a request that works for each route that writes, on plans of its own that have no Box.
+// `name` has to be new each time.
+fn Practice.every_write(self, installer: Person, name: Str) -> List<Call> {
+  beds = [bed("Front", [(@lavender, 4.0)])]
+  plan = @draft(beds)
+  [accepted, rejected, withdrawn] = arrays.map([0; 3], _ => @proposal(@draft(beds)))
+  new_plan = json.object().put("name", name).put("client_id", @cleo.id).put("beds", beds).finish()
+  assignment = json.object().put("installer_id", installer.id).finish()
+  substitution =
+    json.object().put("plant_id", @lavender).put("substitute_ids", [@holly]).put("plan_ids", [plan])
+  [
+    admin().new_request("POST", "/accounts", `{"name":"carl","role":"client"}`),
+    admin().new_request("POST", "/accounts/{installer.id}/token", ""),
+    @dana.api.new_request("POST", "/plants", plant_json(name, 50)),
+    @dana.api.new_request("PATCH", "/plants/{@holly}", `{"spacing_cm":90}`),
+    @dana.api.new_request("POST", "/plans", new_plan),
+    @dana.api.new_request("PUT", "/plans/{plan}/beds", json.object().put("beds", beds).finish()),
+    @dana.api.new_request("POST", "/substitutions", substitution.finish()),
+    @dana.api.new_request("PUT", "/plans/{plan}/installer", assignment),
+    @dana.api.new_request("DELETE", "/plans/{plan}/installer", ""),
+    @dana.api.new_request("POST", "/revisions/{withdrawn}/withdraw", ""),
+    @cleo.api.new_request("POST", "/revisions/{accepted}/accept", ""),
+    @cleo.api.new_request("POST", "/revisions/{rejected}/reject", ""),
+    @cleo.api.new_request("PUT", "/exclusions", `{"plant_ids":[],"traits":["invasive"]}`),
+  ]
+}
+
+test "whichever write someone sends many of at once, it's done, and nobody else is held up" {
+  set_time_limit(5m)
+  with_server(() => {
+    (the, carl) = (practice(), add_person("carl", :client))
+    plan = the.dana.send_plan(carl, [bed("Front", [(the.box, 4.0)])]).int_at("id")
+    writes = the.every_write(add_person("ivan", :installer), "Rose")
+    expect writes.size == served_routes().count(((method, _)) => method != "GET")
+    for write in writes {
+      statuses = flood(write, carl, plan).sorted()
+
+      // Some can only be done once, and the rest of those conflict.
+      expect statuses[0] is 200 | 201 | 204
+      expect statuses[1..] == List.filled(19, statuses[0]) or statuses[1..] == List.filled(19, 409)
+    }
   })
 }
 
