@@ -840,6 +840,22 @@ test "a designer who sends many substitutions at once doesn't hold up anyone els
   })
 }
 
+test "a caller's third write waits for one of the first two, and gives up after 15 s" {
+  set_time_limit(5m)
+  with_server(() => {
+    the = practice()
+    (statuses, _) = tasks.all(
+      () => {
+        wait(400ms)
+        tasks.map_index(3, i => the.dana.api.post("/plants", plant_json("Rose {i}", 50)).status())
+      },
+      () => hold_up_writes(16s),
+    )
+    expect statuses.sorted() == [201, 201, 429]
+    expect the.dana.api.get("/plants").int_at("items.size") == 6
+  })
+}
+
 // Returns a request that works for each route that writes, on plans of its own that have no Box.
 // `name` has to be new each time.
 fn Practice.every_write(self, installer: Person, name: Str) -> List<Call> {
