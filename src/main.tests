@@ -900,6 +900,30 @@ test "whichever write someone sends many of at once, it's done, and nobody else 
   })
 }
 
+// Has Dana replace Box in so many plans, on so slow a database, that it takes several seconds.
+// `meanwhile` is called again and again until then.
+fn Practice.substitute_slowly(self, meanwhile: concurrent fn()) {
+  for _ in 0..20 { _ = @draft([bed("Front", [(@box, 4.0)])]) }
+  set_peer("sql", :slow(50ms))
+  (report, _) = tasks.race(
+    () => @dana.substitute(@box, [@yew]),
+    () => while not tasks.is_canceled() { tasks.uncanceled(1m, () => meanwhile()) },
+  )
+  expect report.status() == 200
+  expect report.int_at("plans.size") == 20
+}
+
+test "a long substitution finishes while another designer goes on working" {
+  set_time_limit(5m)
+  with_server(() => {
+    (the, drew, carl) = (practice(), add_person("drew", :designer), add_person("carl", :client))
+    the.substitute_slowly(() => {
+      drawn = drew.send_plan(carl, [bed("Side", [(the.holly, 1.0)])])
+      expect carl.decide("accept", drawn.int_at("revision_id")).status() == 204
+    })
+  })
+}
+
 // ## A model
 // It's written from the spec and NOTES.md, and uses none of the server's rules.
 
