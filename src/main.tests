@@ -857,19 +857,18 @@ test "a caller's third write waits for one of the first two, and gives up after 
 }
 
 // Returns a request that works for each route that writes, on plans of its own that have no Box.
-// `name` has to be new each time.
-fn Practice.every_write(self, installer: Person, name: Str) -> List<Call> {
+fn Practice.every_write(self, installer: Person) -> List<Call> {
   beds = [bed("Front", [(@lavender, 4.0)])]
   plan = @draft(beds)
   [accepted, rejected, withdrawn] = arrays.map([0; 3], _ => @proposal(@draft(beds)))
-  new_plan = json.object().put("name", name).put("client_id", @cleo.id).put("beds", beds).finish()
+  new_plan = json.object().put("name", "Park").put("client_id", @cleo.id).put("beds", beds).finish()
   assignment = json.object().put("installer_id", installer.id).finish()
   substitution =
     json.object().put("plant_id", @lavender).put("substitute_ids", [@holly]).put("plan_ids", [plan])
   [
     admin().new_request("POST", "/accounts", `{"name":"carl","role":"client"}`),
     admin().new_request("POST", "/accounts/{installer.id}/token", ""),
-    @dana.api.new_request("POST", "/plants", plant_json(name, 50)),
+    @dana.api.new_request("POST", "/plants", plant_json("Rose", 50)),
     @dana.api.new_request("PATCH", "/plants/{@holly}", `{"spacing_cm":90}`),
     @dana.api.new_request("POST", "/plans", new_plan),
     @dana.api.new_request("PUT", "/plans/{plan}/beds", json.object().put("beds", beds).finish()),
@@ -888,7 +887,7 @@ test "whichever write someone sends many of at once, it's done, and nobody else 
   with_server(() => {
     (the, carl) = (practice(), add_person("carl", :client))
     plan = the.dana.send_plan(carl, [bed("Front", [(the.box, 4.0)])]).int_at("id")
-    writes = the.every_write(add_person("ivan", :installer), "Rose")
+    writes = the.every_write(add_person("ivan", :installer))
     expect writes.size == served_routes().count(((method, _)) => method != "GET")
     for write in writes {
       statuses = flood(write, carl, plan).sorted()
@@ -900,27 +899,52 @@ test "whichever write someone sends many of at once, it's done, and nobody else 
   })
 }
 
-// Has Dana replace Box in so many plans, on so slow a database, that it takes several seconds.
-// `meanwhile` is called again and again until then.
-fn Practice.substitute_slowly(self, meanwhile: concurrent fn()) {
+// Gives Dana so many plans with Box, on so slow a database, that replacing it takes several
+// seconds.
+fn Practice.make_substitution_long(self) {
   for _ in 0..20 { _ = @draft([bed("Front", [(@box, 4.0)])]) }
   set_peer("sql", :slow(50ms))
-  (report, _) = tasks.race(
-    () => @dana.substitute(@box, [@yew]),
-    () => while not tasks.is_canceled() { tasks.uncanceled(1m, () => meanwhile()) },
-  )
-  expect report.status() == 200
-  expect report.int_at("plans.size") == 20
 }
 
 test "a long substitution finishes while another designer goes on working" {
   set_time_limit(5m)
   with_server(() => {
     (the, drew, carl) = (practice(), add_person("drew", :designer), add_person("carl", :client))
-    the.substitute_slowly(() => {
-      drawn = drew.send_plan(carl, [bed("Side", [(the.holly, 1.0)])])
-      expect carl.decide("accept", drawn.int_at("revision_id")).status() == 204
-    })
+    the.make_substitution_long()
+    (report, _) = tasks.race(
+      () => the.dana.substitute(the.box, [the.yew]),
+      () => while not tasks.is_canceled() {
+        tasks.uncanceled(1m, () => {
+          drawn = drew.send_plan(carl, [bed("Side", [(the.holly, 1.0)])])
+          expect carl.decide("accept", drawn.int_at("revision_id")).status() == 204
+        })
+      },
+    )
+    expect report.status() == 200
+    expect report.int_at("plans.size") == 20
+  })
+}
+
+test "no write, in its own garden or another, makes a long substitution fail or start again" {
+  set_time_limit(5m)
+  with_server(() => {
+    (the, drew, carl) = (practice(), add_person("drew", :designer), add_person("carl", :client))
+    writers = each(copy the, Practice { ..copy the, dana: drew, cleo: carl })
+    writes = writers.every_write(add_person("ivan", :installer))
+    the.make_substitution_long()
+    (report, statuses) = tasks.all(
+      () => the.dana.substitute(the.box, [the.yew]),
+      () => {
+        wait(1s)
+        tasks.map(writes, write => write.send().status())
+      },
+    )
+    expect report.int_at("plans.size") == 20
+    for status in statuses { expect status is 200 | 201 | 204 }
+
+    // A try that's thrown away uses up the ids of its revisions.
+    expect test_db.rows("select max(id) from revision")
+      == test_db.rows("select count(*) from revision")
   })
 }
 
