@@ -948,6 +948,63 @@ test "no write, in its own garden or another, makes a long substitution fail or 
   })
 }
 
+// What can be done to a plan whose open proposal has Yew in place of Box.
+type Act = accept | reject | withdraw | redraw | replace_yew | replace_lavender
+
+// Returns the ids of such a plan and its proposal.
+fn Practice.waiting(self, is_approved: Bool) -> (Int, Int) {
+  beds = [bed("Front", [(@box, 4.0), (@lavender, 2.0)])]
+  plan = if is_approved { @approved(beds) } else { @draft(beds) }
+  (plan, @dana.substitute(@box, [@yew], only: [plan]).int_at("plans.0.revision_id"))
+}
+
+fn Practice.act(self, act: Act, plan: Int, proposal: Int) -> Int {
+  drawing = json.object().put("beds", [bed("Front", [(@yew, 6.0)])]).finish()
+  reply = match act {
+    :accept | :reject => @cleo.decide(act.name, proposal)
+    :withdraw => @dana.decide(act.name, proposal)
+    :redraw => @dana.api.put("/plans/{plan}/beds", drawing)
+    :replace_yew => @dana.substitute(@yew, [@holly], only: [plan])
+    :replace_lavender => @dana.substitute(@lavender, [@holly], only: [plan])
+  }
+
+  reply.status()
+}
+
+// Returns the status and the beds of each of a plan's revisions.
+fn history(plan: Int) -> List<List<Text?>> {
+  test_db.rows("select plan_id, status, layout from revision order by id")
+    .filter(row => row[0] == "{plan}")
+    .map(row => copy row[1..])
+}
+
+test "any two changes to a plan at once end as if one had come first" {
+  set_time_limit(5m)
+  with_server(() => {
+    (the, is_approved, first) = (practice(), each(false, true), each(Act.all))
+    for second in Act.all[Int(first)..] {
+      acts = [first, second]
+      one_by_one = [[0, 1], [1, 0]].map(order => {
+        (plan, proposal) = the.waiting(is_approved)
+        var statuses = List.filled(2, 0)
+        for at in order { statuses[at] = the.act(acts[at], plan, proposal) }
+        (statuses, history(plan))
+      })
+
+      // Each has read all that it can before either may write.
+      (plan, proposal) = the.waiting(is_approved)
+      (statuses, _) = tasks.all(
+        () => {
+          wait(400ms)
+          tasks.map_index(2, at => the.act(acts[at], plan, proposal))
+        },
+        () => hold_up_writes(1s),
+      )
+      expect one_by_one.has((statuses, history(plan)))
+    }
+  })
+}
+
 // ## A model
 // It's written from the spec and NOTES.md, and uses none of the server's rules.
 
