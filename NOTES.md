@@ -17,6 +17,7 @@
 6. The list that I install from is the one that the client approved.
 7. Nobody sees my plan but its designer, its client and its installer.
 8. Nobody can take all of the database's connections by sending many writes at once.
+9. Changes to my plans that overlap end as if one had come first, and other people's changes don't make my substitution fail.
 
 ## Other rules
 - A plan has one open proposal. A substitution builds on it and takes its place, so the client accepts or rejects all of the waiting changes together.
@@ -29,5 +30,6 @@
 - A plan's client and designer never change.
 - A plan counts toward a substitution's limit while its approved revision has the plant, even if its open proposal doesn't.
 - A substitution's report of over 1 MiB isn't kept, so a retry under the same `Idempotency-Key` gets 409 `already_done`.
+- Changes to one designer's revisions take turns, so her clients' decisions wait while she substitutes. A substitution reads the catalog as it starts, and a client's exclusions as it comes to each of their plans.
 - Each copy of the server works on two of a caller's writes at a time. The rest wait their turn, and get 429 `busy` after 15 s, with nothing saved.
 - The admin sees no plans, and can't decide for a client, but is trusted to hand out everyone's tokens.

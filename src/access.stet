@@ -6,6 +6,7 @@ import json { Json }
 import keys
 import sql { Row }
 import server/auth
+import server/db { Tx }
 import server/http { MaybeStaff, SignedIn, Staff }
 import server/tables
 import server/verbs { NoDatabase }
@@ -79,6 +80,50 @@ pub Client is verbs.Caller<Text> {
 
 pub fn Client.user(self) -> User { User { id: @id, role: :client } }
 
+// ## Taking turns
+// A statement sees whatever has been saved before it. So that what a handler has read is still true
+// when it commits, changes to one designer's revisions take turns, across all copies of the server.
+// Only the two callers here can write a revision, and each has its turn before its handler starts.
+
+// Waits for any other transaction that has this person's turn, and keeps it until the commit. To
+// take two, take the designer's first. It doesn't lock their row, because `admit` also runs ahead
+// of a large body, in a transaction that may only read.
+fn take_turn(edit tx: Tx, account_id: Int) {
+  _ = tx.one<Int>("select 1 from pg_advisory_xact_lock({account_id})")
+}
+
+// A designer whose turn it is.
+pub check Reviser { pub designer: Designer }
+
+pub Reviser is verbs.Caller<Text> {
+  checks = ["designer"]
+  fn admit(take by: SignedIn<Text>, _given: (), edit tx: Tx) -> Reviser {
+    designer = Designer { id: id_in_role(by, :designer) }
+    take_turn(edit tx, designer.id)
+    Reviser { designer }
+  }
+}
+
+// The client of the revision in the path. They have its designer's turn, and their own, which keeps
+// their exclusions as they are.
+pub check Decider { pub client: Client, designer_id: Int }
+
+data RevisionPath { id: Int }
+
+pub Decider is verbs.Caller<Text> {
+  checks = ["client"]
+  fn admit(take by: SignedIn<Text>, given: RevisionPath, edit tx: Tx) -> Decider {
+    client = Client { id: id_in_role(by, :client) }
+    designer_id = error.found(tx.one<Int>("""
+      select designer_id from {plans_seen_by(client.user())}
+      where id = (select revision.plan_id from {Revisions.rows()} where revision.id = {given.id})
+      """))
+    take_turn(edit tx, designer_id)
+    take_turn(edit tx, client.id)
+    Decider { client, designer_id }
+  }
+}
+
 // ## Accounts
 
 pub type Accounts {}
@@ -149,17 +194,18 @@ pub fn revisions_seen_by(user: User) -> sql.Rows<Revisions> {
 }
 
 // A designer can make a proposal or take it back. She can't approve one, or touch what's approved.
-pub fn proposals_by(designer: Designer) -> sql.Writable<Revisions, sql.Everyone> {
+pub fn proposals_by(reviser: Reviser) -> sql.Writable<Revisions, sql.Everyone> {
   Revisions.rows()
-    .restrict_to("plan_id in (select plan.id from {plans_by(designer)})")
+    .restrict_to("plan_id in (select plan.id from {plans_by(reviser.designer)})")
     .restrict_to(
       "status = 'proposed'",
       after_write: "status in ('proposed', 'superseded', 'withdrawn')",
     )
 }
 
-pub fn revisions_to_decide(client: Client) -> sql.Writable<Revisions, sql.Everyone> {
-  Revisions.rows().restrict_to("plan_id in (select plan.id from {plans_seen_by(client.user())})")
+pub fn revisions_to_decide(decider: Decider) -> sql.Writable<Revisions, sql.Everyone> {
+  plans = plans_seen_by(decider.client.user()).where("designer_id = {decider.designer_id}")
+  Revisions.rows().restrict_to("plan_id in (select plan.id from {plans})")
 }
 
 // ## Exclusions
@@ -181,6 +227,7 @@ pub fn exclusions_seen_by(user: User) -> sql.Rows<ExclusionLists> {
     .read_only()
 }
 
-pub fn own_exclusions(client: Client) -> sql.Writable<ExclusionLists, sql.Everyone> {
+pub fn own_exclusions(edit tx: Tx, client: Client) -> sql.Writable<ExclusionLists, sql.Everyone> {
+  take_turn(edit tx, client.id)
   ExclusionLists.rows().restrict_to("client_id = {client.id}")
 }

@@ -57,7 +57,7 @@ data Editable is Row { id: Int, facts: Facts }
 
 fn change_plant(designer: Designer, edit tx: Tx, id: Int, changes: http.Patch<Facts>) {
   plants = access.plants_to_change(designer)
-  current = error.found(tx.find<Editable>(plants, id))
+  current = error.found(tx.find_for_update<Editable>(plants, id))
   tx.save(plants, current, Editable { id, facts: changes.applied_to(current.facts) })
 }
 

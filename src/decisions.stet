@@ -5,7 +5,7 @@ import json { Json }
 import server/db { Tx }
 import server/http
 import server/verbs { Verbs }
-import ./access { Client, Designer, User }
+import ./access { Decider, Reviser, User }
 import ./conflicts
 import ./recheck { Conflict }
 import ./revisions { Revision }
@@ -33,36 +33,37 @@ fn list_conflicts(user: User, edit tx: Tx, id: Int) -> Conflicts {
   Conflicts { items: conflicts.find(edit tx, user, proposal) }
 }
 
-fn accept(client: Client, edit tx: Tx, id: Int) {
-  proposal = open_proposal(edit tx, client.user(), id)
-  if not conflicts.find(edit tx, client.user(), proposal).is_empty() {
+fn accept(decider: Decider, edit tx: Tx, id: Int) {
+  user = decider.client.user()
+  proposal = open_proposal(edit tx, user, id)
+  if not conflicts.find(edit tx, user, proposal).is_empty() {
     fail error.conflict(
       "A substitute no longer suits. See /revisions/{id}/conflicts.",
       code: "unsuitable_substitute",
     )
   }
 
-  approve(edit tx, client, proposal)
+  approve(edit tx, decider, proposal)
 }
 
-fn approve(edit tx: Tx, client: Client, proposal: Revision) {
-  own = access.revisions_to_decide(client)
+fn approve(edit tx: Tx, decider: Decider, proposal: Revision) {
+  own = access.revisions_to_decide(decider)
   tx.execute("""
     update {own} set status = 'retired' where plan_id = {proposal.plan_id} and status = 'approved'
     """)
   tx.must_change("""
-    update {own} set status = 'approved', accepted_by = {client.id}, accepted_at = now()
+    update {own} set status = 'approved', accepted_by = {decider.client.id}, accepted_at = now()
     where id = {proposal.id}
     """)
 }
 
-fn reject(client: Client, edit tx: Tx, id: Int) {
-  _ = open_proposal(edit tx, client.user(), id)
-  own = access.revisions_to_decide(client)
+fn reject(decider: Decider, edit tx: Tx, id: Int) {
+  _ = open_proposal(edit tx, decider.client.user(), id)
+  own = access.revisions_to_decide(decider)
   tx.must_change("update {own} set status = 'rejected' where id = {id}")
 }
 
-fn withdraw(designer: Designer, edit tx: Tx, id: Int) {
-  _ = open_proposal(edit tx, designer.user(), id)
-  tx.must_change("update {access.proposals_by(designer)} set status = 'withdrawn' where id = {id}")
+fn withdraw(reviser: Reviser, edit tx: Tx, id: Int) {
+  _ = open_proposal(edit tx, reviser.designer.user(), id)
+  tx.must_change("update {access.proposals_by(reviser)} set status = 'withdrawn' where id = {id}")
 }

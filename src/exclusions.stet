@@ -42,8 +42,9 @@ data NewExclusions is Json { plant_ids: Set<PlantId>, traits: Set<Trait> }
 
 fn replace_own(client: Client, edit tx: Tx, new: NewExclusions) {
   _ = catalog.look_up(edit tx, new.plant_ids.keys())
+  own = access.own_exclusions(edit tx, client)
   tx.execute("""
-    insert into {access.own_exclusions(client)} (client_id, plant_ids, traits)
+    insert into {own} (client_id, plant_ids, traits)
     values ({client.id}, {new.plant_ids}::bigint[], {new.traits}::text[])
     on conflict (client_id) do update set plant_ids = excluded.plant_ids, traits = excluded.traits
     """)

@@ -801,12 +801,16 @@ test "an installer sees a plan only while it's assigned to them" {
 
 // ## Sharing the server
 
-// Another program keeps every write waiting for this long, as a large substitution may.
-fn hold_up_writes(time: Duration) {
+// Another program keeps writes waiting for this long, as a large substitution may.
+fn hold_up_writes(time: Duration, only_revisions: Bool = false) {
   set_peer("sql", :slow(20ms))  // so that its statements take some time
   with db.Pool = db.new_pool(), Db = test_db.of_scene() {
     db.transaction(tx => {
-      tx.execute("lock table account, plant, plan, revision, exclusions in exclusive mode")
+      tx.execute("lock table revision in exclusive mode")
+      if not only_revisions {
+        tx.execute("lock table account, plant, plan, exclusions in exclusive mode")
+      }
+
       until = Clock.monotonic() + time
       while Clock.monotonic() < until { _ = tx.one<Int>("select 1") }
     })
@@ -1002,6 +1006,47 @@ test "any two changes to a plan at once end as if one had come first" {
       )
       expect one_by_one.has((statuses, history(plan)))
     }
+  })
+}
+
+test "once an exclusion is saved, an acceptance that was under way can't approve its plant" {
+  with_server(() => {
+    the = practice()
+    (plan, proposal) = the.waiting(true)
+    (approved_then, _, _) = tasks.all(
+      () => {
+        wait(1500ms)  // By now the acceptance has made its checks, and waits to write.
+        expect the.cleo.exclude([the.yew]).status() == 204
+        the.cleo.planting(plan, "approved")
+      },
+      () => {
+        wait(400ms)
+        the.cleo.decide("accept", proposal)
+      },
+      () => hold_up_writes(3s, only_revisions: true),
+    )
+    expect the.cleo.planting(plan, "approved") == approved_then
+  })
+}
+
+test "two designers who correct a plant at once are both answered, and neither's change is lost" {
+  with_server(() => {
+    (the, drew) = (practice(), add_person("drew", :designer))
+    changes = [
+      (the.dana, `{"spacing_cm":60,"traits":["toxic"]}`),
+      (drew, `{"spacing_cm":70,"is_available":false}`),
+    ]
+    (statuses, _) = tasks.all(
+      () => {
+        wait(400ms)
+        tasks.map(changes, ((person, body)) => person.api.patch("/plants/{the.box}", body).status())
+      },
+      () => hold_up_writes(1s),
+    )
+    expect statuses == [204, 204]
+    listed = drew.api.get("/plants")
+    expect listed.json_at("items.0.traits") == `["toxic"]`
+    expect listed.json_at("items.0.is_available") == "false"
   })
 }
 

@@ -8,7 +8,7 @@ import server/http { Created }
 import server/owned
 import server/row
 import server/verbs { Verbs }
-import ./access { Designer, Plans, User }
+import ./access { Designer, Plans, Reviser, User }
 import ./accounts
 import ./bed { Area, Bed, Patch }
 import ./catalog
@@ -66,11 +66,11 @@ fn beds_of(edit tx: Tx, drawing: Drawing) -> List<Bed> {
 data NewPlan is Json { name: Name, client_id: Int, beds: Drawing }
 data Drawn is Json { id: Int, revision_id: Int }
 
-fn add_plan(designer: Designer, edit tx: Tx, new: NewPlan) -> Created<Drawn> {
-  accounts.check_role(edit tx, designer, new.client_id, :client)
+fn add_plan(reviser: Reviser, edit tx: Tx, new: NewPlan) -> Created<Drawn> {
+  accounts.check_role(edit tx, reviser.designer, new.client_id, :client)
   beds = beds_of(edit tx, new.beds)
-  id = insert_plan(edit tx, designer, new)
-  Created(Drawn { id, revision_id: revisions.propose(edit tx, designer, id, beds) })
+  id = insert_plan(edit tx, reviser.designer, new)
+  Created(Drawn { id, revision_id: revisions.propose(edit tx, reviser, id, beds) })
 }
 
 fn insert_plan(edit tx: Tx, designer: Designer, new: NewPlan) -> Int {
@@ -84,15 +84,15 @@ fn insert_plan(edit tx: Tx, designer: Designer, new: NewPlan) -> Int {
 data NewDrawing is Json { beds: Drawing }
 
 // Once a plan is approved only substitutions revise it, so its beds keep their areas.
-fn redraw(designer: Designer, edit tx: Tx, id: Int, new: NewDrawing) -> Drawn {
-  _ = error.found(tx.find<Plan>(access.plans_by(designer), id))
-  own = access.revisions_seen_by(designer.user())
+fn redraw(reviser: Reviser, edit tx: Tx, id: Int, new: NewDrawing) -> Drawn {
+  _ = error.found(tx.find<Plan>(access.plans_by(reviser.designer), id))
+  own = access.revisions_seen_by(reviser.designer.user())
   if revisions.current(edit tx, own, id, :approved) is not none {
     fail error.conflict("An approved plan can't be redrawn.", code: "already_approved")
   }
 
   beds = beds_of(edit tx, new.beds)
-  Drawn { id, revision_id: revisions.propose(edit tx, designer, id, beds) }
+  Drawn { id, revision_id: revisions.propose(edit tx, reviser, id, beds) }
 }
 
 // ## Looking

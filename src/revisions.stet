@@ -4,7 +4,7 @@ import json { Json }
 import sql { Row }
 import server/db { Tx }
 import server/row
-import ./access { Designer, Revisions }
+import ./access { Reviser, Revisions }
 import ./bed { Bed }
 
 // A plan has at most one revision that's proposed, and one that's approved.
@@ -64,8 +64,8 @@ pub fn current(edit tx: Tx, rows: sql.Rows<Revisions>, plan_id: Int, status: Sta
 }
 
 // Makes `beds` the plan's proposal, in place of any that it has, and returns the new revision's id.
-pub fn propose(edit tx: Tx, designer: Designer, plan_id: Int, take beds: List<Bed>) -> Int {
-  proposals = access.proposals_by(designer)
+pub fn propose(edit tx: Tx, reviser: Reviser, plan_id: Int, take beds: List<Bed>) -> Int {
+  proposals = access.proposals_by(reviser)
   plant_ids = Set.of(beds.flat_map(one => one.patches.map(patch => patch.plant_id)))
   layout = json.AsText(Layout { beds })
   tx.execute("update {proposals} set status = 'superseded' where plan_id = {plan_id}")

@@ -6,7 +6,7 @@ import server/db { Tx }
 import server/http
 import server/row_ids
 import server/verbs { Verbs }
-import ./access { Designer }
+import ./access { Designer, Reviser }
 import ./bed { Bed }
 import ./catalog
 import ./choice { Exclusions, Objection }
@@ -43,7 +43,7 @@ PlanReport is Json { writes_null = true }
 // No revision is ever deleted, so a repeat of the request may show its beds' names.
 BedReport is row_ids.Searchable { skip name }
 
-fn substitute(designer: Designer, edit tx: Tx, wanted: Substitution) -> Report {
+fn substitute(reviser: Reviser, edit tx: Tx, wanted: Substitution) -> Report {
   // Each plan is offered the plants that the designer named, in her order.
   claim before revise(_, _, _, replaced, offered) {
     replaced.id == wanted.plant_id and offered.map(one => one.id) == wanted.substitute_ids
@@ -56,8 +56,8 @@ fn substitute(designer: Designer, edit tx: Tx, wanted: Substitution) -> Report {
   plants = catalog.look_up(edit tx, [wanted.plant_id] + wanted.substitute_ids)
   dropped = plants.get(wanted.plant_id)
   candidates = wanted.substitute_ids.map(id => copy plants.get(id))
-  affected = affected_plans(edit tx, designer, wanted)
-  Report { plans: affected.map(id => revise(edit tx, designer, id, dropped, candidates)) }
+  affected = affected_plans(edit tx, reviser.designer, wanted)
+  Report { plans: affected.map(id => revise(edit tx, reviser, id, dropped, candidates)) }
 }
 
 fn affected_plans(edit tx: Tx, designer: Designer, wanted: Substitution) -> List<Int> {
@@ -93,7 +93,7 @@ fn latest(edit tx: Tx, designer: Designer, plan_id: Int) -> Revision {
 
 fn revise(
   edit tx: Tx,
-  designer: Designer,
+  reviser: Reviser,
   plan_id: Int,
   dropped: Plant,
   candidates: [Plant],
@@ -127,8 +127,8 @@ fn revise(
     (result.outcome is :proposed) == (revisions.propose returned _)
   }
 
-  base = latest(edit tx, designer, plan_id)
-  excluded = exclusions.of_plan(edit tx, designer.user(), plan_id)
+  base = latest(edit tx, reviser.designer, plan_id)
+  excluded = exclusions.of_plan(edit tx, reviser.designer.user(), plan_id)
 
   beds =
     base.beds.filter(one => one.has(dropped.id)).map(one => report_on(one, candidates, excluded))
@@ -141,7 +141,7 @@ fn revise(
   }
 
   revised = base.beds.map(one => one.substituted(dropped, candidates, excluded))
-  revision_id = revisions.propose(edit tx, designer, plan_id, revised)
+  revision_id = revisions.propose(edit tx, reviser, plan_id, revised)
   PlanReport { plan_id, outcome: :proposed, revision_id, beds }
 }
 
