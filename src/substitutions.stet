@@ -85,6 +85,12 @@ fn affected_plans(edit tx: Tx, designer: Designer, wanted: Substitution) -> List
 // A substitution starts from the plan's open proposal, if it has one, so that the client has a
 // single revision to decide on, with every substitution in it.
 fn latest(edit tx: Tx, designer: Designer, plan_id: Int) -> Revision {
+  claim if succeeds {
+    revisions.current(plan_id: plan_id, status: :proposed) returned some(result)
+      or (revisions.current(plan_id: plan_id, status: :proposed) returned none
+        and revisions.current(plan_id: plan_id, status: :approved) returned some(result))
+  }
+
   own = access.revisions_seen_by(designer.user())
   revisions.current(edit tx, own, plan_id, :proposed)
     else revisions.current(edit tx, own, plan_id, :approved)
@@ -113,12 +119,15 @@ fn revise(
 
   // No plan is passed over while one of its beds could have a substitute.
   claim if succeeds {
-    any latest(_, _, _) returned from {
-      any exclusions.of_plan(_, _, _) returned theirs {
-        (result.outcome is :proposed) == any one in from.beds {
-          (any patch in one.patches { patch.plant_id == dropped.id })
-            and any candidate in candidates { choice.suits(candidate, one.light, one.soil, theirs) }
-        }
+    any latest(_, _, read_id) returned from {
+      read_id == plan_id and any exclusions.of_plan(_, _, asked_id) returned theirs {
+        asked_id == plan_id
+          and (result.outcome is :proposed) == any one in from.beds {
+            (any patch in one.patches { patch.plant_id == dropped.id })
+              and any candidate in candidates {
+                choice.suits(candidate, one.light, one.soil, theirs)
+              }
+          }
       }
     }
   }
