@@ -74,6 +74,13 @@ pub spec fn same_ground(before: [Bed], after: [Bed]) -> Bool {
   }
 }
 
+// Whether each patch that's new in `after` is marked as a substitute, and so gets the second check.
+pub spec fn marks_new_patches(before: [Bed], after: [Bed]) -> Bool {
+  after.size == before.size and every at, one in before {
+    every patch in after[at].patches { one.patches.has(patch) or not patch.replaces.is_empty() }
+  }
+}
+
 // Whether `after` is `before`, with one patch of `chosen` in place of its own and `dropped`'s.
 spec fn is_swap(before: Bed, after: Bed, dropped: Plant, chosen: Plant) -> Bool {
   others =
