@@ -132,6 +132,21 @@ test "designers keep the catalog, and clients read it" {
   })
 }
 
+test "a plant can be corrected to several lights, soils and traits" {
+  with_server(() => {
+    dana = add_person("dana", :designer)
+    path = "/plants/{dana.add_plant(plant_json("Daphne", 100))}"
+    for (field, values) in [
+      ("lights", `["part_shade","full_sun"]`),
+      ("soils", `["sand","chalk"]`),
+      ("traits", `["toxic","thorny"]`),
+    ] {
+      expect dana.api.patch(path, "\{\"{field}\":{values}}").status() == 204
+      expect dana.api.get("/plants").json_at("items.0.{field}") == values
+    }
+  })
+}
+
 test "a plant needs a name of its own, a spacing and known traits" {
   with_server(() => {
     dana = add_person("dana", :designer)
@@ -602,6 +617,23 @@ fn Person.conflicts(self, revision: Int) -> Text {
   json.decode<List<Conflict>>(items)
     .map(found => "{found.bed}: {Int(found.plant_id)} is {found.reason}")
     .join(", ")
+}
+
+test "only a proposal's designer and client see its conflicts" {
+  with_server(() => {
+    (the, ivan) = (practice(), add_person("ivan", :installer))
+    plan = the.approved([bed("Front", [(the.box, 4.0)])])
+    _ = the.dana.assign(plan, ivan)
+    proposal = the.dana.substitute(the.box, [the.yew]).int_at("plans.0.revision_id")
+    _ = the.cleo.exclude([the.yew])
+    for party in [the.dana, the.cleo] {
+      expect party.conflicts(proposal) == "Front: {the.yew} is excluded_plant"
+    }
+
+    for other in [ivan] + Role.all.map(role => add_person(role.name, role)) {
+      expect other.api.get("/revisions/{proposal}/conflicts").status() == 404
+    }
+  })
 }
 
 test "a substitute that's approved in one bed is still checked when it's new in another" {
