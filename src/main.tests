@@ -344,6 +344,11 @@ test "the database refuses to hand a plan to someone else, who could then approv
     _ = the.approved([bed("Front", [(the.box, 4.0)])])
     expect not is_saved("update plan set client_id = designer_id")
     expect not is_saved("update plan set designer_id = {drew.id}")
+    expect not is_saved("""
+      with gone as (delete from plan returning *)
+      insert into plan (id, name, designer_id, client_id)
+      select id, name, designer_id, designer_id from gone
+      """)
     expect is_saved("update plan set name = 'Orchard'")
   })
 }
