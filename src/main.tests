@@ -353,6 +353,38 @@ test "the database refuses to hand a plan to someone else, who could then approv
   })
 }
 
+type PlanTakenOut {}
+
+test "however a plan's row is taken out and another put in, its revisions keep their client" {
+  with_server(() => {
+    (the, carl) = (practice(), add_person("carl", :client))
+    _ = the.approved([bed("Front", [(the.box, 4.0)])])
+    expect is_saved("""
+      insert into plan (id, name, designer_id, client_id)
+      values (2, 'Spare', {the.dana.id}, {carl.id})
+      """)
+    out: sql.Fragment<PlanTakenOut> = match each(0..2) {
+      0 => "update plan set id = 3 where id = 1"
+      else => "delete from plan where id = 1"
+    }
+
+    _ = if each(false, true) {
+      is_saved(
+        "with gone as ({out} returning id) update plan set id = 1 from gone where plan.id = 2"
+      )
+    } else {
+      is_saved("""
+        with gone as ({out} returning id)
+        insert into plan (id, name, designer_id, client_id)
+        select 1, 'Copy', {the.dana.id}, {carl.id} from gone
+        """)
+    }
+
+    expect test_db.rows("select client_id from revision join plan on plan.id = plan_id")
+      == [[some("{the.cleo.id}")]]
+  })
+}
+
 test "the database refuses to revive a revision, or to approve two of a plan's at once" {
   with_server(() => {
     the = practice()
