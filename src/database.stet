@@ -126,5 +126,8 @@ pub Migrations is db.Schema {
           check (id <> 1 or token_hash is null)
         """,
     ),
+    // Otherwise another row could take a plan's place, with another client.
+    db_rules.on_delete("plan_is_kept", "plan", "false"),
+    db_rules.on_update("plan_keeps_its_id", "plan", "new.id = old.id"),
   ]
 }
