@@ -1,6 +1,8 @@
 #!/usr/bin/env python3
-"""Takes the largest substitution, of the largest plans, through the built server."""
+"""Takes the largest substitution, of the largest plans, through the built server, while
+another designer goes on working."""
 import json, os, subprocess, time, urllib.error, urllib.request
+from concurrent.futures import ThreadPoolExecutor
 
 ADMIN = "the-admin-token-for-this-script"
 PLANS = 200
@@ -52,8 +54,15 @@ def run():
         call(client, "POST", f"/revisions/{drawn['revision_id']}/accept")
 
     wanted = {"plant_id": dropped, "substitute_ids": unsuited + [chosen]}
+    (_, neighbor), (other_id, other_client) = add_person("designer"), add_person("client")
     began = time.time()
-    report = call(designer, "POST", "/substitutions", wanted, key="once")
+    with ThreadPoolExecutor() as threads:
+        substitution = threads.submit(call, designer, "POST", "/substitutions", wanted, key="once")
+        while not substitution.done():
+            drawn = call(neighbor, "POST", "/plans", {"name": "Yard", "client_id": other_id, "beds": beds[:1]})
+            call(other_client, "POST", f"/revisions/{drawn['revision_id']}/accept")
+            time.sleep(0.2)
+    report = substitution.result()
     print(f"substituted in {PLANS} plans in {time.time() - began:.1f} s")
     assert [plan["outcome"] for plan in report["plans"]] == ["proposed"] * PLANS
 
