@@ -1,12 +1,17 @@
 # Notes
 
 ## Open questions about the spec
+- **Should a draft outlive a substitution that's turned down?** Today it doesn't. A substitution takes the place of a never-approved plan's proposal, so if it's rejected or withdrawn, no route shows the drawing any more, though its row is kept. The earlier proposal could come back instead, or old revisions could be shown.
+- **Should repeating a substitution mend a proposal whose substitute has stopped suiting?** Taken as no. The reply is `already_proposed`, though the client can't accept it. The designer has to withdraw it first, or replace the substitute, which also replaces any of that plant that was there before. It could choose again from the approved beds instead.
 - **How does spacing give a count?** Taken as a square grid: area / spacing², rounded up. A triangular grid would need about 15% more plants.
 - **Which patches match?** Those of the dropped plant and of its substitute, in one bed. Their areas are added first, and rounded once. Two patches of any other plant stay as they were drawn.
 - **What if no substitute suits a bed?** That bed keeps the dropped plant, and the designer is told why. The plan's other beds still change.
 - **Do a bed's conditions and a client's exclusions bind what the designer draws herself?** Taken as no, since the spec says it only of substitutes.
 - **Is it one practice?** Taken as yes. Designers share the catalog, and may name any client or installer by their id, but don't share their plans. So any designer can read a client's exclusions, by drawing them a plan.
 - **May people tell how many plans there are?** Taken as yes. Plans and revisions are numbered in order, so gaps in my ids show how many others were made, but not whose they are or what's in them.
+- **Are names that look alike the same plant?** Taken as no. "Yew" with an invisible character in it is another plant, which excluding Yew doesn't cover, and a name can be wholly invisible. Such characters could be refused, but some languages need them.
+- **May there be more admins?** Taken as yes. One that the admin adds keeps their token when `ADMIN_TOKEN` is changed, and no route lists accounts.
+- **Should anyone have a quota?** Taken as no. Nothing limits a caller's rate, or how many plans, revisions and idempotency keys they store. One substitution can add 200 revisions.
 
 ## Rules that must always hold
 1. A plan that I approved changes only when I accept the revision.
@@ -17,12 +22,12 @@
 6. The list that I install from is the one that the client approved.
 7. Nobody sees my plan but its designer, its client and its installer.
 8. Nobody can take all of the database's connections by sending many writes at once.
-9. Changes to my plans that overlap end as if one had come first, and other people's changes don't make my substitution fail.
+9. Changes to my plans that overlap end as if one had come first, and nobody's changes make my substitution start again.
 
 ## Other rules
 - A plan has one open proposal. A substitution builds on it and takes its place, so the client accepts or rejects all of the waiting changes together.
 - A plan that was never approved is just a proposal. If that's rejected or withdrawn, the plan has no beds until it's redrawn.
-- A proposal can't be accepted while a new substitute in it is unavailable, unsuited to its bed or excluded. The designer withdraws it, or substitutes again.
+- A proposal can't be accepted while a new substitute in it is unavailable, unsuited to its bed or excluded. The designer withdraws it, or replaces that substitute.
 - A new exclusion, or a change to the catalog, alters no existing patch. Each keeps the spacing that it was counted at.
 - A patch's `replaces` names the plants whose place it took, and not what those had replaced.
 - A substitution neither needs the dropped plant to be marked unavailable, nor marks it.
