@@ -1,5 +1,4 @@
 // These tests run the real server beside an empty database, on a simulated network and clock.
-import arrays
 import json
 import keys { FakeKeys }
 import sql
@@ -933,7 +932,8 @@ test "a caller's third write waits for one of the first two, and gives up after 
 fn Practice.every_write(self, installer: Person) -> List<Call> {
   beds = [bed("Front", [(@lavender, 4.0)])]
   plan = @draft(beds)
-  [accepted, rejected, withdrawn] = arrays.map([0; 3], _ => @proposal(@draft(beds)))
+  (accepted, rejected, withdrawn) =
+    (@proposal(@draft(beds)), @proposal(@draft(beds)), @proposal(@draft(beds)))
   new_plan = json.object().put("name", "Park").put("client_id", @cleo.id).put("beds", beds).finish()
   assignment = json.object().put("installer_id", installer.id).finish()
   substitution =
