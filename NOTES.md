@@ -3,15 +3,6 @@
 ## Open questions about the spec
 - **Should a draft outlive a substitution that's turned down?** Today it doesn't. A substitution takes the place of a never-approved plan's proposal, so if it's rejected or withdrawn, no route shows the drawing any more, though its row is kept. The earlier proposal could come back instead, or old revisions could be shown.
 - **Should repeating a substitution mend a proposal whose substitute has stopped suiting?** Taken as no. The reply is `already_proposed`, though the client can't accept it. The designer has to withdraw it first, or replace the substitute, which also replaces any of that plant that was there before. It could choose again from the approved beds instead.
-- **How does spacing give a count?** Taken as a square grid: area / spacing², rounded up. A triangular grid would need about 15% more plants.
-- **Which patches match?** Those of the dropped plant and of its substitute, in one bed. Their areas are added first, and rounded once. Two patches of any other plant stay as they were drawn.
-- **What if no substitute suits a bed?** That bed keeps the dropped plant, and the designer is told why. The plan's other beds still change.
-- **Do a bed's conditions and a client's exclusions bind what the designer draws herself?** Taken as no, since the spec says it only of substitutes.
-- **Is it one practice?** Taken as yes. Designers share the catalog, and may name any client or installer by their id, but don't share their plans. So any designer can read a client's exclusions, by drawing them a plan.
-- **May people tell how many plans there are?** Taken as yes. Plans and revisions are numbered in order, so gaps in my ids show how many others were made, but not whose they are or what's in them.
-- **Are names that look alike the same plant?** Taken as no. "Yew" with an invisible character in it is another plant, which excluding Yew doesn't cover, and a name can be wholly invisible. Such characters could be refused, but some languages need them.
-- **May there be more admins?** Taken as yes. One that the admin adds keeps their token when `ADMIN_TOKEN` is changed, and no route lists accounts.
-- **Should anyone have a quota?** Taken as no. Nothing limits a caller's rate, or how many plans, revisions and idempotency keys they store. One substitution can add 200 revisions.
 
 ## Rules that must always hold
 1. A plan that I approved changes only when I accept the revision.
@@ -25,6 +16,10 @@
 9. Changes to my plans that overlap end as if one had come first, and nobody's changes make my substitution start again.
 
 ## Other rules
+- Plants stand on a square grid, so a count is area / spacing², rounded up.
+- The patches that match are those of the dropped plant and of its substitute, in one bed. Their areas are added first, and rounded once. Two patches of any other plant stay as they were drawn.
+- A bed that no substitute suits keeps the dropped plant, and the designer is told why. The plan's other beds still change.
+- A bed's conditions and a client's exclusions don't bind what the designer draws herself.
 - A plan has one open proposal. A substitution builds on it and takes its place, so the client accepts or rejects all of the waiting changes together.
 - A plan that was never approved is just a proposal. If that's rejected or withdrawn, the plan has no beds until it's redrawn.
 - A proposal can't be accepted while a new substitute in it is unavailable, unsuited to its bed or excluded. The designer withdraws it, or replaces that substitute.
@@ -38,3 +33,8 @@
 - Changes to one designer's revisions take turns, so her clients' decisions wait while she substitutes. A substitution reads the catalog as it starts, and a client's exclusions as it comes to each of their plans.
 - Each copy of the server works on two of a caller's writes at a time. The rest wait their turn, and get 429 `busy` after 15 s, with nothing saved.
 - The admin sees no plans, and can't decide for a client, but is trusted to hand out everyone's tokens.
+- It's one practice. Designers share the catalog, and may name any client or installer by their id, but don't share their plans. So any designer can read a client's exclusions, by drawing them a plan.
+- Plans and revisions are numbered in order, so gaps in my ids show how many others were made, but not whose they are or what's in them.
+- Names that only look alike are different plants. Excluding Yew doesn't cover a "Yew" with an invisible character in it, and a name can be wholly invisible.
+- The admin may add more admins, who keep their tokens when `ADMIN_TOKEN` is changed. No route lists accounts.
+- Nobody has a quota. Nothing limits a caller's rate, or how many plans, revisions and idempotency keys they store.
