@@ -820,6 +820,60 @@ test "whatever fails, a substitution revises all of its plans or none, and a ret
   })
 }
 
+// ## Turning a substitution down
+
+// A practice with other spacings, where every shrub suits sun and part shade, and the id of Sage.
+fn practice_with_sage() -> (Practice, Int) {
+  dana = add_person("dana", :designer)
+  lights = [Light.full_sun, :part_shade]
+  the = Practice {
+    cleo: add_person("cleo", :client),
+    box: dana.add_plant(plant_json("Box", 50, lights)),
+    lavender: dana.add_plant(plant_json("Lavender", 40, lights)),
+    yew: dana.add_plant(plant_json("Yew", 60, lights)),
+    holly: dana.add_plant(plant_json("Holly", 80, lights, traits: [:thorny])),
+    dana,
+  }
+
+  (the, dana.add_plant(plant_json("Sage", 45, lights)))
+}
+
+test "withdrawing a substitution brings the drawing back, as a new proposal" {
+  with_server(() => {
+    (the, _) = practice_with_sage()
+    plan = the.draft([bed("Front", [(the.box, 4.0), (the.lavender, 2.0)])])
+    drawn = the.proposal(plan)
+    substituted = the.dana.substitute(the.box, [the.holly]).int_at("plans.0.revision_id")
+    expect the.dana.decide("withdraw", substituted).status() == 204
+
+    expect the.cleo.plan(plan).json_at("approved") == "null"
+    expect the.cleo.plan(plan).json_at("proposed") != "null"
+    expect the.cleo.planting(plan, "proposed") == "16 Box, 13 Lavender"
+    for closed in [drawn, substituted] { expect the.cleo.decide("accept", closed).status() == 409 }
+    expect the.cleo.decide("accept", the.proposal(plan)).status() == 204
+    expect the.cleo.plant_list(plan) == "16 Box, 13 Lavender"
+  })
+}
+
+test "rejecting substitutions brings back the last drawing as it was, and that can be rejected" {
+  with_server(() => {
+    (the, sage) = practice_with_sage()
+    plan = the.draft([bed("Front", [(the.box, 4.0), (the.lavender, 2.0)])])
+    beds = [bed("Front", [(the.box, 9.0), (the.lavender, 2.0)])]
+    _ = the.dana.api.put("/plans/{plan}/beds", json.object().put("beds", beds).finish())
+    _ = the.dana.substitute(the.box, [the.holly])
+    _ = the.dana.substitute(the.lavender, [sage])
+    _ = the.dana.api.patch("/plants/{the.box}", `{"spacing_cm":30}`)
+    expect the.cleo.decide("reject", the.proposal(plan)).status() == 204
+
+    expect the.cleo.plan(plan).json_at("proposed") != "null"
+    expect the.cleo.planting(plan, "proposed") == "36 Box, 13 Lavender"
+    expect the.cleo.plan(plan).int_at("proposed.beds.0.patches.0.spacing_cm") == 50
+    expect the.cleo.decide("reject", the.proposal(plan)).status() == 204
+    expect the.cleo.plan(plan).json_at("proposed") == "null"
+  })
+}
+
 // ## Installers
 
 fn Person.assign(self, plan: Int, installer: Person) -> Reply {
