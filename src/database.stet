@@ -129,5 +129,27 @@ pub Migrations is db.Schema {
     // Otherwise another row could take a plan's place, with another client.
     db_rules.on_delete("plan_is_kept", "plan", "false"),
     db_rules.on_update("plan_keeps_its_id", "plan", "new.id = old.id"),
+    // A substitution always leaves a patch that replaces something, and a drawing never has one.
+    db.step(
+      "add_is_drawing",
+      """
+        alter table revision add is_drawing boolean not null generated always as (
+          not jsonb_path_exists(layout, '$.beds[*].patches[*].replaces[*]')) stored
+        """,
+    ),
+    // Once a substitution is turned down, its plan has an approved revision or its drawing is open.
+    db_rules.on_update(
+      "drawing_outlives_substitution",
+      "revision",
+      """
+        new.status not in ('rejected', 'withdrawn') or new.is_drawing or exists (
+          select 1 from revision kept
+          where kept.plan_id = new.plan_id and (kept.status = 'approved' or (
+            kept.status = 'proposed' and kept.layout = (
+              select drawn.layout from revision drawn
+              where drawn.plan_id = new.plan_id and drawn.id < new.id and drawn.is_drawing
+              order by drawn.id desc limit 1))))
+        """,
+    ),
   ]
 }

@@ -874,6 +874,27 @@ test "rejecting substitutions brings back the last drawing as it was, and that c
   })
 }
 
+test "the database refuses to turn down a substitution unless the last drawing comes back" {
+  with_server(() => {
+    the = practice()
+    plan = the.draft([bed("Front", [(the.box, 4.0)])])
+    beds = [bed("Front", [(the.box, 9.0)])]
+    _ = the.dana.api.put("/plans/{plan}/beds", json.object().put("beds", beds).finish())
+    _ = the.dana.substitute(the.box, [the.holly])
+
+    // Revision 2 is the last drawing, and there's no revision 0.
+    ending = each("rejected", "withdrawn")
+    for copied in [0, 1, 3, 2] {
+      expect (copied == 2) == is_saved("""
+        with closed as (update revision set status = {ending} where id = 3 returning plan_id)
+        insert into revision (plan_id, status, layout, plant_ids)
+        select closed.plan_id, 'proposed', layout, plant_ids from closed, revision
+        where revision.id = {copied}
+        """)
+    }
+  })
+}
+
 // ## Installers
 
 fn Person.assign(self, plan: Int, installer: Person) -> Reply {
@@ -1188,6 +1209,7 @@ data ModelPatch { shrub: Shrub, area: Int, spacing: Int, replaces: List<Shrub> =
 data ModelBed { is_shady: Bool, patches: List<ModelPatch> }
 
 data Model {
+  drawing: List<ModelBed> = [],
   approved: List<ModelBed>? = none,
   proposed: List<ModelBed>? = none,
   spacings: List<Int> = [50, 40, 80, 100],
@@ -1227,6 +1249,11 @@ fn Model.substitute(edit self, dropped: Shrub, preferred: [Shrub]) {
   })
 
   if revised != base { @proposed = revised }
+}
+
+fn Model.turn_down(edit self) {
+  is_drawing_restored = @approved is none and @proposed != @drawing
+  @proposed = if is_drawing_restored { some(@drawing) } else { none }
 }
 
 fn Model.may_accept(self, beds: [ModelBed]) -> Bool {
@@ -1283,7 +1310,8 @@ test "the server agrees with a plain model" (starts_approved: Bool, rounds: [Rou
     plan = the.draft([bed("Sunny", sent), bed("Shady", sent, :full_shade)])
     _ = the.dana.assign(plan, ivan)
     patches = drawn.map(shrub => ModelPatch { shrub, area: 3, spacing: model.spacings[Int(shrub)] })
-    model.proposed = [false, true].map(is_shady => ModelBed { is_shady, patches })
+    model.drawing = [false, true].map(is_shady => ModelBed { is_shady, patches })
+    model.proposed = model.drawing
     if starts_approved {
       _ = the.cleo.decide("accept", the.proposal(plan))
       model.approved = model.proposed.take()
@@ -1332,8 +1360,11 @@ test "the server agrees with a plain model" (starts_approved: Bool, rounds: [Rou
         expect decision.text_at("code") == "unsuitable_substitute"
       } else {
         expect decision.status() == 204
-        model.proposed = none
-        if round.ending is :accept { model.approved = beds }
+        if round.ending is :accept {
+          model.approved = model.proposed.take()
+        } else {
+          model.turn_down()
+        }
       }
 
       model.expect_shown(plan, the.cleo, ivan)
