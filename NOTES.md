@@ -1,7 +1,6 @@
 # Notes
 
 ## Open questions about the spec
-- **Should a draft outlive a substitution that's turned down?** Today it doesn't. A substitution takes the place of a never-approved plan's proposal, so if it's rejected or withdrawn, no route shows the drawing any more, though its row is kept. The earlier proposal could come back instead, or old revisions could be shown.
 - **Should repeating a substitution mend a proposal whose substitute has stopped suiting?** Taken as no. The reply is `already_proposed`, though the client can't accept it. The designer has to withdraw it first, or replace the substitute, which also replaces any of that plant that was there before. It could choose again from the approved beds instead.
 
 ## Rules that must always hold
@@ -14,6 +13,7 @@
 7. Nobody sees my plan but its designer, its client and its installer.
 8. Nobody can take all of the database's connections by sending many writes at once.
 9. Changes to my plans that overlap end as if one had come first, and nobody's changes make my substitution start again.
+10. Turning down a substitution never loses my drawing.
 
 ## Other rules
 - Plants stand on a square grid, so a count is area / spacing², rounded up.
@@ -21,7 +21,8 @@
 - A bed that no substitute suits keeps the dropped plant, and the designer is told why. The plan's other beds still change.
 - A bed's conditions and a client's exclusions don't bind what the designer draws herself.
 - A plan has one open proposal. A substitution builds on it and takes its place, so the client accepts or rejects all of the waiting changes together.
-- A plan that was never approved is just a proposal. If that's rejected or withdrawn, the plan has no beds until it's redrawn.
+- A plan's *base* is its approved revision or, if it has none, the drawing that its designer last sent.
+- When a never-approved plan's substitutions are rejected or withdrawn, its base is proposed again under a new id, counted as it was drawn. If a drawing itself is turned down, the plan has no beds until it's redrawn.
 - A proposal can't be accepted while a new substitute in it is unavailable, unsuited to its bed or excluded. The designer withdraws it, or replaces that substitute.
 - A new exclusion, or a change to the catalog, alters no existing patch. Each keeps the spacing that it was counted at.
 - A patch's `replaces` names the plants whose place it took, and not what those had replaced.

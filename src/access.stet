@@ -203,6 +203,7 @@ pub fn proposals_by(reviser: Reviser) -> sql.Writable<Revisions, sql.Everyone> {
     )
 }
 
+// A client decides on a proposal, and rejecting one may propose its plan's drawing again.
 pub fn revisions_to_decide(decider: Decider) -> sql.Writable<Revisions, sql.Everyone> {
   plans = plans_seen_by(decider.client.user()).where("designer_id = {decider.designer_id}")
   Revisions.rows().restrict_to("plan_id in (select plan.id from {plans})")

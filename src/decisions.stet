@@ -2,10 +2,11 @@
 // something that took the place of what they were looking at.
 import error
 import json { Json }
+import sql
 import server/db { Tx }
 import server/http
 import server/verbs { Verbs }
-import ./access { Decider, Reviser, User }
+import ./access { Decider, Reviser, Revisions, User }
 import ./conflicts
 import ./recheck { Conflict }
 import ./revisions { Revision }
@@ -58,12 +59,30 @@ fn approve(edit tx: Tx, decider: Decider, proposal: Revision) {
 }
 
 fn reject(decider: Decider, edit tx: Tx, id: Int) {
-  _ = open_proposal(edit tx, decider.client.user(), id)
+  user = decider.client.user()
+  proposal = open_proposal(edit tx, user, id)
   own = access.revisions_to_decide(decider)
   tx.must_change("update {own} set status = 'rejected' where id = {id}")
+  restore_drawing(edit tx, user, own, proposal.plan_id)
 }
 
 fn withdraw(reviser: Reviser, edit tx: Tx, id: Int) {
-  _ = open_proposal(edit tx, reviser.designer.user(), id)
-  tx.must_change("update {access.proposals_by(reviser)} set status = 'withdrawn' where id = {id}")
+  user = reviser.designer.user()
+  proposal = open_proposal(edit tx, user, id)
+  own = access.proposals_by(reviser)
+  tx.must_change("update {own} set status = 'withdrawn' where id = {id}")
+  restore_drawing(edit tx, user, own, proposal.plan_id)
+}
+
+// Follows a proposal's being turned down. If the plan's base is superseded, it's a drawing that
+// only substitutions took the place of, so nobody has decided on it yet.
+fn restore_drawing(
+  edit tx: Tx,
+  user: User,
+  own: sql.Writable<Revisions, sql.Everyone>,
+  plan_id: Int,
+) {
+  seen = access.revisions_seen_by(user)
+  base = revisions.base(edit tx, seen, plan_id)
+  if base.status == :superseded { revisions.propose_again(edit tx, own, seen, base) }
 }

@@ -39,6 +39,11 @@ claim before revisions.propose(_, _, id, beds) inside db.change {
     }
 }
 
+// The only revision that's ever proposed again is a plan's base, and never one that was decided on.
+claim before revisions.propose_again(_, _, _, closed) inside db.change {
+  closed.status == :superseded and any revisions.base(_, _, _) returned found { found == closed }
+}
+
 claim never uses access.proposals_by except [revisions.propose, decisions.withdraw]
 
 fn add_routes(edit router: http.Router<Text>) {

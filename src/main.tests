@@ -787,6 +787,10 @@ test "a plant that's excluded just as it's substituted is never approved" {
   })
 }
 
+fn all_statuses() -> List<Text> {
+  test_db.rows("select status from revision order by id").map(row => row[0] else "")
+}
+
 test "whatever fails, an acceptance leaves its plan with one approved revision" {
   set_time_limit(5m)
   with_server(() => {
@@ -795,7 +799,7 @@ test "whatever fails, an acceptance leaves its plan with one approved revision" 
     proposal = the.dana.substitute(the.box, [the.yew]).int_at("plans.0.revision_id")
     cleo = Person { id: the.cleo.id, api: the.cleo.api.with_header("idempotency-key", "k") }
     reply = simulate(() => cleo.decide("accept", proposal))
-    statuses = test_db.rows("select status from revision order by id").map(row => row[0] else "")
+    statuses = all_statuses()
     if statuses != ["retired", "approved"] {
       expect statuses == ["approved", "proposed"]
       expect reply.end is not :status(204)
@@ -871,6 +875,41 @@ test "rejecting substitutions brings back the last drawing as it was, and that c
     expect the.cleo.plan(plan).int_at("proposed.beds.0.patches.0.spacing_cm") == 50
     expect the.cleo.decide("reject", the.proposal(plan)).status() == 204
     expect the.cleo.plan(plan).json_at("proposed") == "null"
+  })
+}
+
+test "whatever fails, a rejection and its drawing's return are saved together, and only once" {
+  set_time_limit(5m)
+  with_server(() => {
+    the = practice()
+    (plan, proposal) = the.waiting(false)
+    cleo = Person { id: the.cleo.id, api: the.cleo.api.with_header("idempotency-key", "k") }
+    _ = simulate(() => cleo.decide("reject", proposal))
+    expect all_statuses() is ["superseded", "proposed"] | ["superseded", "rejected", "proposed"]
+
+    expect cleo.decide("reject", proposal).status() == 204
+    expect all_statuses() == ["superseded", "rejected", "proposed"]
+    expect the.cleo.planting(plan, "proposed") == "16 Box, 13 Lavender"
+  })
+}
+
+test "a drawing that an earlier build saved comes back too" {
+  waiting: Sql = """
+    insert into account (name, role) values ('dana', 'designer'), ('cleo', 'client');
+    insert into plan (name, designer_id, client_id) values ('Garden', 2, 3);
+    insert into revision (plan_id, status, plant_ids, layout) values (1, 'proposed', array[1],
+      '\{"beds": [\{"name": "Front", "light": "full_sun", "soil": "loam", "patches": [\{"plant_id": 1,
+        "plant_name": "Box", "area_m2": 4.00, "spacing_cm": 50, "count": 16, "replaces": []}]}]}');
+    update revision set status = 'superseded';
+    insert into revision (plan_id, status, plant_ids, layout) values (1, 'proposed', array[2],
+      '\{"beds": [\{"name": "Front", "light": "full_sun", "soil": "loam", "patches": [\{"plant_id": 2,
+        "plant_name": "Holly", "area_m2": 4.00, "spacing_cm": 80, "count": 7, "replaces": ["Box"]}]}]}')
+    """
+  test_db.run(main, database.Migrations.steps[..17], inserts: [waiting], () => {
+    token = admin().post("/accounts/3/token", "").text_at("token")
+    cleo = Person { id: 3, api: with_token("cleo", token) }
+    expect cleo.decide("reject", 2).status() == 204
+    expect cleo.planting(1, "proposed") == "16 Box"
   })
 }
 

@@ -63,6 +63,17 @@ pub fn current(edit tx: Tx, rows: sql.Rows<Revisions>, plan_id: Int, status: Sta
   stored.revision()
 }
 
+// Returns the revision that a plan's waiting substitutions were made on, which is its approved one
+// or else its last drawing. An approved plan can't be redrawn, so that's the newest of either kind.
+pub fn base(edit tx: Tx, rows: sql.Rows<Revisions>, plan_id: Int) -> Revision {
+  stored = tx.one<Stored>("""
+    select * from {rows} where plan_id = {plan_id} and (status = 'approved' or is_drawing)
+    order by id desc limit 1
+    """)
+    else panic("a plan starts with a drawing, and no revision is deleted")
+  stored.revision()
+}
+
 // Makes `beds` the plan's proposal, in place of any that it has, and returns the new revision's id.
 pub fn propose(edit tx: Tx, reviser: Reviser, plan_id: Int, take beds: List<Bed>) -> Int {
   proposals = access.proposals_by(reviser)
@@ -74,4 +85,17 @@ pub fn propose(edit tx: Tx, reviser: Reviser, plan_id: Int, take beds: List<Bed>
     values ({plan_id}, 'proposed', {layout}, {plant_ids}::bigint[])
     returning id
     """))
+}
+
+// Makes a copy of `closed`, one of `rows`, the proposal of its plan, which mustn't have one.
+pub fn propose_again(
+  edit tx: Tx,
+  proposals: sql.Writable<Revisions, sql.Everyone>,
+  rows: sql.Rows<Revisions>,
+  closed: Revision,
+) {
+  tx.must_change("""
+    insert into {proposals} (plan_id, status, layout, plant_ids)
+    select plan_id, 'proposed', layout, plant_ids from {rows} where id = {closed.id}
+    """)
 }
