@@ -29,7 +29,7 @@
 - A substitution neither needs the dropped plant to be marked unavailable, nor marks it.
 - A plant's name is unique, whatever its case, and never changes. Plants, plans and revisions are never deleted.
 - A plan's client and designer never change.
-- A plan counts toward a substitution's limit while its approved revision has the plant, even if its open proposal doesn't.
+- A plan with an open proposal has that proposal's plants and its base's: for a substitution, for its limit of plans, and in the list of plans by plant. An installer learns only of what's approved.
 - A substitution's report of over 1 MiB isn't kept, so a retry under the same `Idempotency-Key` gets 409 `already_done`.
 - Changes to one designer's revisions take turns, so her clients' decisions wait while she substitutes. A substitution reads the catalog as it starts, and a client's exclusions as it comes to each of their plans.
 - Each copy of the server works on two of a caller's writes at a time. The rest wait their turn, and get 429 `busy` after 15 s, with nothing saved.

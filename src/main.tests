@@ -559,6 +559,44 @@ test "a substitution reaches only the designer's own plans, or those that she na
   })
 }
 
+fn Person.has_plan_with(self, plant_id: Int) -> Bool {
+  @api.get("/plans?plant_id={plant_id}").int_at("items.size") > 0
+}
+
+test "a never-approved plan has its last drawing's plants, for as long as it has a proposal" {
+  with_server(() => {
+    (the, ivan) = (practice(), add_person("ivan", :installer))
+    plan = the.draft([bed("Front", [(the.lavender, 4.0)])])
+    beds = [bed("Front", [(the.box, 4.0)])]
+    _ = the.dana.api.put("/plans/{plan}/beds", json.object().put("beds", beds).finish())
+    _ = the.dana.assign(plan, ivan)
+    _ = the.dana.substitute(the.box, [the.yew])
+    proposal = the.dana.substitute(the.yew, [the.holly]).int_at("plans.0.revision_id")
+
+    shrubs = [the.box, the.lavender, the.yew, the.holly]
+    for party in [the.dana, the.cleo] {
+      expect shrubs.filter(id => party.has_plan_with(id)) == [the.box, the.holly]
+    }
+
+    expect not shrubs.any(id => ivan.has_plan_with(id))
+    again = the.dana.substitute(the.box, [the.yew])
+    expect again.text_at("plans.0.outcome") == "already_proposed"
+    expect again.int_at("plans.0.revision_id") == proposal
+
+    if each(false, true) {
+      _ = the.cleo.decide("accept", proposal)
+      for party in [the.dana, ivan] {
+        expect shrubs.filter(id => party.has_plan_with(id)) == [the.holly]
+      }
+    } else {
+      for _ in 0..2 { _ = the.cleo.decide("reject", the.proposal(plan)) }
+      expect not shrubs.any(id => the.dana.has_plan_with(id))
+    }
+
+    expect the.dana.substitute(the.box, [the.yew]).int_at("plans.size") == 0
+  })
+}
+
 test "a substitution takes 200 plans, and saves nothing if there's one more" {
   set_time_limit(5m)
   with_server(() => {
@@ -585,8 +623,13 @@ test "a substitution takes 200 plans, and saves nothing if there's one more" {
     expect the.dana.substitute(the.box, [the.yew], only: first_200).int_at("plans.size") == 200
     expect the.cleo.planting(first_200[199], "proposed") == "4 Holly, 7 Yew"
     expect the.cleo.planting(extra, "proposed") == "16 Box"
-    expect the.dana.substitute(the.box, [the.yew]).int_at("plans.size") == 1
-    expect the.dana.api.get("/plans?plant_id={the.box}").int_at("items.size") == 0
+
+    // A plan counts until its substitution is accepted, since its drawing has the plant.
+    expect the.dana.substitute(the.box, [the.yew]).text_at("code") == "too_many_plans"
+    expect the.cleo.decide("accept", the.proposal(first_200[0])).status() == 204
+    again = the.dana.substitute(the.box, [the.yew])
+    expect json.parse(again.body).at("plans").items().map(one => one.at("outcome").text())
+      == List<Text>.filled(199, "already_proposed") + ["proposed"]
   })
 }
 

@@ -97,14 +97,18 @@ fn redraw(reviser: Reviser, edit tx: Tx, id: Int, new: NewDrawing) -> Drawn {
 
 // ## Looking
 
-// The user's plans that have this plant in their approved revision or their open proposal.
+// The user's plans that have this plant in their open proposal or their base. A drawing only counts
+// while there's a proposal that the user can see.
 pub fn using(user: User, plant_id: PlantId) -> sql.Rows<Plans> {
+  seen = access.revisions_seen_by(user)
   access.plans_seen_by(user).where("""
     exists (
-      select 1 from {access.revisions_seen_by(user)}
+      select 1 from {seen}
       where revision.plan_id = plan.id
         and revision.status in ('proposed', 'approved')
-        and {plant_id} = any(revision.plant_ids))
+        and {plant_id} = any(revision.plant_ids || (
+          select base.plant_ids from {revisions.bases(seen)} base
+          where base.plan_id = plan.id order by base.id desc limit 1)))
     """)
 }
 

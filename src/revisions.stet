@@ -63,14 +63,16 @@ pub fn current(edit tx: Tx, rows: sql.Rows<Revisions>, plan_id: Int, status: Sta
   stored.revision()
 }
 
-// Returns the revision that a plan's waiting substitutions were made on, which is its approved one
-// or else its last drawing. An approved plan can't be redrawn, so that's the newest of either kind.
+// A plan's base is what its waiting substitutions were made on: its approved revision, or else its
+// last drawing. An approved plan can't be redrawn, so that's the plan's newest of these rows.
+pub fn bases(rows: sql.Rows<Revisions>) -> sql.Rows<Revisions> {
+  rows.where("status = 'approved' or is_drawing")
+}
+
 pub fn base(edit tx: Tx, rows: sql.Rows<Revisions>, plan_id: Int) -> Revision {
-  stored = tx.one<Stored>("""
-    select * from {rows} where plan_id = {plan_id} and (status = 'approved' or is_drawing)
-    order by id desc limit 1
-    """)
-    else panic("a plan starts with a drawing, and no revision is deleted")
+  stored = tx.one<Stored>(
+    "select * from {bases(rows)} where plan_id = {plan_id} order by id desc limit 1"
+  ) else panic("a plan starts with a drawing, and no revision is deleted")
   stored.revision()
 }
 

@@ -31,7 +31,7 @@ Substitution is Json { null_is_none = false }
 type Outcome =
   | proposed          // At least one bed has a substitute, in a new revision.
   | no_substitute     // None suits any bed that has the plant.
-  | already_proposed  // The approved revision has the plant, but the open proposal doesn't.
+  | already_proposed  // The plan's base has the plant, but its open proposal doesn't.
 
 data PassedOver { plant_id: PlantId, reason: Objection }
 data BedReport { name: Text, substitute_id: PlantId?, passed_over: List<PassedOver> }
