@@ -31,7 +31,7 @@
 - A plan's client and designer never change.
 - A plan with an open proposal has that proposal's plants and its base's: for a substitution, for its limit of plans, and in the list of plans by plant. An installer learns only of what's approved.
 - A substitution's report of over 1 MiB isn't kept, so a retry under the same `Idempotency-Key` gets 409 `already_done`.
-- Changes to one designer's revisions take turns, so her clients' decisions wait while she substitutes. A substitution reads the catalog as it starts, and a client's exclusions as it comes to each of their plans.
+- Changes to one designer's revisions take turns, so her clients' decisions wait while she substitutes. A substitution reads the plants that it names as it starts. It reads a client's exclusions, and any other waiting substitutes, as it comes to each plan.
 - Each copy of the server works on two of a caller's writes at a time. The rest wait their turn, and get 429 `busy` after 15 s, with nothing saved.
 - The admin sees no plans, and can't decide for a client, but is trusted to hand out everyone's tokens.
 - It's one practice. Designers share the catalog, and may name any client or installer by their id, but don't share their plans. So any designer can read a client's exclusions, by drawing them a plan.

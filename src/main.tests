@@ -684,7 +684,7 @@ test "a new exclusion doesn't hold up a revision over what's already approved" {
     expect the.cleo.decide("accept", the.proposal(plan)).status() == 204
 
     _ = the.cleo.exclude(traits: [:toxic])
-    _ = the.dana.substitute(the.lavender, [the.yew, the.holly])
+    expect conflicts_of(the.dana.substitute(the.lavender, [the.yew, the.holly])) == ""
     expect the.cleo.decide("accept", the.proposal(plan)).status() == 204
     expect the.cleo.planting(plan, "approved") == "7 Yew, 4 Holly"
   })
@@ -692,7 +692,10 @@ test "a new exclusion doesn't hold up a revision over what's already approved" {
 
 // Describes why a revision can't be accepted, as in "Front: 3 is excluded_trait".
 fn Person.conflicts(self, revision: Int) -> Text {
-  items = @api.get("/revisions/{revision}/conflicts").json_at("items")
+  describe_conflicts(@api.get("/revisions/{revision}/conflicts").json_at("items"))
+}
+
+fn describe_conflicts(items: Str) -> Text {
   json.decode<List<Conflict>>(items)
     .map(found => "{found.bed}: {Int(found.plant_id)} is {found.reason}")
     .join(", ")
@@ -712,6 +715,37 @@ test "only a proposal's designer and client see its conflicts" {
     for other in [ivan] + Role.all.map(role => add_person(role.name, role)) {
       expect other.api.get("/revisions/{proposal}/conflicts").status() == 404
     }
+  })
+}
+
+// Describes the conflicts that a substitution reported for its first plan.
+fn conflicts_of(report: Reply) -> Text { describe_conflicts(report.json_at("plans.0.conflicts")) }
+
+test "whatever its outcome, a substitution reports the conflicts of the proposal that it leaves" {
+  with_server(() => {
+    the = practice()
+    beds = [bed("Front", [(the.box, 4.0)]), bed("Back", [(the.lavender, 4.0)])]
+    plan = if each(false, true) { the.approved(beds) } else { the.draft(beds) }
+    expect conflicts_of(the.dana.substitute(the.box, [the.yew])) == ""
+    _ = the.cleo.exclude([the.yew])
+
+    for (substitute, outcome) in [
+      (the.yew, "no_substitute"),
+      (the.holly, "proposed"),
+      (the.holly, "already_proposed"),
+    ] {
+      report = the.dana.substitute(the.lavender, [substitute])
+      expect report.text_at("plans.0.outcome") == outcome
+      expect conflicts_of(report) == "Front: {the.yew} is excluded_plant"
+      expect conflicts_of(report) == the.dana.conflicts(the.proposal(plan))
+    }
+
+    expect conflicts_of(the.dana.substitute(the.yew, [the.holly])) == ""
+
+    // A plan with no proposal has no conflicts, even if an approved substitute is now excluded.
+    expect the.cleo.decide("accept", the.proposal(plan)).status() == 204
+    _ = the.cleo.exclude([the.holly, the.yew])
+    expect the.dana.substitute(the.holly, [the.yew]).json_at("plans.0.conflicts") == "[]"
   })
 }
 

@@ -13,6 +13,7 @@ import ./choice { Exclusions, Objection }
 import ./exclusions
 import ./plans
 import ./plant { Plant, PlantId }
+import ./recheck { Conflict }
 import ./revisions { Revision }
 
 pub fn add_routes(edit router: http.Router<Text>) {
@@ -35,13 +36,22 @@ type Outcome =
 
 data PassedOver { plant_id: PlantId, reason: Objection }
 data BedReport { name: Text, substitute_id: PlantId?, passed_over: List<PassedOver> }
-data PlanReport { plan_id: Int, outcome: Outcome, revision_id: Int?, beds: List<BedReport> }
+
+data PlanReport {
+  plan_id: Int,
+  outcome: Outcome,
+  revision_id: Int?,
+  beds: List<BedReport>,
+  conflicts: List<Conflict>,  // in the proposal that the plan is left with
+}
+
 data Report is Json { plans: List<PlanReport> }
 BedReport is Json { writes_null = true }
 PlanReport is Json { writes_null = true }
 
 // No revision is ever deleted, so a repeat of the request may show its beds' names.
 BedReport is row_ids.Searchable { skip name }
+PlanReport is row_ids.Searchable { skip conflicts }
 
 fn substitute(reviser: Reviser, edit tx: Tx, wanted: Substitution) -> Report {
   // Each plan is offered the plants that the designer named, in her order.
@@ -97,6 +107,27 @@ fn latest(edit tx: Tx, designer: Designer, plan_id: Int) -> Revision {
     else panic("the plan was found by one of those revisions")
 }
 
+// Returns the beds of the plan's base, which needn't be read if `from` has no waiting substitute.
+fn base_of(edit tx: Tx, designer: Designer, from: Revision) -> List<Bed> {
+  is_drawing = from.beds.all(one => one.patches.all(patch => patch.replaces.is_empty()))
+  if from.status == :approved or is_drawing { return from.beds }
+  revisions.base(edit tx, access.revisions_seen_by(designer.user()), from.plan_id).beds
+}
+
+// Returns every plant that may be a waiting substitute, before or after the substitution. The
+// candidates are kept as they were first read, so that one can't both suit a bed and conflict in
+// it.
+fn substitutes_in(
+  edit tx: Tx,
+  beds: [Bed],
+  base: [Bed],
+  candidates: [Plant],
+) -> Map<PlantId, Plant> {
+  var plants = copy catalog.look_up(edit tx, recheck.plants_to_check(beds, base)).by_id
+  for candidate in candidates { plants[candidate.id] = candidate }
+  plants
+}
+
 fn revise(
   edit tx: Tx,
   reviser: Reviser,
@@ -136,22 +167,26 @@ fn revise(
     (result.outcome is :proposed) == (revisions.propose returned _)
   }
 
-  base = latest(edit tx, reviser.designer, plan_id)
+  from = latest(edit tx, reviser.designer, plan_id)
+  base = base_of(edit tx, reviser.designer, from)
   excluded = exclusions.of_plan(edit tx, reviser.designer.user(), plan_id)
+  plants = substitutes_in(edit tx, from.beds, base, candidates)
 
   beds =
-    base.beds.filter(one => one.has(dropped.id)).map(one => report_on(one, candidates, excluded))
-  if beds.is_empty() {
-    return PlanReport { plan_id, outcome: :already_proposed, revision_id: base.id, beds }
-  }
-
+    from.beds.filter(one => one.has(dropped.id)).map(one => report_on(one, candidates, excluded))
   if beds.all(report => report.substitute_id is none) {
-    return PlanReport { plan_id, outcome: :no_substitute, revision_id: none, beds }
+    conflicts = recheck.conflicts(from.beds, base, plants, excluded)
+    return if beds.is_empty() {
+      PlanReport { plan_id, outcome: :already_proposed, revision_id: from.id, beds, conflicts }
+    } else {
+      PlanReport { plan_id, outcome: :no_substitute, revision_id: none, beds, conflicts }
+    }
   }
 
-  revised = base.beds.map(one => one.substituted(dropped, candidates, excluded))
+  revised = from.beds.map(one => one.substituted(dropped, candidates, excluded))
+  conflicts = recheck.conflicts(revised, base, plants, excluded)
   revision_id = revisions.propose(edit tx, reviser, plan_id, revised)
-  PlanReport { plan_id, outcome: :proposed, revision_id, beds }
+  PlanReport { plan_id, outcome: :proposed, revision_id, beds, conflicts }
 }
 
 fn report_on(affected: Bed, candidates: [Plant], excluded: Exclusions) -> BedReport {
