@@ -1011,6 +1011,113 @@ test "the database refuses to turn down a substitution unless the last drawing c
   })
 }
 
+// ## Choosing again
+
+fn Practice.make_unavailable(self, plant_id: Int) {
+  expect @dana.api.patch("/plants/{plant_id}", `{"is_available":false}`).status() == 204
+}
+
+// Describes what a report's first bed passed over, as in "4 is unavailable, 3 is wrong_soil".
+fn passed_over(report: Reply) -> Text {
+  shown = json.parse(report.json_at("plans.0.beds.0.passed_over"))
+  shown.root()
+    .items()
+    .map(one => "{one.at("plant_id").int()} is {one.at("reason").text()}")
+    .join(", ")
+}
+
+// Returns an approved plan with Box and Holly, whose Box waits to become Holly, now excluded.
+fn Practice.waiting_on_excluded_holly(self) -> Int {
+  plan = @approved([bed("Front", [(@box, 4.0), (@holly, 1.0)])])
+  _ = @dana.substitute(@box, [@holly, @yew])
+  expect @cleo.planting(plan, "proposed") == "8 Holly"
+  expect @cleo.plan(plan).json_at("proposed.beds.0.patches.0.area_m2") == "5.00"
+  _ = @cleo.exclude(traits: [:thorny])
+  plan
+}
+
+test "sending a substitution again moves on to the next choice, and the approved patch comes back" {
+  with_server(() => {
+    (the, _) = practice_with_sage()
+    plan = the.waiting_on_excluded_holly()
+    report = the.dana.substitute(the.box, [the.holly, the.yew])
+    expect report.text_at("plans.0.outcome") == "proposed"
+    expect passed_over(report) == "{the.holly} is excluded_trait"
+    expect conflicts_of(report) == ""
+
+    shown = the.cleo.plan(plan)
+    expect the.cleo.planting(plan, "proposed") == "2 Holly, 12 Yew"
+    expect shown.json_at("proposed.beds.0.patches.0") == shown.json_at("approved.beds.0.patches.1")
+    expect shown.json_at("proposed.beds.0.patches.1.area_m2") == "4.00"
+    expect shown.json_at("proposed.beds.0.patches.1.replaces") == `["Box"]`
+
+    expect the.cleo.plant_list(plan) == "16 Box, 2 Holly"
+    expect the.cleo.decide("accept", report.int_at("plans.0.revision_id")).status() == 204
+    expect the.cleo.plant_list(plan) == "2 Holly, 12 Yew"
+  })
+}
+
+test "if no other choice suits, the proposal stays, and the report says why" {
+  with_server(() => {
+    (the, _) = practice_with_sage()
+    plan = the.waiting_on_excluded_holly()
+    before = the.cleo.plan(plan).body
+    the.make_unavailable(the.yew)
+    report = the.dana.substitute(the.box, [the.holly, the.yew])
+    expect report.text_at("plans.0.outcome") == "no_substitute"
+    expect passed_over(report) == "{the.holly} is excluded_trait, {the.yew} is unavailable"
+    expect conflicts_of(report) == "Front: {the.holly} is excluded_trait"
+    expect the.cleo.plan(plan).body == before
+  })
+}
+
+test "choosing again leaves a bed's other waiting substitute, whether or not the plan is approved" {
+  with_server(() => {
+    (the, sage) = practice_with_sage()
+    beds = [bed("Front", [(the.box, 4.0), (the.lavender, 2.0)])]
+    plan = if each(false, true) { the.approved(beds) } else { the.draft(beds) }
+    _ = the.dana.substitute(the.box, [the.holly, the.yew])
+    _ = the.dana.substitute(the.lavender, [sage])
+    the.make_unavailable(the.holly)
+    _ = the.dana.substitute(the.box, [the.holly, the.yew])
+    expect the.cleo.planting(plan, "proposed") == "10 Sage, 12 Yew"
+  })
+}
+
+test "a waiting substitute that still suits stays, whatever the new list says" {
+  with_server(() => {
+    (the, _) = practice_with_sage()
+    plan =
+      the.approved([bed("Sunny", [(the.box, 4.0)]), bed("Shaded", [(the.box, 4.0)], :part_shade)])
+    first = the.dana.substitute(the.box, [the.holly, the.yew]).int_at("plans.0.revision_id")
+    same = the.dana.substitute(the.box, [the.yew, the.holly])
+    expect same.text_at("plans.0.outcome") == "already_proposed"
+    expect same.int_at("plans.0.revision_id") == first
+    expect conflicts_of(same) == ""
+
+    _ = the.dana.api.patch("/plants/{the.holly}", `{"lights":["full_sun"]}`)
+    report = the.dana.substitute(the.box, [the.yew, the.holly])
+    expect report.int_at("plans.0.beds.size") == 1
+    expect report.text_at("plans.0.beds.0.name") == "Shaded"
+    expect the.cleo.planting(plan, "proposed") == "7 Holly; 12 Yew"
+  })
+}
+
+test "a substitute that two substitutions went into is left, and reported as a conflict" {
+  with_server(() => {
+    (the, _) = practice_with_sage()
+    plan = the.approved([bed("Front", [(the.box, 4.0), (the.lavender, 2.0)])])
+    _ = the.dana.substitute(the.box, [the.holly])
+    mixed = the.dana.substitute(the.lavender, [the.holly]).int_at("plans.0.revision_id")
+    the.make_unavailable(the.holly)
+    report = the.dana.substitute(the.box, [the.holly, the.yew])
+    expect report.text_at("plans.0.outcome") == "already_proposed"
+    expect report.int_at("plans.0.revision_id") == mixed
+    expect conflicts_of(report) == "Front: {the.holly} is unavailable"
+    expect the.cleo.planting(plan, "proposed") == "10 Holly"
+  })
+}
+
 // ## Installers
 
 fn Person.assign(self, plan: Int, installer: Person) -> Reply {
