@@ -648,22 +648,27 @@ test "a substitution takes 20 substitutes and a plan 100 beds, and neither takes
 
 // ## What changes while a proposal waits
 
+// Makes a plant stop suiting Cleo's beds of sunny loam.
+fn Practice.rule_out(self, plant_id: Int, reason: choice.Objection) {
+  path = "/plants/{plant_id}"
+  _ = @cleo.exclude(traits: [:allergenic])
+  _ = match reason {
+    :unavailable => @dana.api.patch(path, `{"is_available":false}`)
+    :wrong_light => @dana.api.patch(path, `{"lights":["full_shade"]}`)
+    :wrong_soil => @dana.api.patch(path, `{"soils":["chalk"]}`)
+    :excluded_plant => @cleo.exclude([plant_id])
+    :excluded_trait => @dana.api.patch(path, `{"traits":["allergenic"]}`)
+  }
+}
+
 test "a substitute that has stopped suiting can't be accepted, even inside a later proposal" {
   with_server(() => {
     the = practice()
     plan = the.approved([bed("Front", [(the.box, 4.0), (the.yew, 4.0)])])
     _ = the.dana.substitute(the.box, [the.lavender])
 
-    (reason, path) = (each(choice.Objection.all), "/plants/{the.lavender}")
-    _ = the.cleo.exclude(traits: [:allergenic])
-    _ = match reason {
-      :unavailable => the.dana.api.patch(path, `{"is_available":false}`)
-      :wrong_light => the.dana.api.patch(path, `{"lights":["full_shade"]}`)
-      :wrong_soil => the.dana.api.patch(path, `{"soils":["chalk"]}`)
-      :excluded_plant => the.cleo.exclude([the.lavender])
-      :excluded_trait => the.dana.api.patch(path, `{"traits":["allergenic"]}`)
-    }
-
+    reason = each(choice.Objection.all)
+    the.rule_out(the.lavender, reason)
     expect the.cleo.decide("accept", the.proposal(plan)).text_at("code") == "unsuitable_substitute"
 
     later = the.dana.substitute(the.yew, [the.holly]).int_at("plans.0.revision_id")
@@ -1118,6 +1123,38 @@ test "a substitute that two substitutions went into is left, and reported as a c
   })
 }
 
+test "however a substitute stops suiting, sending it again ends as if it had never suited" {
+  with_server(() => {
+    (the, sage) = practice_with_sage()
+    beds = [
+      bed("Front", [
+        (the.holly, 0.5),
+        (the.box, 1.5),
+        (the.lavender, 2.0),
+        (the.box, 2.5),
+        (the.holly, 1.0),
+      ]),
+      bed("Back", [(the.box, 3.0), (the.yew, 1.0)]),
+    ]
+    is_approved = each(false, true)
+    plans = List.filled_by(2, _ => if is_approved { the.approved(beds) } else { the.draft(beds) })
+    _ = the.dana.substitute(the.lavender, [sage])
+    _ = the.dana.substitute(the.box, [the.holly, the.yew], only: [plans[0]])
+    the.rule_out(the.holly, each(choice.Objection.all))
+
+    _ = the.dana.substitute(the.box, [the.holly, the.yew])
+    patches = plans.map(plan => {
+      shown = json.parse(the.cleo.plan(plan).json_at("proposed.beds"))
+      shown.root()
+        .items()
+        .map(one => one.at("patches").items().map(patch => copy patch.json()).sorted())
+    })
+
+    expect patches[0] == patches[1]
+    expect the.cleo.decide("accept", the.proposal(plans[0])).status() == 204
+  })
+}
+
 // ## Installers
 
 fn Person.assign(self, plan: Int, installer: Person) -> Reply {
@@ -1427,6 +1464,8 @@ table Shrub | title: Str {
   holly     | "Holly"
 }
 
+fn Practice.id(self, shrub: Shrub) -> Int { [@box, @lavender, @yew, @holly][Int(shrub)] }
+
 // An area is in whole square meters.
 data ModelPatch { shrub: Shrub, area: Int, spacing: Int, replaces: List<Shrub> = [] }
 data ModelBed { is_shady: Bool, patches: List<ModelPatch> }
@@ -1451,14 +1490,65 @@ fn Model.allows(self, shrub: Shrub, home: ModelBed) -> Bool {
   not (@unavailable.has(shrub) or @excluded.has(shrub) or (home.is_shady and @needs_sun.has(shrub)))
 }
 
-fn Model.substitute(edit self, dropped: Shrub, preferred: [Shrub]) {
-  base = @proposed else @approved else return
-  revised = base.map(home => {
-    if not home.patches.any(patch => patch.shrub == dropped) { return copy home }
-    shrub = preferred.first_where(one => @allows(one, home)) else return copy home
+fn ModelBed.has(self, shrub: Shrub) -> Bool { @patches.any(patch => patch.shrub == shrub) }
+
+fn Model.base(self) -> List<ModelBed> { @approved else @drawing }
+
+fn Model.has(self, shrub: Shrub) -> Bool {
+  (@proposed else @approved else return false).any(home => home.has(shrub))
+    or @base().any(home => home.has(shrub))
+}
+
+fn Model.is_in_conflict(self, patch: ModelPatch, at: Int, home: ModelBed) -> Bool {
+  if @approved is some(standing) and standing[at].patches.has(patch) { return false }
+  not patch.replaces.is_empty() and not @allows(patch.shrub, home)
+}
+
+fn ModelPatch.newly_replaces(self, base: ModelBed) -> List<Shrub> {
+  if base.patches.has(self) { return [] }
+  var shrubs = copy @replaces
+  for earlier in base.patches {
+    if earlier.shrub == @shrub { shrubs.retain(shrub => not earlier.replaces.has(shrub)) }
+  }
+
+  if shrubs.is_empty() { @replaces } else { shrubs }
+}
+
+// Returns a bed's patches, with the base's in place of a substitute that's to be chosen again.
+fn Model.reopened(self, at: Int, home: ModelBed, dropped: Shrub) -> List<ModelPatch> {
+  base = @base()[at]
+  var patches = List<ModelPatch>()
+  for patch in home.patches {
+    both = base.patches.filter(one => one.shrub == dropped or one.shrub == patch.shrub)
+    was_itself_dropped =
+      base.has(patch.shrub) and home.patches.any(one => one.newly_replaces(base).has(patch.shrub))
+    if @is_in_conflict(patch, at, home)
+        and base.has(dropped)
+        and patch.newly_replaces(base) == [dropped]
+        and patch.area == both.sum(one => one.area)
+        and not was_itself_dropped {
+      patches.append(both)
+    } else {
+      patches.push(patch)
+    }
+  }
+
+  patches
+}
+
+// Returns the plan's outcome, or none if it isn't in the report.
+fn Model.substitute(edit self, dropped: Shrub, preferred: [Shrub]) -> Text? {
+  if not @has(dropped) { return none }
+  var revised = copy (try (@proposed else @approved))
+  var is_reported = false, is_changed = false
+  for at, edit home in revised {
+    patches = @reopened(at, home, dropped)
+    if not patches.any(patch => patch.shrub == dropped) { continue }
+    is_reported = true
+    shrub = preferred.first_where(one => @allows(one, home)) else continue
     var kept = List<ModelPatch>()
     var merged = ModelPatch { shrub, area: 0, spacing: @spacings[Int(shrub)] }
-    for patch in home.patches {
+    for patch in patches {
       if patch.shrub == dropped or patch.shrub == shrub {
         merged.area += patch.area
         if patch.shrub == shrub { merged.replaces.extend(patch.replaces) }
@@ -1468,10 +1558,16 @@ fn Model.substitute(edit self, dropped: Shrub, preferred: [Shrub]) {
     }
 
     merged.replaces.push_unique(dropped)
-    ModelBed { is_shady: home.is_shady, patches: kept + [merged] }
-  })
+    home.patches = kept + [merged]
+    is_changed = true
+  }
 
-  if revised != base { @proposed = revised }
+  if not is_changed {
+    return if is_reported { "no_substitute" } else { "already_proposed" }
+  }
+
+  @proposed = revised
+  "proposed"
 }
 
 fn Model.turn_down(edit self) {
@@ -1479,15 +1575,30 @@ fn Model.turn_down(edit self) {
   @proposed = if is_drawing_restored { some(@drawing) } else { none }
 }
 
-fn Model.may_accept(self, beds: [ModelBed]) -> Bool {
-  for at, home in beds {
+fn Model.conflicts(self) -> List<Shrub> {
+  var found = List<Shrub>()
+  for at, home in @proposed else [] {
     for patch in home.patches {
-      if @approved is some(standing) and standing[at].patches.has(patch) { continue }
-      if not patch.replaces.is_empty() and not @allows(patch.shrub, home) { return false }
+      if @is_in_conflict(patch, at, home) { found.push(patch.shrub) }
     }
   }
 
-  true
+  found
+}
+
+// Sends a substitution to the server and to the model, and compares their reports.
+fn Model.expect_substituted(edit self, the: Practice, dropped: Shrub, listed: [Shrub]) {
+  preferred = listed.filter(shrub => shrub != dropped)
+  reply = the.dana.substitute(the.id(dropped), preferred.map(shrub => the.id(shrub)))
+  expect reply.status() == if preferred.is_empty() { 400 } else { 200 }
+  if preferred.is_empty() { return }
+  if @substitute(dropped, preferred) is some(outcome) {
+    expect reply.text_at("plans.0.outcome") == outcome
+    reported = json.decode<List<Conflict>>(reply.json_at("plans.0.conflicts"))
+    expect reported.map(found => Int(found.plant_id)) == @conflicts().map(shrub => the.id(shrub))
+  } else {
+    expect reply.int_at("plans.size") == 0
+  }
 }
 
 fn Model.expect_shown(self, plan: Int, client: Person, installer: Person) {
@@ -1517,19 +1628,27 @@ fn toggle(edit shrubs: List<Shrub>, shrub: Shrub) -> Bool {
   shrubs.has(shrub)
 }
 
-// In each round the designer substitutes, something changes, and the proposal may be decided.
+// In each round the designer substitutes, something changes, she may send another list, and the
+// proposal may be decided. Unless `changed` is given, what changes is about her first choice.
 type Change = exclusion | availability | light | spacing
 type Ending = accept | leave_open | reject | withdraw
-data Round { dropped: Shrub, preferred: [Shrub; 3], change: Change, changed: Shrub, ending: Ending }
+
+data Round {
+  dropped: Shrub,
+  preferred: [Shrub; 3],
+  change: Change,
+  changed: Shrub?,
+  sent_again: [Shrub; 3]?,
+  ending: Ending,
+}
 
 test "the server agrees with a plain model" (starts_approved: Bool, rounds: [Round; 12]) {
   set_time_limit(5m)
   with_server(() => {
     (the, ivan) = (practice(), add_person("ivan", :installer))
-    ids = [the.box, the.lavender, the.yew, the.holly]
     var model = Model {}
     drawn = [Shrub.box, :yew, :box, :holly]
-    sent = drawn.map(shrub => (ids[Int(shrub)], 3.0))
+    sent = drawn.map(shrub => (the.id(shrub), 3.0))
     plan = the.draft([bed("Sunny", sent), bed("Shady", sent, :full_shade)])
     _ = the.dana.assign(plan, ivan)
     patches = drawn.map(shrub => ModelPatch { shrub, area: 3, spacing: model.spacings[Int(shrub)] })
@@ -1541,16 +1660,14 @@ test "the server agrees with a plain model" (starts_approved: Bool, rounds: [Rou
     }
 
     for round in rounds {
-      preferred = round.preferred.filter(shrub => shrub != round.dropped)
-      reply = the.dana.substitute(ids[Int(round.dropped)], preferred.map(shrub => ids[Int(shrub)]))
-      expect reply.status() == if preferred.is_empty() { 400 } else { 200 }
-      model.substitute(round.dropped, preferred)
+      model.expect_substituted(the, round.dropped, round.preferred)
 
-      (changed, path) = (round.changed, "/plants/{ids[Int(round.changed)]}")
+      changed = round.changed else round.preferred[0]
+      path = "/plants/{the.id(changed)}"
       _ = match round.change {
         :exclusion => {
           _ = toggle(edit model.excluded, changed)
-          the.cleo.exclude(model.excluded.map(shrub => ids[Int(shrub)]))
+          the.cleo.exclude(model.excluded.map(shrub => the.id(shrub)))
         }
         :availability => {
           is_available = not toggle(edit model.unavailable, changed)
@@ -1575,11 +1692,15 @@ test "the server agrees with a plain model" (starts_approved: Bool, rounds: [Rou
       }
 
       model.expect_shown(plan, the.cleo, ivan)
-      beds = copy model.proposed else continue
-      if round.ending is :leave_open { continue }
+      if round.sent_again is some(listed) {
+        model.expect_substituted(the, round.dropped, listed)
+        model.expect_shown(plan, the.cleo, ivan)
+      }
+
+      if model.proposed is none or round.ending is :leave_open { continue }
       decider = if round.ending is :withdraw { the.dana } else { the.cleo }
       decision = decider.decide(round.ending.name, the.proposal(plan))
-      if round.ending is :accept and not model.may_accept(beds) {
+      if round.ending is :accept and not model.conflicts().is_empty() {
         expect decision.text_at("code") == "unsuitable_substitute"
       } else {
         expect decision.status() == 204
