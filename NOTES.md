@@ -1,7 +1,8 @@
 # Notes
 
 ## Open questions about the spec
-- **Should repeating a substitution mend a proposal whose substitute has stopped suiting?** Taken as no. The reply is `already_proposed`, though the client can't accept it. The designer has to withdraw it first, or replace the substitute, which also replaces any of that plant that was there before. It could choose again from the approved beds instead.
+- **What if a mixed patch meets both conditions for choosing again by chance?** Replace Holly with Sage, an equal area of Lavender with Box, and Box with Holly. That patch has the area of the base's Box and Holly, and replaces only Box, but bringing the base's Holly back would undo the first change. Taken as mixed, so it's left while another waiting patch replaces the substitute's own plant. If that Sage has since been replaced too, nothing shows it, and the base's Holly does come back.
+- **What does a patch newly replace, if the approved patch already named all that it does?** A patch names each plant once, so it can't say. Taken as all of them. So approved Holly that replaces Box is chosen again when more Box has gone into it, but not if it also replaces Lavender.
 
 ## Rules that must always hold
 1. A plan that I approved changes only when I accept the revision.
@@ -14,6 +15,7 @@
 8. Nobody can take all of the database's connections by sending many writes at once.
 9. Changes to my plans that overlap end as if one had come first, and nobody's changes make my substitution start again.
 10. Turning down a substitution never loses my drawing.
+11. Choosing again keeps each bed's planted area, and leaves my other waiting substitutes in place.
 
 ## Other rules
 - Plants stand on a square grid, so a count is area / spacing², rounded up.
@@ -23,7 +25,8 @@
 - A plan has one open proposal. A substitution builds on it and takes its place, so the client accepts or rejects all of the waiting changes together.
 - A plan's *base* is its approved revision or, if it has none, the drawing that its designer last sent.
 - When a never-approved plan's substitutions are rejected or withdrawn, its base is proposed again under a new id, counted as it was drawn. If a drawing itself is turned down, the plan has no beds until it's redrawn.
-- A proposal can't be accepted while a new substitute in it is unavailable, unsuited to its bed or excluded. The designer withdraws it, or replaces that substitute.
+- A proposal can't be accepted while a new substitute in it is unavailable, unsuited to its bed or excluded. The designer sends the substitution again, withdraws it, or replaces that substitute.
+- When a substitution chooses again, the usual rules apply to the whole bed. So the new substitute is combined with any waiting patch of the same plant, and also replaces any of the dropped plant that's waiting there.
 - A new exclusion, or a change to the catalog, alters no existing patch. Each keeps the spacing that it was counted at.
 - A patch's `replaces` names the plants whose place it took, and not what those had replaced.
 - A substitution neither needs the dropped plant to be marked unavailable, nor marks it.

@@ -59,7 +59,7 @@ pub fn Bed.new(name: Name, light: Light, soil: Soil, take patches: List<Patch>) 
 
 pub fn Bed.has(self, id: PlantId) -> Bool { @patches.any(patch => patch.plant_id == id) }
 
-spec fn planted_area(bed: Bed) -> Int { bed.patches.sum(patch => patch.area_m2.units) }
+pub spec fn planted_area(bed: Bed) -> Int { bed.patches.sum(patch => patch.area_m2.units) }
 
 // How much there is to store for these patches. One that replaces several plants counts as several.
 spec fn bulk(patches: [Patch]) -> Int { patches.sum(patch => max(patch.replaces.size, 1)) }
@@ -74,10 +74,18 @@ pub spec fn same_ground(before: [Bed], after: [Bed]) -> Bool {
   }
 }
 
-// Whether each patch that's new in `after` is marked as a substitute, and so gets the second check.
-pub spec fn marks_new_patches(before: [Bed], after: [Bed]) -> Bool {
+// Whether another version of a plan has this very patch, in this very bed.
+pub spec fn is_in(patch: Patch, home: Bed, version: [Bed]) -> Bool {
+  any one in version { one.name == home.name and one.patches.has(patch) }
+}
+
+// Whether each patch that's new in `after` has come back from `base`, or else is marked as a
+// substitute, and so gets the second check.
+pub spec fn marks_new_patches(before: [Bed], after: [Bed], base: [Bed]) -> Bool {
   after.size == before.size and every at, one in before {
-    every patch in after[at].patches { one.patches.has(patch) or not patch.replaces.is_empty() }
+    every patch in after[at].patches {
+      one.patches.has(patch) or is_in(patch, one, base) or not patch.replaces.is_empty()
+    }
   }
 }
 

@@ -30,12 +30,16 @@ claim before decisions.approve(_, _, proposal) inside db.change {
 claim never uses access.revisions_to_decide except [decisions.approve, decisions.reject]
 
 // No route proposes other beds or areas for a plan, or passes a new patch off as one that was
-// drawn, unless the plan is new or has never been approved.
+// drawn or approved, unless the plan is new or has never been approved.
 claim before revisions.propose(_, _, id, beds) inside db.change {
   (any plans.insert_plan(_, _, _) returned new_id { new_id == id })
     or revisions.current(plan_id: id, status: :approved) returned none
     or any substitutions.latest(_, _, read_id) returned from {
-      read_id == id and bed.same_ground(from.beds, beds) and bed.marks_new_patches(from.beds, beds)
+      read_id == id
+        and bed.same_ground(from.beds, beds)
+        and any substitutions.base_if_needed(_, _, of, _, _) returned base {
+          of == from and bed.marks_new_patches(from.beds, beds, base)
+        }
     }
 }
 

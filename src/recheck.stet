@@ -7,11 +7,6 @@ import ./plant { Plant, PlantId }
 
 pub data Conflict is Json { bed: Text, plant_id: PlantId, reason: Objection }
 
-// Whether the client has approved this very patch, in this very bed.
-spec fn is_approved(patch: Patch, home: Bed, approved: [Bed]) -> Bool {
-  any one in approved { one.name == home.name and one.patches.has(patch) }
-}
-
 spec fn suits_now(
   patch: Patch,
   home: Bed,
@@ -22,7 +17,7 @@ spec fn suits_now(
 }
 
 // Whether a patch stands in the way of accepting its proposal.
-spec fn is_in_conflict(
+pub spec fn is_in_conflict(
   patch: Patch,
   home: Bed,
   approved: [Bed],
@@ -30,7 +25,7 @@ spec fn is_in_conflict(
   excluded: Exclusions,
 ) -> Bool {
   not patch.replaces.is_empty()
-    and not is_approved(patch, home, approved)
+    and not bed.is_in(patch, home, approved)
     and not suits_now(patch, home, plants, excluded)
 }
 
@@ -45,16 +40,34 @@ pub spec fn is_acceptable(
   }
 }
 
-// Returns the substitutes in a proposed bed, apart from patches that are approved as they stand.
+// Whether a patch is a substitute that isn't approved as it stands.
+fn is_waiting(patch: Patch, home: Bed, approved: [Bed]) -> Bool {
+  not patch.replaces.is_empty()
+    and not approved.any(one => one.name == home.name and one.patches.has(patch))
+}
+
 fn new_substitutes(proposed: Bed, approved: [Bed]) -> List<PlantId> {
   proposed.patches
-    .filter(patch => not patch.replaces.is_empty())
-    .filter(patch => not approved.any(one => one.name == proposed.name and one.patches.has(patch)))
+    .filter(patch => is_waiting(patch, proposed, approved))
     .map(patch => patch.plant_id)
 }
 
 pub fn plants_to_check(proposed: [Bed], approved: [Bed]) -> List<PlantId> {
   proposed.flat_map(one => new_substitutes(one, approved))
+}
+
+pub fn has_conflict(
+  patch: Patch,
+  home: Bed,
+  approved: [Bed],
+  plants: Map<PlantId, Plant>,
+  excluded: Exclusions,
+) -> Bool {
+  claim result == is_in_conflict(patch, home, approved, plants, excluded)
+
+  if not is_waiting(patch, home, approved) { return false }
+  substitute = plants.get(patch.plant_id) else panic("it's one of plants_to_check")
+  choice.objection(substitute, home.light, home.soil, excluded) is not none
 }
 
 fn conflicts_in(
@@ -117,7 +130,7 @@ pub proof fn no_substitute_gets_by(
       if bed.is_substituted(before, after, dropped, candidates, excluded_then) {
         every patch in after.patches {
           before.patches.has(patch)
-            or is_approved(patch, after, approved)
+            or bed.is_in(patch, after, approved)
             or suits_now(patch, after, plants, excluded)
         }
       }

@@ -15,6 +15,7 @@ import ./plans
 import ./plant { Plant, PlantId }
 import ./recheck { Conflict }
 import ./revisions { Revision }
+import ./second_choice
 
 pub fn add_routes(edit router: http.Router<Text>) {
   router.change("POST /substitutions", substitute)
@@ -107,25 +108,39 @@ fn latest(edit tx: Tx, designer: Designer, plan_id: Int) -> Revision {
     else panic("the plan was found by one of those revisions")
 }
 
-// Returns the beds of the plan's base, which needn't be read if `from` has no waiting substitute.
-fn base_of(edit tx: Tx, designer: Designer, from: Revision) -> List<Bed> {
-  is_drawing = from.beds.all(one => one.patches.all(patch => patch.replaces.is_empty()))
-  if from.status == :approved or is_drawing { return from.beds }
-  revisions.base(edit tx, access.revisions_seen_by(designer.user()), from.plan_id).beds
-}
-
-// Returns every plant that may be a waiting substitute, before or after the substitution. The
+// Returns every plant that may be a substitute in these beds, before or after the substitution. The
 // candidates are kept as they were first read, so that one can't both suit a bed and conflict in
 // it.
-fn substitutes_in(
-  edit tx: Tx,
-  beds: [Bed],
-  base: [Bed],
-  candidates: [Plant],
-) -> Map<PlantId, Plant> {
-  var plants = copy catalog.look_up(edit tx, recheck.plants_to_check(beds, base)).by_id
+fn substitutes_in(edit tx: Tx, beds: [Bed], candidates: [Plant]) -> Map<PlantId, Plant> {
+  var plants = copy catalog.look_up(edit tx, recheck.plants_to_check(beds, [])).by_id
   for candidate in candidates { plants[candidate.id] = candidate }
   plants
+}
+
+// Returns the beds of the plan's base. They only matter once a substitute in `from` has stopped
+// suiting, so until then it returns none of them, which saves reading a second large revision.
+fn base_if_needed(
+  edit tx: Tx,
+  designer: Designer,
+  from: Revision,
+  plants: Map<PlantId, Plant>,
+  excluded: Exclusions,
+) -> List<Bed> {
+  claim if succeeds {
+    if recheck.is_acceptable(from.beds, [], plants, excluded) {
+      result.is_empty()
+    } else if from.status == :approved {
+      result == from.beds
+    } else {
+      any revisions.base(_, _, plan_id) returned found {
+        plan_id == from.plan_id and result == found.beds
+      }
+    }
+  }
+
+  if recheck.conflicts(from.beds, [], plants, excluded).is_empty() { return [] }
+  if from.status == :approved { return from.beds }
+  revisions.base(edit tx, access.revisions_seen_by(designer.user()), from.plan_id).beds
 }
 
 fn revise(
@@ -135,31 +150,28 @@ fn revise(
   dropped: Plant,
   candidates: [Plant],
 ) -> PlanReport {
-  // What's saved has every bed of the plan, each substituted under its own client's exclusions.
+  // What's saved has every bed of the plan, each revised under its own client's exclusions.
   claim before revisions.propose(_, _, revised_id, saved) {
-    revised_id == plan_id and any latest(_, _, read_id) returned from {
-      read_id == plan_id
+    revised_id == plan_id and any base_if_needed(_, _, from, plants, theirs) returned base {
+      latest(plan_id: plan_id) returned from
+        and exclusions.of_plan(plan_id: plan_id) returned theirs
+        and substitutes_in returned plants
         and bed.same_ground(from.beds, saved)
-        and any exclusions.of_plan(_, _, asked_id) returned theirs {
-          asked_id == plan_id and every at, one in from.beds {
-            bed.is_substituted(one, saved[at], dropped, candidates, theirs)
-          }
+        and every at, one in from.beds {
+          second_choice.is_revised(one, saved[at], base, dropped, candidates, plants, theirs)
         }
     }
   }
 
   // No plan is passed over while one of its beds could have a substitute.
   claim if succeeds {
-    any latest(_, _, read_id) returned from {
-      read_id == plan_id and any exclusions.of_plan(_, _, asked_id) returned theirs {
-        asked_id == plan_id
-          and (result.outcome is :proposed) == any one in from.beds {
-            (any patch in one.patches { patch.plant_id == dropped.id })
-              and any candidate in candidates {
-                choice.suits(candidate, one.light, one.soil, theirs)
-              }
-          }
-      }
+    any base_if_needed(_, _, from, plants, theirs) returned base {
+      latest(plan_id: plan_id) returned from
+        and exclusions.of_plan(plan_id: plan_id) returned theirs
+        and (result.outcome is :proposed) == any one in from.beds {
+          second_choice.reopened(one, base, dropped, plants, theirs).has(dropped.id)
+            and any candidate in candidates { choice.suits(candidate, one.light, one.soil, theirs) }
+        }
     }
   }
 
@@ -168,12 +180,13 @@ fn revise(
   }
 
   from = latest(edit tx, reviser.designer, plan_id)
-  base = base_of(edit tx, reviser.designer, from)
   excluded = exclusions.of_plan(edit tx, reviser.designer.user(), plan_id)
-  plants = substitutes_in(edit tx, from.beds, base, candidates)
+  plants = substitutes_in(edit tx, from.beds, candidates)
+  base = base_if_needed(edit tx, reviser.designer, from, plants, excluded)
 
-  beds =
-    from.beds.filter(one => one.has(dropped.id)).map(one => report_on(one, candidates, excluded))
+  beds = from.beds
+    .filter(one => second_choice.reopened(one, base, dropped, plants, excluded).has(dropped.id))
+    .map(one => report_on(one, candidates, excluded))
   if beds.all(report => report.substitute_id is none) {
     conflicts = recheck.conflicts(from.beds, base, plants, excluded)
     return if beds.is_empty() {
@@ -183,7 +196,8 @@ fn revise(
     }
   }
 
-  revised = from.beds.map(one => one.substituted(dropped, candidates, excluded))
+  revised =
+    from.beds.map(one => second_choice.revised(one, base, dropped, candidates, plants, excluded))
   conflicts = recheck.conflicts(revised, base, plants, excluded)
   revision_id = revisions.propose(edit tx, reviser, plan_id, revised)
   PlanReport { plan_id, outcome: :proposed, revision_id, beds, conflicts }
