@@ -137,18 +137,16 @@ pub Migrations is db.Schema {
           not jsonb_path_exists(layout, '$.beds[*].patches[*].replaces[*]')) stored
         """,
     ),
-    // Once a substitution is turned down, its plan has an approved revision or its drawing is open.
+    // Once a substitution is turned down, its plan has an approved revision or an open drawing.
+    // This doesn't compare their beds, since a rule that reads `layout` slows every update.
     db_rules.on_update(
       "drawing_outlives_substitution",
       "revision",
       """
         new.status not in ('rejected', 'withdrawn') or new.is_drawing or exists (
           select 1 from revision kept
-          where kept.plan_id = new.plan_id and (kept.status = 'approved' or (
-            kept.status = 'proposed' and kept.layout = (
-              select drawn.layout from revision drawn
-              where drawn.plan_id = new.plan_id and drawn.id < new.id and drawn.is_drawing
-              order by drawn.id desc limit 1))))
+          where kept.plan_id = new.plan_id
+            and (kept.status = 'approved' or (kept.status = 'proposed' and kept.is_drawing)))
         """,
     ),
   ]

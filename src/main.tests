@@ -995,19 +995,15 @@ test "a drawing that an earlier build saved comes back too" {
   })
 }
 
-test "the database refuses to turn down a substitution unless the last drawing comes back" {
+test "the database refuses to turn down a substitution unless a drawing comes back" {
   with_server(() => {
-    the = practice()
-    plan = the.draft([bed("Front", [(the.box, 4.0)])])
-    beds = [bed("Front", [(the.box, 9.0)])]
-    _ = the.dana.api.put("/plans/{plan}/beds", json.object().put("beds", beds).finish())
-    _ = the.dana.substitute(the.box, [the.holly])
+    _ = practice().waiting(false)
 
-    // Revision 2 is the last drawing, and there's no revision 0.
+    // Revision 1 is the drawing, 2 is the substitution, and there's no 0.
     ending = each("rejected", "withdrawn")
-    for copied in [0, 1, 3, 2] {
-      expect (copied == 2) == is_saved("""
-        with closed as (update revision set status = {ending} where id = 3 returning plan_id)
+    for copied in [0, 2, 1] {
+      expect (copied == 1) == is_saved("""
+        with closed as (update revision set status = {ending} where id = 2 returning plan_id)
         insert into revision (plan_id, status, layout, plant_ids)
         select closed.plan_id, 'proposed', layout, plant_ids from closed, revision
         where revision.id = {copied}
