@@ -1353,7 +1353,7 @@ test "no write, in its own garden or another, makes a long substitution fail or 
 }
 
 // What can be done to a plan whose open proposal has Yew in place of Box.
-type Act = accept | reject | withdraw | redraw | replace_yew | replace_lavender
+type Act = accept | reject | withdraw | redraw | replace_box | replace_yew | replace_lavender
 
 // Returns the ids of such a plan and its proposal.
 fn Practice.waiting(self, is_approved: Bool) -> (Int, Int) {
@@ -1368,6 +1368,7 @@ fn Practice.act(self, act: Act, plan: Int, proposal: Int) -> Int {
     :accept | :reject => @cleo.decide(act.name, proposal)
     :withdraw => @dana.decide(act.name, proposal)
     :redraw => @dana.api.put("/plans/{plan}/beds", drawing)
+    :replace_box => @dana.substitute(@box, [@yew, @holly], only: [plan])
     :replace_yew => @dana.substitute(@yew, [@holly], only: [plan])
     :replace_lavender => @dana.substitute(@lavender, [@holly], only: [plan])
   }
@@ -1382,29 +1383,64 @@ fn history(plan: Int) -> List<List<Text?>> {
     .map(row => copy row[1..])
 }
 
+// Takes three like plans from `waiting`. Two get the acts one by one, in each order, and the last
+// has to end like one of those when it gets both at once.
+fn Practice.expect_in_some_order(self, acts: [Act], waiting: [(Int, Int)]) {
+  one_by_one = [[0, 1], [1, 0]].map(order => {
+    (plan, proposal) = waiting[order[0]]
+    var statuses = List.filled(2, 0)
+    for at in order { statuses[at] = @act(acts[at], plan, proposal) }
+    (statuses, history(plan))
+  })
+
+  // Each has read all that it can before either may write.
+  (plan, proposal) = waiting[2]
+  (statuses, _) = tasks.all(
+    () => {
+      wait(400ms)
+      tasks.map_index(2, at => @act(acts[at], plan, proposal))
+    },
+    () => hold_up_writes(1s),
+  )
+  expect one_by_one.has((statuses, history(plan)))
+}
+
 test "any two changes to a plan at once end as if one had come first" {
   set_time_limit(5m)
   with_server(() => {
     (the, is_approved, first) = (practice(), each(false, true), each(Act.all))
     for second in Act.all[Int(first)..] {
-      acts = [first, second]
-      one_by_one = [[0, 1], [1, 0]].map(order => {
-        (plan, proposal) = the.waiting(is_approved)
-        var statuses = List.filled(2, 0)
-        for at in order { statuses[at] = the.act(acts[at], plan, proposal) }
-        (statuses, history(plan))
-      })
+      the.expect_in_some_order([first, second], List.filled_by(3, _ => the.waiting(is_approved)))
+    }
+  })
+}
 
-      // Each has read all that it can before either may write.
-      (plan, proposal) = the.waiting(is_approved)
-      (statuses, _) = tasks.all(
-        () => {
-          wait(400ms)
-          tasks.map_index(2, at => the.act(acts[at], plan, proposal))
-        },
-        () => hold_up_writes(1s),
-      )
-      expect one_by_one.has((statuses, history(plan)))
+test "choosing again and any other change at once end as if one had come first" {
+  set_time_limit(5m)
+  with_server(() => {
+    (the, is_approved, other) = (practice(), each(false, true), each(Act.all))
+    waiting = List.filled_by(3, _ => the.waiting(is_approved))
+    the.make_unavailable(the.yew)
+    the.expect_in_some_order([:replace_box, other], waiting)
+  })
+}
+
+test "a substitute that becomes unavailable during a substitution is judged once, as it starts" {
+  set_time_limit(5m)
+  with_server(() => {
+    the = practice()
+    the.make_substitution_long()
+    _ = the.dana.substitute(the.box, [the.yew])
+    (report, _) = tasks.all(
+      () => the.dana.substitute(the.box, [the.yew, the.holly]),
+      () => {
+        wait(2s)
+        the.make_unavailable(the.yew)
+      },
+    )
+    for at in 0..20 {
+      expect report.text_at("plans.{at}.outcome") == "already_proposed"
+      expect report.json_at("plans.{at}.conflicts") == "[]"
     }
   })
 }
