@@ -1,6 +1,6 @@
 #!/usr/bin/env python3
 """Takes the largest substitution, of the largest plans, through the built server, while
-another designer goes on working."""
+another designer goes on working. It has to choose again for every bed."""
 import json, os, subprocess, time, urllib.error, urllib.request
 from concurrent.futures import ThreadPoolExecutor
 
@@ -36,22 +36,29 @@ def longest_name(number):
     return str(number).ljust(100, "\N{HERB}")
 
 
+def add_plant(designer, number, spacing, soil="loam"):
+    plant = {"name": longest_name(number), "spacing_cm": spacing,
+             "lights": ["full_sun"], "soils": [soil], "traits": []}
+    return call(designer, "POST", "/plants", plant)["id"]
+
+
+def most_beds(plant_ids):
+    patches = [{"plant_id": id, "area_m2": 4.01} for id in plant_ids]
+    return [{"name": longest_name(number), "light": "full_sun", "soil": "loam", "patches": patches}
+            for number in range(100)]
+
+
 def run():
     (_, designer), (client_id, client) = add_person("designer"), add_person("client")
-
-    def add_plant(number, spacing, soil):
-        plant = {"name": longest_name(number), "spacing_cm": spacing,
-                 "lights": ["full_sun"], "soils": [soil], "traits": []}
-        return call(designer, "POST", "/plants", plant)["id"]
-
-    dropped, kept, chosen = add_plant(0, 50, "loam"), add_plant(1, 100, "loam"), add_plant(2, 80, "loam")
-    unsuited = [add_plant(number, 30, "peat") for number in range(3, 22)]
-    patches = [{"plant_id": id, "area_m2": 4.01} for id in [dropped] + [kept] * 9]
-    beds = [{"name": longest_name(number), "light": "full_sun", "soil": "loam", "patches": patches}
-            for number in range(100)]
+    dropped, kept, chosen, failed = [add_plant(designer, *plant) for plant in enumerate([50, 100, 80, 60])]
+    unsuited = [add_plant(designer, number, 30, "peat") for number in range(4, 23)]
+    beds = most_beds([dropped] + [kept] * 9)
     for _ in range(PLANS):
         drawn = call(designer, "POST", "/plans", {"name": "Park", "client_id": client_id, "beds": beds})
         call(client, "POST", f"/revisions/{drawn['revision_id']}/accept")
+
+    call(designer, "POST", "/substitutions", {"plant_id": dropped, "substitute_ids": unsuited + [failed]})
+    call(designer, "PATCH", f"/plants/{failed}", {"is_available": False})
 
     wanted = {"plant_id": dropped, "substitute_ids": unsuited + [chosen]}
     (_, neighbor), (other_id, other_client) = add_person("designer"), add_person("client")
@@ -84,10 +91,15 @@ def run():
         assert counts(plan) == {chosen: 700, kept: 4500}
 
 
-server = subprocess.Popen([os.environ["PROGRAM"]], env={**os.environ, "ADMIN_TOKEN": ADMIN})
-try:
-    wait_for_server()
-    run()
-finally:
-    server.terminate()
-    server.wait()
+def with_server(scene):
+    server = subprocess.Popen([os.environ["PROGRAM"]], env={**os.environ, "ADMIN_TOKEN": ADMIN})
+    try:
+        wait_for_server()
+        scene()
+    finally:
+        server.terminate()
+        server.wait()
+
+
+if __name__ == "__main__":
+    with_server(run)
