@@ -124,7 +124,7 @@ pub fn Bed.substituted(self, dropped: Plant, candidates: [Plant], exclusions: Ex
   claim planted_area(result) == planted_area(self)
   claim is_substituted(self, result, dropped, candidates, exclusions)
 
-  // However often it's revised, a bed stays within the limits that its drawing was held to.
+  // However many substitutes follow one another, a bed doesn't grow.
   claim bulk(result.patches) <= bulk(@patches)
 
   // Nothing is put in that would die there, or that the client has ruled out.
