@@ -1,11 +1,10 @@
 # Notes
 
 ## Open questions about the spec
-- **What if a mixed patch meets both conditions for choosing again by chance?** Replace Holly with Sage, an equal area of Lavender with Box, and Box with Holly. That patch has the area of the base's Box and Holly, and replaces only Box, but bringing the base's Holly back would undo the first change. Taken as mixed, so it's left while another waiting patch replaces the substitute's own plant. If that Sage has since been replaced too, nothing shows it, and the base's Holly does come back.
-- **What does a patch newly replace, if the approved patch already named all that it does?** A patch names each plant once, so it can't say. Taken as all of them. So approved Holly that replaces Box is chosen again when more Box has gone into it, but not if it also replaces Lavender.
+- **Does naming every changed bed also approve another bed's new order?** A substitute that's replaced and comes back can leave a bed's patches in another order, which isn't a change. The ticket says both that other beds stay exactly as approved, and that naming every changed bed does just what the whole accept does. Taken as the whole accept, so that bed gets the order that the client was shown. Otherwise it keeps the base's order.
 
 ## Rules that must always hold
-1. A plan that I approved changes only when I accept the revision.
+1. A bed that I approved changes only when I accept that bed or the whole revision, and then exactly as I was shown.
 2. A substitute always suits my bed's light and soil, and is never something that I excluded.
 3. Each bed gets the first of my substitutes that suits it.
 4. A plant count is a whole number, rounded up, so no patch is left short.
@@ -16,17 +15,24 @@
 9. Changes to my plans that overlap end as if one had come first, and nobody's changes make my substitution start again.
 10. Turning down a substitution never loses my drawing.
 11. Choosing again keeps each bed's planted area, and leaves my other waiting substitutes in place.
+12. Deciding on some beds never approves, alters or loses the waiting change in any other bed.
+13. Nothing that I accept, bed by bed or whole, has a new substitute that's unsuited to its bed or excluded.
 
 ## Other rules
 - Plants stand on a square grid, so a count is area / spacing², rounded up.
 - The patches that match are those of the dropped plant and of its substitute, in one bed. Their areas are added first, and rounded once. Two patches of any other plant stay as they were drawn.
 - A bed that no substitute suits keeps the dropped plant, and the designer is told why. The plan's other beds still change.
 - A bed's conditions and a client's exclusions don't bind what the designer draws herself.
-- A plan has one open proposal. A substitution builds on it and takes its place, so the client accepts or rejects all of the waiting changes together.
+- A plan has one open proposal. A substitution builds on it and takes its place. So does a decision on some of its beds, which leaves it `superseded`.
 - A plan's *base* is its approved revision or, if it has none, the drawing that its designer last sent.
+- A proposal's bed is *changed* when its patches differ from the base's in anything but their order. Only a changed bed can be decided on by itself, and a drawing has none.
+- A decision on beds is refused first for its caller, then for a closed revision, `not_approved`, its body or an empty list, the first wrong name, and a conflict in a named bed, in that order.
+- The revisions that a decision on some beds makes keep the proposal's `created_at`, so that it doesn't tell an installer that other beds were left waiting.
 - When a never-approved plan's substitutions are rejected or withdrawn, its base is proposed again under a new id, counted as it was drawn. If a drawing itself is turned down, the plan has no beds until it's redrawn.
-- A proposal can't be accepted while a new substitute in it is unavailable, unsuited to its bed or excluded. The designer sends the substitution again, withdraws it, or replaces that substitute.
+- A bed can't be accepted, by name or with its whole proposal, while a new substitute in it is unavailable, unsuited to it or excluded. The designer sends the substitution again, withdraws it, or replaces that substitute.
 - When a substitution chooses again, the usual rules apply to the whole bed. So the new substitute is combined with any waiting patch of the same plant, and also replaces any of the dropped plant that's waiting there.
+- A waiting patch counts as mixed, and isn't chosen again, while another waiting patch replaces its own plant, even if its area agrees by chance. Once that other patch has been replaced too, it no longer counts as mixed.
+- If the approved patch already named all that a waiting patch replaces, the waiting one newly replaces all of them. So it's only chosen again if it names just the dropped plant.
 - A new exclusion, or a change to the catalog, alters no existing patch. Each keeps the spacing that it was counted at.
 - A patch's `replaces` names the plants whose place it took, and not what those had replaced.
 - A substitution neither needs the dropped plant to be marked unavailable, nor marks it.
