@@ -7,12 +7,14 @@ import server/db { Tx }
 import server/http
 import server/verbs { Verbs }
 import ./access { Decider, Reviser, Revisions, User }
+import ./changes { Changes }
 import ./conflicts
 import ./recheck { Conflict }
 import ./revisions { Revision }
 
 pub fn add_routes(edit router: http.Router<Text>) {
   router.query("GET /revisions/:id/conflicts", list_conflicts)
+  router.query("GET /revisions/:id/changes", show_changes)
   router.change("POST /revisions/:id/accept", accept)
   router.change("POST /revisions/:id/reject", reject)
   router.change("POST /revisions/:id/withdraw", withdraw)
@@ -32,6 +34,15 @@ data Conflicts is Json { items: List<Conflict> }
 fn list_conflicts(user: User, edit tx: Tx, id: Int) -> Conflicts {
   proposal = open_proposal(edit tx, user, id)
   Conflicts { items: conflicts.find(edit tx, user, proposal) }
+}
+
+fn base_of(edit tx: Tx, user: User, proposal: Revision) -> Revision {
+  revisions.base(edit tx, access.revisions_seen_by(user), proposal.plan_id)
+}
+
+fn show_changes(user: User, edit tx: Tx, id: Int) -> Changes {
+  proposal = open_proposal(edit tx, user, id)
+  changes.of(base_of(edit tx, user, proposal).beds, proposal.beds)
 }
 
 fn accept(decider: Decider, edit tx: Tx, id: Int) {

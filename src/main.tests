@@ -445,12 +445,7 @@ fn Person.substitute(self, plant_id: Int, substitute_ids: [Int], only: List<Int>
 // Describes a plan's "approved" or "proposed" beds, as in "16 Box, 4 Holly; 7 Yew".
 fn Person.planting(self, plan: Int, which: Str) -> Text {
   shown = json.parse(@plan(plan).json_at("{which}.beds"))
-  beds = shown.root().items().map(one => {
-    patches = one.at("patches").items()
-    patches.map(patch => "{patch.at("count").int()} {patch.at("plant_name").text()}").join(", ")
-  })
-
-  beds.join("; ")
+  shown.root().items().map(one => describe_patches(one.at("patches"))).join("; ")
 }
 
 test "each bed of each plan gets the first substitute that suits it and its client" {
@@ -1151,6 +1146,97 @@ test "however a substitute stops suiting, sending it again ends as if it had nev
   })
 }
 
+// ## Seeing the changes
+
+// Returns the id of a new plan whose list has 52 Box and 32 Lavender, in `practice_with_sage`.
+fn Practice.three_beds(self, is_approved: Bool = true) -> Int {
+  beds = [
+    bed("Front", [(@box, 4.0), (@lavender, 2.0)]),
+    bed("Back", [(@box, 9.0)], :part_shade),
+    bed("Side", [(@lavender, 3.0)]),
+  ]
+  if is_approved { @approved(beds) } else { @draft(beds) }
+}
+
+// Makes a substitution in Dana's only plan, and returns the id of its proposal.
+fn Practice.propose(self, plant_id: Int, substitute_ids: [Int]) -> Int {
+  @dana.substitute(plant_id, substitute_ids).int_at("plans.0.revision_id")
+}
+
+fn Person.changes(self, revision: Int) -> Reply { @api.get("/revisions/{revision}/changes") }
+
+fn describe_patches(patches: json.Node) -> Text {
+  patches.items()
+    .map(patch => "{patch.at("count").int()} {patch.at("plant_name").text()}")
+    .join(", ")
+}
+
+// Describes what's removed and added, as in "Front: 16 Box to 7 Holly; Back: 36 Box to 15 Holly".
+fn Person.changed_beds(self, revision: Int) -> Text {
+  shown = json.parse(@changes(revision).body)
+  beds = shown.at("beds").items().map(one => {
+    (removed, added) = (describe_patches(one.at("removed")), describe_patches(one.at("added")))
+    "{one.at("name").text()}: {removed} to {added}"
+  })
+
+  beds.join("; ")
+}
+
+// Describes the totals that differ, as in "Box 52 to 0, Holly 0 to 22".
+fn Person.changed_plants(self, revision: Int) -> Text {
+  shown = json.parse(@changes(revision).body)
+  shown.at("plants")
+    .items()
+    .map(one => "{one.at("plant_name").text()} {one.at("before").int()} to {one.at("after").int()}")
+    .join(", ")
+}
+
+test "a proposal's changes are from its base, however many substitutions it took" {
+  with_server(() => {
+    (the, _) = practice_with_sage()
+    plan = the.three_beds(each(true, false))
+    _ = the.propose(the.box, [the.holly])
+    proposal = the.propose(the.holly, [the.yew])
+    expect the.cleo.changed_beds(proposal) == "Front: 16 Box to 12 Yew; Back: 36 Box to 25 Yew"
+    expect the.cleo.changed_plants(proposal) == "Box 52 to 0, Yew 0 to 37"
+
+    shown = the.cleo.changes(proposal)
+    expect shown.int_at("plants.1.plant_id") == the.yew
+    expect shown.json_at("beds.1.added") == the.cleo.plan(plan).json_at("proposed.beds.1.patches")
+    expect the.dana.changes(proposal).body == shown.body
+  })
+}
+
+test "changes have the same readers and refusals as conflicts" {
+  with_server(() => {
+    (the, ivan) = (practice_with_sage().0, add_person("ivan", :installer))
+    plan = the.three_beds()
+    _ = the.dana.assign(plan, ivan)
+    approved = the.cleo.plan(plan).int_at("approved.id")
+    (stale, open) = (the.propose(the.box, [the.holly]), the.propose(the.holly, [the.yew]))
+    expect ivan.changes(open).status() == 404
+    expect the.cleo.changes(stale).text_at("code") == "not_proposed"
+    expect anonymous().get("/revisions/{open}/changes").status() == 401
+
+    for person in [the.dana, the.cleo, ivan] + Role.all.map(role => add_person(role.name, role)) {
+      for id in [approved, stale, open, 99] {
+        expect person.changes(id).status() == person.api.get("/revisions/{id}/conflicts").status()
+      }
+    }
+  })
+}
+
+test "each patch that's combined is shown as removed, even if it equals another" {
+  with_server(() => {
+    (the, _) = practice_with_sage()
+    _ = the.approved([bed("Front", [(the.box, 0.25), (the.box, 0.25), (the.holly, 1.0)])])
+    proposal = the.propose(the.box, [the.holly])
+    expect the.cleo.changed_beds(proposal) == "Front: 1 Box, 1 Box, 2 Holly to 3 Holly"
+    expect the.cleo.changes(proposal).json_at("beds.0.added.0.area_m2") == "1.50"
+    expect the.cleo.changed_plants(proposal) == "Box 2 to 0, Holly 2 to 3"
+  })
+}
+
 // ## Installers
 
 fn Person.assign(self, plan: Int, installer: Person) -> Reply {
@@ -1822,6 +1908,7 @@ test "a plan's installer can't tell that a substitution is waiting" {
       "/plans?plant_id={the.box}",
       "/plans?plant_id={the.holly}",
       "/revisions/{hidden}/conflicts",
+      "/revisions/{hidden}/changes",
     ])
   })
 }

@@ -40,7 +40,7 @@ pub fn of(beds: [Bed]) -> List<Line> {
   totals(beds).values().sorted_by(line => line.plant_name[..])
 }
 
-fn totals(beds: [Bed]) -> Map<PlantId, Line> {
+pub fn totals(beds: [Bed]) -> Map<PlantId, Line> {
   claim every id, line in result {
     line.plant_id == id and line.count == needed(beds, id) and is_planted(line, beds)
   }
