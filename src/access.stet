@@ -203,10 +203,20 @@ pub fn proposals_by(reviser: Reviser) -> sql.Writable<Revisions, sql.Everyone> {
     )
 }
 
-// A client decides on a proposal, and rejecting one may propose its plan's drawing again.
-pub fn revisions_to_decide(decider: Decider) -> sql.Writable<Revisions, sql.Everyone> {
+fn revisions_in_turn(decider: Decider) -> sql.Writable<Revisions, sql.Everyone> {
   plans = plans_seen_by(decider.client.user()).where("designer_id = {decider.designer_id}")
   Revisions.rows().restrict_to("plan_id in (select plan.id from {plans})")
+}
+
+// A client decides on a proposal, and rejecting one may propose its plan's drawing again.
+pub fn revisions_to_decide(decider: Decider) -> sql.Writable<Revisions, sql.Everyone> {
+  revisions_in_turn(decider)
+}
+
+// A client who decides on some beds puts a part of the proposal in its place.
+pub fn proposals_to_split(decider: Decider) -> sql.Writable<Revisions, sql.Everyone> {
+  revisions_in_turn(decider)
+    .restrict_to("status = 'proposed'", after_write: "status in ('proposed', 'superseded')")
 }
 
 // ## Exclusions

@@ -26,6 +26,8 @@ fn in_bed(before: Bed, after: Bed) -> BedChange? {
   BedChange { name: after.name, removed, added }
 }
 
+fn is_changed(before: Bed, after: Bed) -> Bool { in_bed(before, after) is not none }
+
 fn in_beds(base: [Bed], proposed: [Bed]) -> List<BedChange> {
   var changed = List<BedChange>()
   for at, one in proposed {
@@ -47,4 +49,37 @@ fn in_plants(base: [Bed], proposed: [Bed]) -> List<PlantChange> {
 
 pub fn of(base: [Bed], proposed: [Bed]) -> Changes {
   Changes { beds: in_beds(base, proposed), plants: in_plants(base, proposed) }
+}
+
+// ## Deciding on some beds
+
+pub type WrongName = unknown_bed | unchanged_bed | duplicate_bed
+
+// Returns what's wrong with the first of `named` that can't be decided on.
+pub fn wrong_name(base: [Bed], proposed: [Bed], named: [Text]) -> WrongName? {
+  for done, name in named {
+    at = proposed.find_where(one => one.name == name) else return :unknown_bed
+    if not is_changed(base[at], proposed[at]) { return :unchanged_bed }
+    if named[..done].has(name) { return :duplicate_bed }
+  }
+
+  none
+}
+
+pub fn names_every_change(base: [Bed], proposed: [Bed], named: [Text]) -> Bool {
+  for at, one in proposed {
+    if not named.has(one.name) and is_changed(base[at], one) { return false }
+  }
+
+  true
+}
+
+// Returns the base, with each changed bed that isn't named as it's proposed.
+pub fn left_waiting(base: [Bed], proposed: [Bed], named: [Text]) -> List<Bed> {
+  var beds = List<Bed>()
+  for at, one in proposed {
+    beds.push(if not named.has(one.name) and is_changed(base[at], one) { one } else { base[at] })
+  }
+
+  beds
 }

@@ -4,7 +4,7 @@ import error
 import json { Json }
 import sql
 import server/db { Tx }
-import server/http
+import server/http { Later }
 import server/verbs { Verbs }
 import ./access { Decider, Reviser, Revisions, User }
 import ./changes { Changes }
@@ -18,6 +18,12 @@ pub fn add_routes(edit router: http.Router<Text>) {
   router.change("POST /revisions/:id/accept", accept)
   router.change("POST /revisions/:id/reject", reject)
   router.change("POST /revisions/:id/withdraw", withdraw)
+
+  // There's room for the longest names of all of a plan's beds, however they're escaped.
+  router.with(http.Options { max_body: 256 << 10 }, by_bed => {
+    by_bed.change("POST /revisions/:id/beds/reject", reject_beds)
+    by_bed.change("POST /revisions/:id/beds/withdraw", withdraw_beds)
+  })
 }
 
 fn open_proposal(edit tx: Tx, user: User, id: Int) -> Revision {
@@ -96,4 +102,64 @@ fn restore_drawing(
   seen = access.revisions_seen_by(user)
   base = revisions.base(edit tx, seen, plan_id)
   if base.status == :superseded { revisions.propose_again(edit tx, own, seen, base) }
+}
+
+// ## Bed by bed
+
+data NamedBeds is Json { beds: List<Text> }
+
+// Returns the names that were sent, or fails with 400 unless each is a changed bed's, given once.
+fn read_names(body: Later<NamedBeds>, base: Revision, proposal: Revision) -> List<Text> {
+  named = body.read().beds
+  if named.is_empty() {
+    fail error.bad_request("Name at least one bed.", code: "no_beds")
+  }
+
+  wrong = changes.wrong_name(base.beds, proposal.beds, named) else return named
+  fail match wrong {
+    :unknown_bed => error.bad_request("The plan has no bed of that name.", code: "unknown_bed")
+    :unchanged_bed => error.bad_request("A named bed isn't changed.", code: "unchanged_bed")
+    :duplicate_bed => error.bad_request("A bed is named twice.", code: "duplicate_bed")
+  }
+}
+
+data Standing { approved_id: Int?, proposed_id: Int? }
+Standing is Json { writes_null = true }
+
+fn standing(edit tx: Tx, user: User, plan_id: Int) -> Standing {
+  seen = access.revisions_seen_by(user)
+  Standing {
+    approved_id: revisions.current_id(edit tx, seen, plan_id, :approved),
+    proposed_id: revisions.current_id(edit tx, seen, plan_id, :proposed),
+  }
+}
+
+fn reject_beds(decider: Decider, edit tx: Tx, id: Int, body: Later<NamedBeds>) -> Standing {
+  user = decider.client.user()
+  proposal = open_proposal(edit tx, user, id)
+  base = base_of(edit tx, user, proposal)
+  named = read_names(body, base, proposal)
+  if changes.names_every_change(base.beds, proposal.beds, named) {
+    reject(decider, edit tx, id)
+  } else {
+    rest = changes.left_waiting(base.beds, proposal.beds, named)
+    _ = revisions.propose_part(edit tx, access.proposals_to_split(decider), proposal, rest)
+  }
+
+  standing(edit tx, user, proposal.plan_id)
+}
+
+fn withdraw_beds(reviser: Reviser, edit tx: Tx, id: Int, body: Later<NamedBeds>) -> Standing {
+  user = reviser.designer.user()
+  proposal = open_proposal(edit tx, user, id)
+  base = base_of(edit tx, user, proposal)
+  named = read_names(body, base, proposal)
+  if changes.names_every_change(base.beds, proposal.beds, named) {
+    withdraw(reviser, edit tx, id)
+  } else {
+    rest = changes.left_waiting(base.beds, proposal.beds, named)
+    _ = revisions.propose_part(edit tx, access.proposals_by(reviser), proposal, rest)
+  }
+
+  standing(edit tx, user, proposal.plan_id)
 }

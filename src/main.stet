@@ -48,7 +48,13 @@ claim before revisions.propose_again(_, _, _, closed) inside db.change {
   closed.status == :superseded and any revisions.base(_, _, _) returned found { found == closed }
 }
 
-claim never uses access.proposals_by except [revisions.propose, decisions.withdraw]
+claim never uses access.proposals_by except [
+  revisions.propose,
+  decisions.withdraw,
+  decisions.withdraw_beds,
+]
+
+claim never uses access.proposals_to_split except [decisions.reject_beds]
 
 fn add_routes(edit router: http.Router<Text>) {
   accounts.add_routes(edit router)

@@ -1237,6 +1237,119 @@ test "each patch that's combined is shown as removed, even if it equals another"
   })
 }
 
+// ## Deciding bed by bed
+
+fn naming(beds: [Str]) -> Text { json.object().put("beds", beds).finish() }
+
+fn Person.decide_beds(self, verb: Str, revision: Int, beds: [Str]) -> Reply {
+  @api.post("/revisions/{revision}/beds/{verb}", naming(beds))
+}
+
+// Returns who may accept, reject or withdraw.
+fn Practice.who_may(self, verb: Str) -> Person {
+  if verb == "withdraw" { @dana } else { @cleo }
+}
+
+test "beds that are rejected or withdrawn go back, and the rest can be accepted whole" {
+  with_server(() => {
+    (the, sage) = practice_with_sage()
+    plan = the.three_beds()
+    first = the.cleo.plan(plan).int_at("approved.id")
+    _ = the.propose(the.box, [the.holly])
+    proposal = the.propose(the.lavender, [sage])
+
+    rejected = the.cleo.decide_beds("reject", proposal, ["Back"])
+    expect rejected.status() == 200 and rejected.int_at("approved_id") == first
+    expect the.cleo.decide("reject", proposal).text_at("code") == "not_proposed"
+    withdrawn = the.dana.decide_beds("withdraw", rejected.int_at("proposed_id"), ["Side"])
+    expect withdrawn.status() == 200 and withdrawn.int_at("approved_id") == first
+    expect the.cleo.plant_list(plan) == "52 Box, 32 Lavender"
+
+    expect the.cleo.decide("accept", withdrawn.int_at("proposed_id")).status() == 204
+    expect the.cleo.plant_list(plan) == "36 Box, 7 Holly, 19 Lavender, 10 Sage"
+  })
+}
+
+test "a never-approved plan's beds go back to its drawing, which is proposed again after the last" {
+  with_server(() => {
+    (the, _) = practice_with_sage()
+    plan = the.three_beds(is_approved: false)
+    drawing = the.cleo.plan(plan)
+    proposal = the.propose(the.box, [the.holly])
+
+    rejected = the.cleo.decide_beds("reject", proposal, ["Front"])
+    expect rejected.json_at("approved_id") == "null"
+    expect the.cleo.planting(plan, "proposed") == "16 Box, 13 Lavender; 15 Holly; 19 Lavender"
+
+    rest = rejected.int_at("proposed_id")
+    restored = the.dana.decide_beds("withdraw", rest, ["Back"]).int_at("proposed_id")
+    expect restored == the.proposal(plan)
+    expect not [drawing.int_at("proposed.id"), proposal, rest].has(restored)
+    expect the.cleo.plan(plan).json_at("proposed.beds") == drawing.json_at("proposed.beds")
+    expect the.cleo.changes(restored).body == `{"beds":[],"plants":[]}`
+    expect the.cleo.decide_beds("reject", restored, ["Back"]).text_at("code") == "unchanged_bed"
+  })
+}
+
+test "naming every changed bed does just what the whole decision does" {
+  with_server(() => {
+    (the, verb, is_approved) =
+      (practice_with_sage().0, each("reject", "withdraw"), each(true, false))
+    plans = List.filled_by(2, _ => the.three_beds(is_approved))
+    _ = the.dana.substitute(the.box, [the.holly])
+    expect the.who_may(verb).decide(verb, the.proposal(plans[0])).status() == 204
+    reply = the.who_may(verb).decide_beds(verb, the.proposal(plans[1]), ["Back", "Front"])
+    expect history(plans[0]) == history(plans[1])
+    expect (reply.json_at("proposed_id") == "null") == is_approved
+  })
+}
+
+test "a decision on beds is refused for a wrong name or caller, and changes nothing" {
+  with_server(() => {
+    (the, ivan) = (practice_with_sage().0, add_person("ivan", :installer))
+    plan = the.three_beds()
+    _ = the.dana.assign(plan, ivan)
+    (stale, proposal) = (the.propose(the.box, [the.yew]), the.propose(the.yew, [the.holly]))
+    before = history(plan)
+
+    verb = each("reject", "withdraw")
+    wrong: List<(List<Str>, Str)> = [
+      ([], "no_beds"),
+      (["Front", "Pond"], "unknown_bed"),
+      (["front"], "unknown_bed"),
+      (["Front "], "unknown_bed"),
+      ([""], "unknown_bed"),
+      (["Front", "Side"], "unchanged_bed"),
+      (["Front", "Front"], "duplicate_bed"),
+      (["Front", "Back", "Front"], "duplicate_bed"),
+    ]
+    for (beds, code) in wrong {
+      refusal = the.who_may(verb).decide_beds(verb, proposal, beds)
+      expect refusal.status() == 400 and refusal.text_at("code") == code
+      closed = the.who_may(verb).decide_beds(verb, stale, beds)
+      expect closed.status() == 409 and closed.text_at("code") == "not_proposed"
+    }
+
+    expect the.who_may(verb).api.post("/revisions/{proposal}/beds/{verb}", `{}`).status() == 400
+
+    // Only someone in the right role is told that it isn't theirs, whatever they name.
+    (role, partner) = if verb == "withdraw" {
+      (Role.designer, the.cleo)
+    } else {
+      (Role.client, the.dana)
+    }
+
+    (boss, eve) = (Person { id: 1, api: admin() }, add_person("eve", role))
+    for (other, status) in [(partner, 403), (ivan, 403), (boss, 403), (eve, 404)] {
+      expect other.decide(verb, proposal).status() == status
+      expect other.decide_beds(verb, proposal, ["Front"]).status() == status
+      expect other.decide_beds(verb, proposal, []).status() == status
+    }
+
+    expect history(plan) == before and the.proposal(plan) == proposal
+  })
+}
+
 // ## Installers
 
 fn Person.assign(self, plan: Int, installer: Person) -> Reply {
@@ -1345,6 +1458,13 @@ test "a caller's third write waits for one of the first two, and gives up after 
   })
 }
 
+// Returns a request that decides on one of two changed beds, in a plan of its own.
+fn Practice.bed_decision(self, verb: Str) -> Call {
+  plan = @approved([bed("Front", [(@lavender, 4.0)]), bed("Back", [(@lavender, 4.0)])])
+  proposal = @dana.substitute(@lavender, [@holly], only: [plan]).int_at("plans.0.revision_id")
+  @who_may(verb).api.new_request("POST", "/revisions/{proposal}/beds/{verb}", naming(["Front"]))
+}
+
 // Returns a request that works for each route that writes, on plans of its own that have no Box.
 fn Practice.every_write(self, installer: Person) -> List<Call> {
   beds = [bed("Front", [(@lavender, 4.0)])]
@@ -1368,6 +1488,8 @@ fn Practice.every_write(self, installer: Person) -> List<Call> {
     @dana.api.new_request("POST", "/revisions/{withdrawn}/withdraw", ""),
     @cleo.api.new_request("POST", "/revisions/{accepted}/accept", ""),
     @cleo.api.new_request("POST", "/revisions/{rejected}/reject", ""),
+    @bed_decision("reject"),
+    @bed_decision("withdraw"),
     @cleo.api.new_request("PUT", "/exclusions", `{"plant_ids":[],"traits":["invasive"]}`),
   ]
 }
@@ -1856,15 +1978,21 @@ fn set_up_garden(name: Str) -> Customer {
   installer = add_person("{name} installer", :installer)
 
   (box, yew) = (1, 2)  // from with_catalog
-  beds = [bed("{name} border", [(box, 4.0)])]
+  beds = ["border", "hedge", "lawn", "path"].map(word => bed("{name} {word}", [(box, 4.0)]))
   approved = designer.send_plan(client, beds, "{name} garden")
   _ = designer.assign(approved.int_at("id"), installer)
   _ = client.decide("accept", approved.int_at("revision_id"))
 
   draft = designer.send_plan(client, beds, "{name} draft").int_at("id")
   _ = designer.api.put("/plans/{draft}/beds", json.object().put("beds", beds).finish())
-  _ = designer.substitute(box, [yew], only: [approved.int_at("id")])
+  report = designer.substitute(box, [yew], only: [approved.int_at("id")])
+  var proposal = report.int_at("plans.0.revision_id")
+  for (person, verb, word) in [(client, "reject", "lawn"), (designer, "withdraw", "path")] {
+    proposal = person.decide_beds(verb, proposal, ["{name} {word}"]).int_at("proposed_id")
+  }
+
   _ = client.exclude([box, yew], [:thorny, :toxic])  // so that the proposal has a conflict
+  for shown in ["changes", "conflicts"] { _ = client.api.get("/revisions/{proposal}/{shown}") }
   _ = designer.api.get("/plans?after={designer.api.get("/plans?limit=1").text_at("next")}")
   others = [designer.api, installer.api]
   Customer {

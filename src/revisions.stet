@@ -13,7 +13,7 @@ pub type Status =
   | approved
   | rejected
   | withdrawn
-  | superseded  // A later proposal took its place before the client had decided.
+  | superseded  // A later proposal took its place, or only some of its beds were decided on.
   | retired     // It was approved, until the client accepted a later one.
 
 pub Status is Json
@@ -63,6 +63,10 @@ pub fn current(edit tx: Tx, rows: sql.Rows<Revisions>, plan_id: Int, status: Sta
   stored.revision()
 }
 
+pub fn current_id(edit tx: Tx, rows: sql.Rows<Revisions>, plan_id: Int, status: Status) -> Int? {
+  tx.one<Int>("select id from {rows} where plan_id = {plan_id} and status = {status}")
+}
+
 // A plan's base is what its waiting substitutions were made on: its approved revision, or else its
 // last drawing. An approved plan can't be redrawn, so that's the plan's newest of these rows.
 pub fn bases(rows: sql.Rows<Revisions>) -> sql.Rows<Revisions> {
@@ -78,13 +82,34 @@ pub fn base(edit tx: Tx, rows: sql.Rows<Revisions>, plan_id: Int) -> Revision {
 
 // Makes `beds` the plan's proposal, in place of any that it has, and returns the new revision's id.
 pub fn propose(edit tx: Tx, reviser: Reviser, plan_id: Int, take beds: List<Bed>) -> Int {
-  proposals = access.proposals_by(reviser)
+  replace_proposal(edit tx, access.proposals_by(reviser), plan_id, beds, created_at: none)
+}
+
+// Does the same for `beds` that are each either `whole`'s or its base's. The part keeps the time of
+// the whole, or an installer could tell from it that other beds were left waiting.
+pub fn propose_part(
+  edit tx: Tx,
+  proposals: sql.Writable<Revisions, sql.Everyone>,
+  whole: Revision,
+  beds: List<Bed>,
+) -> Revision {
+  id = replace_proposal(edit tx, proposals, whole.plan_id, beds, whole.created_at)
+  Revision { ..whole, id, beds }
+}
+
+fn replace_proposal(
+  edit tx: Tx,
+  proposals: sql.Writable<Revisions, sql.Everyone>,
+  plan_id: Int,
+  take beds: List<Bed>,
+  created_at: Moment?,
+) -> Int {
   plant_ids = Set.of(beds.flat_map(one => one.patches.map(patch => patch.plant_id)))
   layout = json.AsText(Layout { beds })
   tx.execute("update {proposals} set status = 'superseded' where plan_id = {plan_id}")
   row.required(tx.execute_one<Int>("""
-    insert into {proposals} (plan_id, status, layout, plant_ids)
-    values ({plan_id}, 'proposed', {layout}, {plant_ids}::bigint[])
+    insert into {proposals} (plan_id, status, layout, plant_ids, created_at)
+    values ({plan_id}, 'proposed', {layout}, {plant_ids}::bigint[], coalesce({created_at}, now()))
     returning id
     """))
 }
