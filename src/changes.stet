@@ -74,6 +74,16 @@ pub fn names_every_change(base: [Bed], proposed: [Bed], named: [Text]) -> Bool {
   true
 }
 
+// Returns the base, with each named bed as it's proposed.
+pub fn accepted(base: [Bed], proposed: [Bed], named: [Text]) -> List<Bed> {
+  var beds = List<Bed>()
+  for at, one in proposed {
+    beds.push(if named.has(one.name) { one } else { base[at] })
+  }
+
+  beds
+}
+
 // Returns the base, with each changed bed that isn't named as it's proposed.
 pub fn left_waiting(base: [Bed], proposed: [Bed], named: [Text]) -> List<Bed> {
   var beds = List<Bed>()

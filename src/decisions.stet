@@ -21,6 +21,7 @@ pub fn add_routes(edit router: http.Router<Text>) {
 
   // There's room for the longest names of all of a plan's beds, however they're escaped.
   router.with(http.Options { max_body: 256 << 10 }, by_bed => {
+    by_bed.change("POST /revisions/:id/beds/accept", accept_beds)
     by_bed.change("POST /revisions/:id/beds/reject", reject_beds)
     by_bed.change("POST /revisions/:id/beds/withdraw", withdraw_beds)
   })
@@ -52,11 +53,15 @@ fn show_changes(user: User, edit tx: Tx, id: Int) -> Changes {
 }
 
 fn accept(decider: Decider, edit tx: Tx, id: Int) {
-  user = decider.client.user()
-  proposal = open_proposal(edit tx, user, id)
-  if not conflicts.find(edit tx, user, proposal).is_empty() {
+  proposal = open_proposal(edit tx, decider.client.user(), id)
+  approve_if_suited(edit tx, decider, proposal, id)
+}
+
+// `shown_id` is the revision that the client named. `proposal` may be a part of it.
+fn approve_if_suited(edit tx: Tx, decider: Decider, proposal: Revision, shown_id: Int) {
+  if not conflicts.find(edit tx, decider.client.user(), proposal).is_empty() {
     fail error.conflict(
-      "A substitute no longer suits. See /revisions/{id}/conflicts.",
+      "A substitute no longer suits. See /revisions/{shown_id}/conflicts.",
       code: "unsuitable_substitute",
     )
   }
@@ -132,6 +137,30 @@ fn standing(edit tx: Tx, user: User, plan_id: Int) -> Standing {
     approved_id: revisions.current_id(edit tx, seen, plan_id, :approved),
     proposed_id: revisions.current_id(edit tx, seen, plan_id, :proposed),
   }
+}
+
+fn accept_beds(decider: Decider, edit tx: Tx, id: Int, body: Later<NamedBeds>) -> Standing {
+  user = decider.client.user()
+  proposal = open_proposal(edit tx, user, id)
+  base = base_of(edit tx, user, proposal)
+  if base.status != :approved {
+    fail error.conflict("A plan is first accepted whole.", code: "not_approved")
+  }
+
+  named = read_names(body, base, proposal)
+  if changes.names_every_change(base.beds, proposal.beds, named) {
+    approve_if_suited(edit tx, decider, proposal, id)
+  } else {
+    // The named beds become a proposal of their own, which is checked and approved like any other.
+    // If it has a conflict, the failure rolls all of this back.
+    own = access.proposals_to_split(decider)
+    beds = changes.accepted(base.beds, proposal.beds, named)
+    approve_if_suited(edit tx, decider, revisions.propose_part(edit tx, own, proposal, beds), id)
+    rest = changes.left_waiting(beds, proposal.beds, named)
+    _ = revisions.propose_part(edit tx, own, proposal, rest)
+  }
+
+  standing(edit tx, user, proposal.plan_id)
 }
 
 fn reject_beds(decider: Decider, edit tx: Tx, id: Int, body: Later<NamedBeds>) -> Standing {

@@ -54,7 +54,7 @@ claim never uses access.proposals_by except [
   decisions.withdraw_beds,
 ]
 
-claim never uses access.proposals_to_split except [decisions.reject_beds]
+claim never uses access.proposals_to_split except [decisions.accept_beds, decisions.reject_beds]
 
 fn add_routes(edit router: http.Router<Text>) {
   accounts.add_routes(edit router)

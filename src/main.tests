@@ -1234,6 +1234,9 @@ test "each patch that's combined is shown as removed, even if it equals another"
     expect the.cleo.changed_beds(proposal) == "Front: 1 Box, 1 Box, 2 Holly to 3 Holly"
     expect the.cleo.changes(proposal).json_at("beds.0.added.0.area_m2") == "1.50"
     expect the.cleo.changed_plants(proposal) == "Box 2 to 0, Holly 2 to 3"
+
+    accepted = the.cleo.decide_beds("accept", proposal, ["Front"])
+    expect accepted.int_at("approved_id") == proposal and accepted.json_at("proposed_id") == "null"
   })
 }
 
@@ -1248,6 +1251,90 @@ fn Person.decide_beds(self, verb: Str, revision: Int, beds: [Str]) -> Reply {
 // Returns who may accept, reject or withdraw.
 fn Practice.who_may(self, verb: Str) -> Person {
   if verb == "withdraw" { @dana } else { @cleo }
+}
+
+test "an accepted bed is approved as it was counted, and the other goes on waiting" {
+  with_server(() => {
+    (the, ivan) = (practice_with_sage().0, add_person("ivan", :installer))
+    plan = the.three_beds()
+    _ = the.dana.assign(plan, ivan)
+    proposal = the.propose(the.box, [the.holly])
+    _ = the.dana.api.patch("/plants/{the.holly}", `{"spacing_cm":100}`)
+    shown = the.cleo.plan(plan)
+
+    wait(1h)
+    accepted = the.cleo.decide_beds("accept", proposal, ["Front"])
+    expect accepted.status() == 200
+    expect ivan.plant_list(plan) == "36 Box, 7 Holly, 32 Lavender"
+    expect the.cleo.decide_beds("accept", proposal, ["Back"]).text_at("code") == "not_proposed"
+
+    now = the.cleo.plan(plan)
+    for (at, source) in [(0, "proposed"), (1, "approved"), (2, "approved")] {
+      expect now.json_at("approved.beds.{at}") == shown.json_at("{source}.beds.{at}")
+    }
+
+    expect now.json_at("proposed.beds") == shown.json_at("proposed.beds")
+    expect now.text_at("approved.created_at") == shown.text_at("proposed.created_at")
+    expect now.text_at("approved.accepted_at") > shown.text_at("proposed.created_at")
+    expect ivan.plan(plan).json_at("proposed") == "null"
+    expect ivan.has_plan_with(the.box) and ivan.has_plan_with(the.holly)
+
+    rest = accepted.int_at("proposed_id")
+    expect the.cleo.changed_beds(rest) == "Back: 36 Box to 15 Holly"
+    expect the.cleo.changed_plants(rest) == "Box 36 to 0, Holly 7 to 22"
+    rejected = the.cleo.decide_beds("reject", rest, ["Back"])
+    expect rejected.json_at("proposed_id") == "null"
+    for reply in [accepted, rejected] {
+      expect reply.int_at("approved_id") == now.int_at("approved.id")
+    }
+
+    expect ivan.plant_list(plan) == "36 Box, 7 Holly, 32 Lavender"
+  })
+}
+
+test "only a named bed's conflict stops an acceptance, and what's left can be chosen again" {
+  with_server(() => {
+    (the, _) = practice_with_sage()
+    plan = the.three_beds()
+    proposal = the.propose(the.box, [the.holly, the.yew])
+    _ = the.dana.api.patch("/plants/{the.holly}", `{"lights":["full_sun"]}`)
+    before = history(plan)
+    for beds in [["Front", "Back"][..], ["Back"][..]] {
+      refusal = the.cleo.decide_beds("accept", proposal, beds)
+      expect refusal.status() == 409 and refusal.text_at("code") == "unsuitable_substitute"
+      expect refusal.contains("/revisions/{proposal}/conflicts")
+    }
+
+    expect the.cleo.decide_beds("accept", proposal, ["Back", "Pond"]).text_at("code")
+      == "unknown_bed"
+    expect history(plan) == before
+
+    rest = the.cleo.decide_beds("accept", proposal, ["Front"]).int_at("proposed_id")
+    the.make_unavailable(the.holly)
+    expect the.cleo.conflicts(rest) == "Back: {the.holly} is unavailable"
+    report = the.dana.substitute(the.box, [the.holly, the.yew])
+    expect report.int_at("plans.0.beds.size") == 1
+    expect report.text_at("plans.0.beds.0.name") == "Back"
+    expect the.cleo.planting(plan, "proposed") == "13 Lavender, 7 Holly; 25 Yew; 19 Lavender"
+  })
+}
+
+test "however a bed's substitute stops suiting, it can be turned down but not accepted" {
+  with_server(() => {
+    (the, sage) = practice_with_sage()
+    plan = the.three_beds()
+    _ = the.propose(the.box, [the.holly])
+    proposal = the.propose(the.lavender, [sage])
+    the.rule_out(the.holly, each(choice.Objection.all))
+    refusal = the.cleo.decide_beds("accept", proposal, ["Side", "Front"])
+    expect refusal.text_at("code") == "unsuitable_substitute"
+
+    verb = each("reject", "withdraw")
+    rest = the.who_may(verb).decide_beds(verb, proposal, ["Front"]).int_at("proposed_id")
+    last = the.cleo.decide_beds("accept", rest, ["Side"]).int_at("proposed_id")
+    expect the.cleo.plant_list(plan) == "52 Box, 13 Lavender, 15 Sage"
+    expect the.cleo.changed_beds(last) == "Back: 36 Box to 15 Holly"
+  })
 }
 
 test "beds that are rejected or withdrawn go back, and the rest can be accepted whole" {
@@ -1276,6 +1363,11 @@ test "a never-approved plan's beds go back to its drawing, which is proposed aga
     plan = the.three_beds(is_approved: false)
     drawing = the.cleo.plan(plan)
     proposal = the.propose(the.box, [the.holly])
+    named: List<List<Str>> = [["Front"], ["Front", "Back"], ["Side"], ["Pond"], []]
+    for beds in named {
+      refusal = the.cleo.decide_beds("accept", proposal, beds)
+      expect refusal.status() == 409 and refusal.text_at("code") == "not_approved"
+    }
 
     rejected = the.cleo.decide_beds("reject", proposal, ["Front"])
     expect rejected.json_at("approved_id") == "null"
@@ -1293,8 +1385,8 @@ test "a never-approved plan's beds go back to its drawing, which is proposed aga
 
 test "naming every changed bed does just what the whole decision does" {
   with_server(() => {
-    (the, verb, is_approved) =
-      (practice_with_sage().0, each("reject", "withdraw"), each(true, false))
+    (the, verb) = (practice_with_sage().0, each("accept", "reject", "withdraw"))
+    is_approved = verb == "accept" or each(true, false)
     plans = List.filled_by(2, _ => the.three_beds(is_approved))
     _ = the.dana.substitute(the.box, [the.holly])
     expect the.who_may(verb).decide(verb, the.proposal(plans[0])).status() == 204
@@ -1312,7 +1404,7 @@ test "a decision on beds is refused for a wrong name or caller, and changes noth
     (stale, proposal) = (the.propose(the.box, [the.yew]), the.propose(the.yew, [the.holly]))
     before = history(plan)
 
-    verb = each("reject", "withdraw")
+    verb = each("accept", "reject", "withdraw")
     wrong: List<(List<Str>, Str)> = [
       ([], "no_beds"),
       (["Front", "Pond"], "unknown_bed"),
@@ -1488,6 +1580,7 @@ fn Practice.every_write(self, installer: Person) -> List<Call> {
     @dana.api.new_request("POST", "/revisions/{withdrawn}/withdraw", ""),
     @cleo.api.new_request("POST", "/revisions/{accepted}/accept", ""),
     @cleo.api.new_request("POST", "/revisions/{rejected}/reject", ""),
+    @bed_decision("accept"),
     @bed_decision("reject"),
     @bed_decision("withdraw"),
     @cleo.api.new_request("PUT", "/exclusions", `{"plant_ids":[],"traits":["invasive"]}`),
@@ -1978,7 +2071,7 @@ fn set_up_garden(name: Str) -> Customer {
   installer = add_person("{name} installer", :installer)
 
   (box, yew) = (1, 2)  // from with_catalog
-  beds = ["border", "hedge", "lawn", "path"].map(word => bed("{name} {word}", [(box, 4.0)]))
+  beds = ["border", "hedge", "bank", "lawn", "path"].map(word => bed("{name} {word}", [(box, 4.0)]))
   approved = designer.send_plan(client, beds, "{name} garden")
   _ = designer.assign(approved.int_at("id"), installer)
   _ = client.decide("accept", approved.int_at("revision_id"))
@@ -1987,7 +2080,11 @@ fn set_up_garden(name: Str) -> Customer {
   _ = designer.api.put("/plans/{draft}/beds", json.object().put("beds", beds).finish())
   report = designer.substitute(box, [yew], only: [approved.int_at("id")])
   var proposal = report.int_at("plans.0.revision_id")
-  for (person, verb, word) in [(client, "reject", "lawn"), (designer, "withdraw", "path")] {
+  for (person, verb, word) in [
+    (client, "accept", "bank"),
+    (client, "reject", "lawn"),
+    (designer, "withdraw", "path"),
+  ] {
     proposal = person.decide_beds(verb, proposal, ["{name} {word}"]).int_at("proposed_id")
   }
 
