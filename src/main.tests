@@ -966,7 +966,7 @@ test "whatever fails, a rejection and its drawing's return are saved together, a
 
     expect cleo.decide("reject", proposal).status() == 204
     expect all_statuses() == ["superseded", "rejected", "proposed"]
-    expect the.cleo.planting(plan, "proposed") == "16 Box, 13 Lavender"
+    expect the.cleo.planting(plan, "proposed") == "16 Box, 13 Lavender; 4 Box"
   })
 }
 
@@ -1442,6 +1442,46 @@ test "a decision on beds is refused for a wrong name or caller, and changes noth
   })
 }
 
+test "a bed that's accepted and withdrawn at once gets one of those, and the other bed waits" {
+  set_time_limit(5m)
+  with_server(() => {
+    (the, _) = practice_with_sage()
+    (plan, turn) = (the.three_beds(), each(0..2))
+    proposal = the.propose(the.box, [the.holly])
+    statuses = simulate(only: [], () => tasks.map_index(2, i => {
+      verb = if i == turn { "accept" } else { "withdraw" }
+      the.who_may(verb).decide_beds(verb, proposal, ["Front"]).status()
+    }))
+
+    expect statuses.sorted() == [200, 409]
+    front = if statuses[turn] == 200 { "13 Lavender, 7 Holly" } else { "16 Box, 13 Lavender" }
+    expect the.cleo.planting(plan, "approved") == "{front}; 36 Box; 19 Lavender"
+    expect the.cleo.changed_beds(the.proposal(plan)) == "Back: 36 Box to 15 Holly"
+  })
+}
+
+test "whatever fails, a bed's acceptance and what's left waiting are saved together, and once" {
+  set_time_limit(5m)
+  with_server(() => {
+    (the, _) = practice_with_sage()
+    plan = the.three_beds()
+    proposal = the.propose(the.box, [the.holly])
+    cleo = Person { id: the.cleo.id, api: the.cleo.api.with_header("idempotency-key", "k") }
+    reply = simulate(() => cleo.decide_beds("accept", proposal, ["Front"]))
+    saved: List<Text> = ["retired", "superseded", "approved", "proposed"]
+    statuses = all_statuses()
+    if statuses != saved {
+      expect statuses == ["approved", "proposed"]
+      expect reply.end is not :status(200)
+    }
+
+    rest = cleo.decide_beds("accept", proposal, ["Front"]).int_at("proposed_id")
+    expect all_statuses() == saved
+    expect the.cleo.plant_list(plan) == "36 Box, 7 Holly, 32 Lavender"
+    expect the.cleo.changed_beds(rest) == "Back: 36 Box to 15 Holly"
+  })
+}
+
 // ## Installers
 
 fn Person.assign(self, plan: Int, installer: Person) -> Reply {
@@ -1654,11 +1694,21 @@ test "no write, in its own garden or another, makes a long substitution fail or 
 }
 
 // What can be done to a plan whose open proposal has Yew in place of Box.
-type Act = accept | reject | withdraw | redraw | replace_box | replace_yew | replace_lavender
+type Act =
+  | accept
+  | reject
+  | withdraw
+  | accept_front
+  | reject_front
+  | withdraw_back
+  | redraw
+  | replace_box
+  | replace_yew
+  | replace_lavender
 
 // Returns the ids of such a plan and its proposal.
 fn Practice.waiting(self, is_approved: Bool) -> (Int, Int) {
-  beds = [bed("Front", [(@box, 4.0), (@lavender, 2.0)])]
+  beds = [bed("Front", [(@box, 4.0), (@lavender, 2.0)]), bed("Back", [(@box, 1.0)])]
   plan = if is_approved { @approved(beds) } else { @draft(beds) }
   (plan, @dana.substitute(@box, [@yew], only: [plan]).int_at("plans.0.revision_id"))
 }
@@ -1668,6 +1718,9 @@ fn Practice.act(self, act: Act, plan: Int, proposal: Int) -> Int {
   reply = match act {
     :accept | :reject => @cleo.decide(act.name, proposal)
     :withdraw => @dana.decide(act.name, proposal)
+    :accept_front => @cleo.decide_beds("accept", proposal, ["Front"])
+    :reject_front => @cleo.decide_beds("reject", proposal, ["Front"])
+    :withdraw_back => @dana.decide_beds("withdraw", proposal, ["Back"])
     :redraw => @dana.api.put("/plans/{plan}/beds", drawing)
     :replace_box => @dana.substitute(@box, [@yew, @holly], only: [plan])
     :replace_yew => @dana.substitute(@yew, [@holly], only: [plan])
@@ -1750,6 +1803,7 @@ test "once an exclusion is saved, an acceptance that was under way can't approve
   with_server(() => {
     the = practice()
     (plan, proposal) = the.waiting(true)
+    acceptance = each(Act.accept, Act.accept_front)
     (approved_then, _, _) = tasks.all(
       () => {
         wait(1500ms)  // By now the acceptance has made its checks, and waits to write.
@@ -1758,7 +1812,7 @@ test "once an exclusion is saved, an acceptance that was under way can't approve
       },
       () => {
         wait(400ms)
-        the.cleo.decide("accept", proposal)
+        the.act(acceptance, plan, proposal)
       },
       () => hold_up_writes(3s, only_revisions: true),
     )
@@ -2120,6 +2174,15 @@ test "no route lets one garden's people see or change another's" {
   )
 }
 
+// The test of two worlds can't make these requests up, since a bed's name has to be its revision's.
+fn try_deciding_beds(outsiders: [TestClient], revision: Int) {
+  for outsider in outsiders {
+    for verb in ["accept", "reject", "withdraw"] {
+      _ = outsider.post("/revisions/{revision}/beds/{verb}", naming(["Front"]))
+    }
+  }
+}
+
 test "a plan's installer can't tell that a substitution is waiting" {
   set_time_limit(5m)
   two_worlds.run(with_server, worlds => {
@@ -2129,6 +2192,7 @@ test "a plan's installer can't tell that a substitution is waiting" {
       worlds.secretly(the.cleo.api, [ivan.api], () => the.dana.substitute(the.box, [the.holly]))
     hidden = report.int_at("plans.0.revision_id")
     for verb in ["accept", "reject", "withdraw"] { _ = ivan.decide(verb, hidden) }
+    try_deciding_beds([ivan.api], hidden)
     worlds.also_get([
       "/plans?plant_id={the.box}",
       "/plans?plant_id={the.holly}",
@@ -2149,9 +2213,11 @@ test "nobody else can tell what's in a plan, or whether it's approved" {
     _ = the.dana.api.delete("/plans/{plan}/installer")
 
     // Both worlds get as many revisions, since their ids come from one counter.
+    substituted = the.proposal(plan) + 1
+    outsiders = [drew.api, carl.api, dismissed.api, admin(), anonymous()]
     _ = worlds.secretly_either(
       the.cleo.api,
-      [drew.api, carl.api, dismissed.api, admin(), anonymous()],
+      outsiders,
       () => the.cleo.decide(
         "accept",
         the.dana.substitute(the.box, [the.yew]).int_at("plans.0.revision_id"),
@@ -2160,6 +2226,7 @@ test "nobody else can tell what's in a plan, or whether it's approved" {
     )
     _ = drew.substitute(the.yew, [the.lavender])
     _ = drew.substitute(the.yew, [the.lavender], only: [plan])
+    try_deciding_beds(outsiders, substituted)
     worlds.also_get(["/plans?plant_id={the.yew}", "/plans?plant_id={the.holly}"])
   })
 }
@@ -2171,12 +2238,10 @@ test "nobody but a client's designers can tell what they exclude" {
     (carl, ivan) = (add_person("carl", :client), add_person("ivan", :installer))
     _ = drew.send_plan(carl, [bed("Side", [(the.box, 1.0)])])
     _ = the.dana.assign(the.approved([bed("Front", [(the.box, 4.0)])]), ivan)
-    _ = the.dana.substitute(the.box, [the.yew])
-    _ = worlds.secretly(
-      the.cleo.api,
-      [drew.api, carl.api, ivan.api, admin()],
-      () => the.cleo.exclude([the.holly], [:toxic]),
-    )
+    proposal = the.propose(the.box, [the.yew])
+    outsiders = [drew.api, carl.api, ivan.api, admin()]
+    _ = worlds.secretly(the.cleo.api, outsiders, () => the.cleo.exclude([the.holly], [:toxic]))
     _ = drew.substitute(the.box, [the.yew, the.holly])
+    try_deciding_beds(outsiders, proposal)
   })
 }
