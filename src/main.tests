@@ -1973,6 +1973,74 @@ fn Model.conflicts(self) -> List<Shrub> {
   found
 }
 
+const model_beds: List<Str> = ["Sunny", "Shady", "Edge"]
+
+// Returns those of `patches` that `other` hasn't as many of.
+fn surplus(patches: [ModelPatch], other: [ModelPatch]) -> List<ModelPatch> {
+  var found = List<ModelPatch>()
+  for at, patch in patches {
+    if patches[..at].count(one => one == patch) >= other.count(one => one == patch) {
+      found.push(patch)
+    }
+  }
+
+  found
+}
+
+fn Model.changed(self) -> List<Int> {
+  (base, proposed) = (@base(), @proposed else return [])
+  [0, 1, 2].filter(at => (base[at].patches + proposed[at].patches).any(patch => {
+    base[at].patches.count(one => one == patch) != proposed[at].patches.count(one => one == patch)
+  }))
+}
+
+// Decides on the beds at these positions, or returns the code of the refusal.
+fn Model.decide_beds(edit self, ending: Ending, named: [Int]) -> Str? {
+  (proposed, changed) = (@proposed else return "not_proposed", @changed())
+  if ending is :accept and @approved is none { return "not_approved" }
+  if named.is_empty() { return "no_beds" }
+  if named.any(at => not changed.has(at)) { return "unchanged_bed" }
+
+  waiting = changed.filter(at => not named.has(at))
+  var beds = @base()
+  if ending is :accept {
+    for at in named {
+      if proposed[at].patches.any(patch => @is_in_conflict(patch, at, proposed[at])) {
+        return "unsuitable_substitute"
+      }
+
+      beds[at] = proposed[at]
+    }
+
+    @approved = if waiting.is_empty() { proposed } else { beds }
+  }
+
+  for at in waiting { beds[at] = proposed[at] }
+  if waiting.is_empty() { @turn_down() } else { @proposed = beds }
+  none
+}
+
+// Sends a decision on beds to the server and to the model, and compares their answers.
+fn Model.expect_decided(edit self, the: Practice, plan: Int, ending: Ending, named: [Int]) {
+  (verb, before) = (ending.name, the.cleo.plan(plan))
+  reply = the.who_may(verb)
+    .decide_beds(verb, before.int_at("proposed.id"), named.map(at => model_beds[at]))
+  after = the.cleo.plan(plan)
+  if @decide_beds(ending, named) is some(code) {
+    expect reply.text_at("code") == code and after.body == before.body
+    return
+  }
+
+  for (which, revision) in [("approved", @approved), ("proposed", @proposed)] {
+    expect reply.json_at("{which}_id")
+      == if revision is none { "null" } else { after.json_at("{which}.id") }
+  }
+
+  if ending is not :accept {
+    expect after.json_at("approved") == before.json_at("approved")
+  }
+}
+
 // Sends a substitution to the server and to the model, and compares their reports.
 fn Model.expect_substituted(edit self, the: Practice, dropped: Shrub, listed: [Shrub]) {
   preferred = listed.filter(shrub => shrub != dropped)
@@ -1988,21 +2056,48 @@ fn Model.expect_substituted(edit self, the: Practice, dropped: Shrub, listed: [S
   }
 }
 
+fn describe_model(patches: [ModelPatch]) -> Text {
+  patches.map(patch => "{patch.count()} {patch.shrub.title}").join(", ")
+}
+
+const shrubs_by_name: List<Shrub> = [:box, :holly, :lavender, :yew]
+
+fn total_of(shrub: Shrub, beds: [ModelBed]) -> Int {
+  beds
+    .flat_map(home => home.patches)
+    .filter(patch => patch.shrub == shrub)
+    .sum(patch => patch.count())
+}
+
+fn Model.expect_changes(self, plan: Int, client: Person) {
+  (base, proposed) = (@base(), @proposed else return)
+  beds = @changed().map(at => {
+    removed = describe_model(surplus(base[at].patches, proposed[at].patches))
+    added = describe_model(surplus(proposed[at].patches, base[at].patches))
+    "{model_beds[at]}: {removed} to {added}"
+  })
+
+  plants = shrubs_by_name
+    .filter(shrub => total_of(shrub, base) != total_of(shrub, proposed))
+    .map(shrub => "{shrub.title} {total_of(shrub, base)} to {total_of(shrub, proposed)}")
+  proposal = client.plan(plan).int_at("proposed.id")
+  expect client.changed_beds(proposal) == beds.join("; ")
+  expect client.changed_plants(proposal) == plants.join(", ")
+}
+
 fn Model.expect_shown(self, plan: Int, client: Person, installer: Person) {
   for (which, revision) in [("approved", @approved), ("proposed", @proposed)] {
     if revision is some(beds) {
       expect client.planting(plan, which)
-        == beds
-          .map(home => home.patches.map(patch => "{patch.count()} {patch.shrub.title}").join(", "))
-          .join("; ")
+        == beds.map(home => describe_model(home.patches)).join("; ")
     } else {
       expect client.plan(plan).json_at(which) == "null"
     }
   }
 
-  patches = (@approved else return).flat_map(home => home.patches)
-  lines = [Shrub.box, :holly, :lavender, :yew].filter_map(shrub => {
-    total = patches.filter(patch => patch.shrub == shrub).sum(patch => patch.count())
+  approved = @approved else return
+  lines = shrubs_by_name.filter_map(shrub => {
+    total = total_of(shrub, approved)
     if total > 0 { some("{total} {shrub.title}") } else { none }
   })
 
@@ -2016,7 +2111,8 @@ fn toggle(edit shrubs: List<Shrub>, shrub: Shrub) -> Bool {
 }
 
 // In each round the designer substitutes, something changes, she may send another list, and the
-// proposal may be decided. Unless `changed` is given, what changes is about her first choice.
+// proposal may be decided, first by some of its beds and then whole. Unless `changed` is given,
+// what changes is about her first choice.
 type Change = exclusion | availability | light | spacing
 type Ending = accept | leave_open | reject | withdraw
 
@@ -2026,6 +2122,9 @@ data Round {
   change: Change,
   changed: Shrub?,
   sent_again: [Shrub; 3]?,
+  bed_ending: Ending,
+  is_named: [Bool; 3],
+  names_only_changed: Bool,
   ending: Ending,
 }
 
@@ -2036,10 +2135,11 @@ test "the server agrees with a plain model" (starts_approved: Bool, rounds: [Rou
     var model = Model {}
     drawn = [Shrub.box, :yew, :box, :holly]
     sent = drawn.map(shrub => (the.id(shrub), 3.0))
-    plan = the.draft([bed("Sunny", sent), bed("Shady", sent, :full_shade)])
+    plan = the.draft([bed("Sunny", sent), bed("Shady", sent, :full_shade), bed("Edge", sent[1..3])])
     _ = the.dana.assign(plan, ivan)
     patches = drawn.map(shrub => ModelPatch { shrub, area: 3, spacing: model.spacings[Int(shrub)] })
     model.drawing = [false, true].map(is_shady => ModelBed { is_shady, patches })
+    model.drawing.push(ModelBed { is_shady: false, patches: patches[1..3] })
     model.proposed = model.drawing
     if starts_approved {
       _ = the.cleo.decide("accept", the.proposal(plan))
@@ -2082,6 +2182,14 @@ test "the server agrees with a plain model" (starts_approved: Bool, rounds: [Rou
       if round.sent_again is some(listed) {
         model.expect_substituted(the, round.dropped, listed)
         model.expect_shown(plan, the.cleo, ivan)
+      }
+
+      model.expect_changes(plan, the.cleo)
+      if model.proposed is not none and round.bed_ending is not :leave_open {
+        offered = if round.names_only_changed { model.changed() } else { [2, 0, 1] }
+        model.expect_decided(the, plan, round.bed_ending, offered.filter(at => round.is_named[at]))
+        model.expect_shown(plan, the.cleo, ivan)
+        model.expect_changes(plan, the.cleo)
       }
 
       if model.proposed is none or round.ending is :leave_open { continue }
