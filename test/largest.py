@@ -8,11 +8,11 @@ ADMIN = "the-admin-token-for-this-script"
 PLANS = 200
 
 
-def call(token, method, path, body=None, key=None):
+def call(token, method, path, body=None, key=None, escapes=False):
     headers = {"Authorization": f"Bearer {token}", "Content-Type": "application/json"}
     if key:
         headers["Idempotency-Key"] = key
-    data = None if body is None else json.dumps(body, ensure_ascii=False).encode()
+    data = None if body is None else json.dumps(body, ensure_ascii=escapes).encode()
     request = urllib.request.Request(os.environ["URL"] + path, data, headers, method=method)
     with urllib.request.urlopen(request, timeout=150) as reply:
         return json.loads(reply.read() or "null")
