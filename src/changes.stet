@@ -8,10 +8,33 @@ pub data BedChange { name: Text, removed: List<Patch>, added: List<Patch> }
 pub data PlantChange { plant_id: PlantId, plant_name: Text, before: Int, after: Int }
 pub data Changes is Json { beds: List<BedChange>, plants: List<PlantChange> }
 
+// Whether a bed's patches differ in anything but their order.
+pub spec fn differs(before: Bed, after: Bed) -> Bool {
+  not is_permutation(before.patches, after.patches)
+}
+
+// Whether `lacked` has each patch as many times as `patches` has more of it than `other` does.
+spec fn is_surplus(lacked: [Patch], patches: [Patch], other: [Patch]) -> Bool {
+  every one: Patch {
+    lacked.count_of(one) == max(patches.count_of(one) - other.count_of(one), 0)
+  }
+}
+
+spec fn is_change_of(change: BedChange, before: Bed, after: Bed) -> Bool {
+  change.name == after.name
+    and is_surplus(change.removed, before.patches, after.patches)
+    and is_surplus(change.added, after.patches, before.patches)
+}
+
 // Returns those of `patches` that `other` lacks, in their order. Equal ones count separately.
 fn lacking(patches: [Patch], other: [Patch]) -> List<Patch> {
+  claim is_surplus(result, patches, other)
+
   var unmatched = copy other, lacked = List<Patch>()
-  for patch in patches {
+  for done, patch in patches {
+    invariant is_surplus(lacked, patches[..done], other)
+    invariant is_surplus(unmatched, other, patches[..done])
+
     if unmatched.find(patch) is some(at) { _ = unmatched.remove(at) } else { lacked.push(patch) }
   }
 
@@ -20,15 +43,42 @@ fn lacking(patches: [Patch], other: [Patch]) -> List<Patch> {
 
 // Returns none if the bed's patches only differ in their order, or not at all.
 fn in_bed(before: Bed, after: Bed) -> BedChange? {
+  claim (result is not none) == differs(before, after)
+  claim if result is some(change) { is_change_of(change, before, after) }
+
   removed = lacking(before.patches, after.patches)
   added = lacking(after.patches, before.patches)
   if removed.is_empty() and added.is_empty() { return none }
+
+  spec unequal = if removed.is_empty() { added[0] } else { removed[0] }
+  prove removed.count_of(unequal) + added.count_of(unequal) > 0
+  prove before.patches.count_of(unequal) != after.patches.count_of(unequal)
+  prove (before.patches + after.patches).has(unequal)
   BedChange { name: after.name, removed, added }
 }
 
-fn is_changed(before: Bed, after: Bed) -> Bool { in_bed(before, after) is not none }
+fn is_changed(before: Bed, after: Bed) -> Bool {
+  claim result == differs(before, after)
+
+  in_bed(before, after) is not none
+}
 
 fn in_beds(base: [Bed], proposed: [Bed]) -> List<BedChange> {
+  require base.size == proposed.size
+
+  // No changed bed is kept from the client, and none is made up.
+  claim every at, one in proposed {
+    if differs(base[at], one) {
+      any change in result { is_change_of(change, base[at], one) }
+    }
+  }
+
+  claim every change in result {
+    any at, one in proposed {
+      differs(base[at], one) and is_change_of(change, base[at], one)
+    }
+  }
+
   var changed = List<BedChange>()
   for at, one in proposed {
     if in_bed(base[at], one) is some(change) { changed.push(change) }
@@ -38,6 +88,12 @@ fn in_beds(base: [Bed], proposed: [Bed]) -> List<BedChange> {
 }
 
 fn in_plants(base: [Bed], proposed: [Bed]) -> List<PlantChange> {
+  claim every change in result {
+    change.before == plant_list.needed(base, change.plant_id)
+      and change.after == plant_list.needed(proposed, change.plant_id)
+      and change.before != change.after
+  }
+
   (old_totals, new_totals) = (plant_list.totals(base), plant_list.totals(proposed))
   plant_list.of(base + proposed).filter_map(line => {
     before = old_totals.get(line.plant_id)?.count else 0
@@ -57,6 +113,13 @@ pub type WrongName = unknown_bed | unchanged_bed | duplicate_bed
 
 // Returns what's wrong with the first of `named` that can't be decided on.
 pub fn wrong_name(base: [Bed], proposed: [Bed], named: [Text]) -> WrongName? {
+  require base.size == proposed.size
+  claim (result is none) == every done, name in named {
+    not named[..done].has(name)
+      and proposed.find_where(one => one.name == name) is some(at)
+      and differs(base[at], proposed[at])
+  }
+
   for done, name in named {
     at = proposed.find_where(one => one.name == name) else return :unknown_bed
     if not is_changed(base[at], proposed[at]) { return :unchanged_bed }
@@ -66,7 +129,35 @@ pub fn wrong_name(base: [Bed], proposed: [Bed], named: [Text]) -> WrongName? {
   none
 }
 
+// Whether a changed bed isn't named.
+pub spec fn is_any_left(base: [Bed], proposed: [Bed], named: [Text]) -> Bool {
+  base.size == proposed.size
+    and any at, one in proposed { not named.has(one.name) and differs(base[at], one) }
+}
+
+// Whether `rest` has each changed bed that isn't named just as it was proposed, and is otherwise
+// the base.
+pub spec fn is_rest(rest: [Bed], base: [Bed], proposed: [Bed], named: [Text]) -> Bool {
+  rest.size == proposed.size and base.size == proposed.size and every at, one in proposed {
+    rest[at] == if not named.has(one.name) and differs(base[at], one) { one } else { base[at] }
+  }
+}
+
+// Whether `approved` has the named beds as they were shown, and no change to any other.
+pub spec fn approves_only(approved: [Bed], base: [Bed], proposed: [Bed], named: [Text]) -> Bool {
+  approved.size == proposed.size and base.size == proposed.size and every at, one in proposed {
+    if named.has(one.name) {
+      approved[at] == one
+    } else {
+      approved[at] == base[at] or (approved[at] == one and not differs(base[at], one))
+    }
+  }
+}
+
 pub fn names_every_change(base: [Bed], proposed: [Bed], named: [Text]) -> Bool {
+  require base.size == proposed.size
+  claim result == not is_any_left(base, proposed, named)
+
   for at, one in proposed {
     if not named.has(one.name) and is_changed(base[at], one) { return false }
   }
@@ -76,6 +167,12 @@ pub fn names_every_change(base: [Bed], proposed: [Bed], named: [Text]) -> Bool {
 
 // Returns the base, with each named bed as it's proposed.
 pub fn accepted(base: [Bed], proposed: [Bed], named: [Text]) -> List<Bed> {
+  require base.size == proposed.size
+  claim result.size == proposed.size
+  claim every at, one in proposed {
+    result[at] == if named.has(one.name) { one } else { base[at] }
+  }
+
   var beds = List<Bed>()
   for at, one in proposed {
     beds.push(if named.has(one.name) { one } else { base[at] })
@@ -86,6 +183,9 @@ pub fn accepted(base: [Bed], proposed: [Bed], named: [Text]) -> List<Bed> {
 
 // Returns the base, with each changed bed that isn't named as it's proposed.
 pub fn left_waiting(base: [Bed], proposed: [Bed], named: [Text]) -> List<Bed> {
+  require base.size == proposed.size
+  claim is_rest(result, base, proposed, named)
+
   var beds = List<Bed>()
   for at, one in proposed {
     beds.push(if not named.has(one.name) and is_changed(base[at], one) { one } else { base[at] })

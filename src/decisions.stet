@@ -140,6 +140,28 @@ fn standing(edit tx: Tx, user: User, plan_id: Int) -> Standing {
 }
 
 fn accept_beds(decider: Decider, edit tx: Tx, id: Int, body: Later<NamedBeds>) -> Standing {
+  claim before approve(_, _, approved) {
+    any read_names(_, base, shown) returned named {
+      base.status == :approved
+        and approved.plan_id == shown.plan_id
+        and changes.approves_only(approved.beds, base.beds, shown.beds, named)
+    }
+  }
+
+  // The other changed beds are left waiting, beside what has just been approved.
+  claim if succeeds {
+    any read_names(_, base, shown) returned named {
+      any approve(_, _, approved) returned _ {
+        if changes.is_any_left(base.beds, shown.beds, named) {
+          (last revisions.propose_part returned rest
+            and changes.is_rest(rest.beds, approved.beds, shown.beds, named))
+        } else {
+          approved == shown and revisions.propose_part never called
+        }
+      }
+    }
+  }
+
   user = decider.client.user()
   proposal = open_proposal(edit tx, user, id)
   base = base_of(edit tx, user, proposal)
@@ -164,6 +186,21 @@ fn accept_beds(decider: Decider, edit tx: Tx, id: Int, body: Later<NamedBeds>) -
 }
 
 fn reject_beds(decider: Decider, edit tx: Tx, id: Int, body: Later<NamedBeds>) -> Standing {
+  claim approve never called
+
+  // The whole proposal is only rejected if no other changed bed is left to wait.
+  claim if succeeds {
+    any read_names(_, base, shown) returned named {
+      if changes.is_any_left(base.beds, shown.beds, named) {
+        reject never called
+          and (last revisions.propose_part returned rest
+            and changes.is_rest(rest.beds, base.beds, shown.beds, named))
+      } else {
+        reject(id: id) returned _ and revisions.propose_part never called
+      }
+    }
+  }
+
   user = decider.client.user()
   proposal = open_proposal(edit tx, user, id)
   base = base_of(edit tx, user, proposal)
@@ -179,6 +216,21 @@ fn reject_beds(decider: Decider, edit tx: Tx, id: Int, body: Later<NamedBeds>) -
 }
 
 fn withdraw_beds(reviser: Reviser, edit tx: Tx, id: Int, body: Later<NamedBeds>) -> Standing {
+  claim approve never called
+
+  // The whole proposal is only withdrawn if no other changed bed is left to wait.
+  claim if succeeds {
+    any read_names(_, base, shown) returned named {
+      if changes.is_any_left(base.beds, shown.beds, named) {
+        withdraw never called
+          and (last revisions.propose_part returned rest
+            and changes.is_rest(rest.beds, base.beds, shown.beds, named))
+      } else {
+        withdraw(id: id) returned _ and revisions.propose_part never called
+      }
+    }
+  }
+
   user = reviser.designer.user()
   proposal = open_proposal(edit tx, user, id)
   base = base_of(edit tx, user, proposal)

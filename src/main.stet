@@ -48,6 +48,25 @@ claim before revisions.propose_again(_, _, _, closed) inside db.change {
   closed.status == :superseded and any revisions.base(_, _, _) returned found { found == closed }
 }
 
+// Beds are named in an open proposal, and judged against its own plan's base.
+claim before decisions.read_names(_, base, proposal) inside db.change {
+  proposal.status == :proposed
+    and revisions.find returned some(proposal)
+    and revisions.base(plan_id: proposal.plan_id) returned base
+}
+
+// A part of a proposal has nothing new. Each of its beds is that proposal's or its base's.
+claim before revisions.propose_part(_, _, whole, beds) inside db.change {
+  any decisions.read_names(_, base, shown) returned _ {
+    shown == whole
+      and beds.size == whole.beds.size
+      and base.beds.size == beds.size
+      and every at, one in beds { one == whole.beds[at] or one == base.beds[at] }
+  }
+}
+
+claim never uses revisions.replace_proposal except [revisions.propose, revisions.propose_part]
+
 claim never uses access.proposals_by except [
   revisions.propose,
   decisions.withdraw,

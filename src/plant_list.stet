@@ -9,7 +9,7 @@ spec fn count_in(patches: [Patch], id: PlantId) -> Int {
   patches.sum(patch => if patch.plant_id == id { patch.count } else { 0 })
 }
 
-spec fn needed(beds: [Bed], id: PlantId) -> Int { beds.sum(one => count_in(one.patches, id)) }
+pub spec fn needed(beds: [Bed], id: PlantId) -> Int { beds.sum(one => count_in(one.patches, id)) }
 
 spec fn is_planted(line: Line, beds: [Bed]) -> Bool {
   any one in beds {
@@ -41,6 +41,7 @@ pub fn of(beds: [Bed]) -> List<Line> {
 }
 
 pub fn totals(beds: [Bed]) -> Map<PlantId, Line> {
+  claim every id: PlantId { (result.get(id)?.count else 0) == needed(beds, id) }
   claim every id, line in result {
     line.plant_id == id and line.count == needed(beds, id) and is_planted(line, beds)
   }

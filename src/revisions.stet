@@ -93,6 +93,12 @@ pub fn propose_part(
   whole: Revision,
   beds: List<Bed>,
 ) -> Revision {
+  claim if succeeds {
+    result.beds == beds
+      and result.plan_id == whole.plan_id
+      and replace_proposal(plan_id: whole.plan_id, beds: beds) returned result.id
+  }
+
   id = replace_proposal(edit tx, proposals, whole.plan_id, beds, whole.created_at)
   Revision { ..whole, id, beds }
 }
