@@ -1,7 +1,8 @@
 # Notes
 
 ## Open questions about the spec
-- **Does naming every changed bed also approve another bed's new order?** A substitute that's replaced and comes back can leave a bed's patches in another order, which isn't a change. The ticket says both that other beds stay exactly as approved, and that naming every changed bed does just what the whole accept does. Taken as the whole accept, so that bed gets the order that the client was shown. Otherwise it keeps the base's order.
+- **May a swap put in a plant that's unsuited to the bed, or that the client has excluded?** The ticket says that the bed gets that plant, and lists no such refusal, but rule 2 and SPEC.md forbid it. The rule is kept: that swap gets 409 `unsuitable_substitute`, after the ticket's own refusals.
+- **May a swap put in a plant that's unavailable?** A substitution passes one over, but no rule below forbids proposing it. Taken as the ticket says, so the bed gets it. It's listed as a conflict, and the bed can't be accepted until the plant is available or replaced.
 
 ## Rules that must always hold
 1. A bed that I approved changes only when I accept that bed or the whole revision, and then exactly as I was shown.
@@ -17,15 +18,18 @@
 11. Choosing again keeps each bed's planted area, and leaves my other waiting substitutes in place.
 12. Deciding on some beds never approves, alters or loses the waiting change in any other bed.
 13. Nothing that I accept, bed by bed or whole, has a new substitute that's unsuited to its bed or excluded.
+14. A swap changes only the bed that I name, and keeps its planted area.
+15. A swap never alters or loses a change that's waiting in another bed.
 
 ## Other rules
 - Plants stand on a square grid, so a count is area / spacing², rounded up.
 - The patches that match are those of the dropped plant and of its substitute, in one bed. Their areas are added first, and rounded once. Two patches of any other plant stay as they were drawn.
 - A bed that no substitute suits keeps the dropped plant, and the designer is told why. The plan's other beds still change.
 - A bed's conditions and a client's exclusions don't bind what the designer draws herself.
-- A plan has one open proposal. A substitution builds on it and takes its place. So does a decision on some of its beds, which leaves it `superseded`.
+- A plan has one open proposal. A substitution or a swap builds on it and takes its place. So does a decision on some of its beds, which leaves it `superseded`.
 - A plan's *base* is its approved revision or, if it has none, the drawing that its designer last sent.
 - A proposal's bed is *changed* when its patches differ from the base's in anything but their order. Only a changed bed can be decided on by itself, and a drawing has none.
+- Accepting every changed bed by name also approves another bed's new order, as the whole accept does. If a changed bed is left waiting, the unchanged beds keep the base's order.
 - A decision on beds is refused first for its caller, then for a closed revision, `not_approved`, its body or an empty list, the first wrong name, and a conflict in a named bed, in that order.
 - The revisions that a decision on some beds makes keep the proposal's `created_at`, so that it doesn't tell an installer that other beds were left waiting.
 - When a never-approved plan's substitutions are rejected or withdrawn, its base is proposed again under a new id, counted as it was drawn. If a drawing itself is turned down, the plan has no beds until it's redrawn.
@@ -33,6 +37,7 @@
 - When a substitution chooses again, the usual rules apply to the whole bed. So the new substitute is combined with any waiting patch of the same plant, and also replaces any of the dropped plant that's waiting there.
 - A waiting patch counts as mixed, and isn't chosen again, while another waiting patch replaces its own plant, even if its area agrees by chance. Once that other patch has been replaced too, it no longer counts as mixed.
 - If the approved patch already named all that a waiting patch replaces, the waiting one newly replaces all of them. So it's only chosen again if it names just the dropped plant.
+- A swap never chooses again, but what it puts in is a waiting substitute like any other. So once that's in conflict, a substitution of the plant that it replaced chooses again for it.
 - A new exclusion, or a change to the catalog, alters no existing patch. Each keeps the spacing that it was counted at.
 - A patch's `replaces` names the plants whose place it took, and not what those had replaced.
 - A substitution neither needs the dropped plant to be marked unavailable, nor marks it.
