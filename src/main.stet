@@ -34,7 +34,7 @@ claim never uses access.revisions_to_decide except [decisions.approve, decisions
 claim before revisions.propose(_, _, id, beds) inside db.change {
   (any plans.insert_plan(_, _, _) returned new_id { new_id == id })
     or revisions.current(plan_id: id, status: :approved) returned none
-    or any substitutions.latest(_, _, read_id) returned from {
+    or any revisions.latest(_, _, read_id) returned some(from) {
       read_id == id
         and bed.same_ground(from.beds, beds)
         and any substitutions.base_if_needed(_, _, of, _, _) returned base {

@@ -4,7 +4,7 @@ import json { Json }
 import sql { Row }
 import server/db { Tx }
 import server/row
-import ./access { Reviser, Revisions }
+import ./access { Designer, Reviser, Revisions }
 import ./bed { Bed }
 
 // A plan has at most one revision that's proposed, and one that's approved.
@@ -65,6 +65,20 @@ pub fn current(edit tx: Tx, rows: sql.Rows<Revisions>, plan_id: Int, status: Sta
 
 pub fn current_id(edit tx: Tx, rows: sql.Rows<Revisions>, plan_id: Int, status: Status) -> Int? {
   tx.one<Int>("select id from {rows} where plan_id = {plan_id} and status = {status}")
+}
+
+// A designer's change starts from the plan's open proposal, if it has one, so that the client has a
+// single revision to decide on, with every change in it. There's none if the drawing was turned
+// down.
+pub fn latest(edit tx: Tx, designer: Designer, plan_id: Int) -> Revision? {
+  claim if succeeds {
+    (result is not none and current(plan_id: plan_id, status: :proposed) returned result)
+      or (current(plan_id: plan_id, status: :proposed) returned none
+        and current(plan_id: plan_id, status: :approved) returned result)
+  }
+
+  own = access.revisions_seen_by(designer.user())
+  current(edit tx, own, plan_id, :proposed) else current(edit tx, own, plan_id, :approved)
 }
 
 // A plan's base is what its waiting substitutions were made on: its approved revision, or else its

@@ -93,21 +93,6 @@ fn affected_plans(edit tx: Tx, designer: Designer, wanted: Substitution) -> List
   ids
 }
 
-// A substitution starts from the plan's open proposal, if it has one, so that the client has a
-// single revision to decide on, with every substitution in it.
-fn latest(edit tx: Tx, designer: Designer, plan_id: Int) -> Revision {
-  claim if succeeds {
-    revisions.current(plan_id: plan_id, status: :proposed) returned some(result)
-      or (revisions.current(plan_id: plan_id, status: :proposed) returned none
-        and revisions.current(plan_id: plan_id, status: :approved) returned some(result))
-  }
-
-  own = access.revisions_seen_by(designer.user())
-  revisions.current(edit tx, own, plan_id, :proposed)
-    else revisions.current(edit tx, own, plan_id, :approved)
-    else panic("the plan was found by one of those revisions")
-}
-
 // Returns every plant that may be a substitute in these beds, before or after the substitution. The
 // candidates are kept as they were first read, so that one can't both suit a bed and conflict in
 // it.
@@ -153,7 +138,7 @@ fn revise(
   // What's saved has every bed of the plan, each revised under its own client's exclusions.
   claim before revisions.propose(_, _, revised_id, saved) {
     revised_id == plan_id and any base_if_needed(_, _, from, plants, theirs) returned base {
-      latest(plan_id: plan_id) returned from
+      revisions.latest(plan_id: plan_id) returned some(from)
         and exclusions.of_plan(plan_id: plan_id) returned theirs
         and substitutes_in returned plants
         and bed.same_ground(from.beds, saved)
@@ -166,7 +151,7 @@ fn revise(
   // No plan is passed over while one of its beds could have a substitute.
   claim if succeeds {
     any base_if_needed(_, _, from, plants, theirs) returned base {
-      latest(plan_id: plan_id) returned from
+      revisions.latest(plan_id: plan_id) returned some(from)
         and exclusions.of_plan(plan_id: plan_id) returned theirs
         and (result.outcome is :proposed) == any one in from.beds {
           second_choice.reopened(one, base, dropped, plants, theirs).has(dropped.id)
@@ -179,7 +164,8 @@ fn revise(
     (result.outcome is :proposed) == (revisions.propose returned _)
   }
 
-  from = latest(edit tx, reviser.designer, plan_id)
+  from = revisions.latest(edit tx, reviser.designer, plan_id)
+    else panic("the plan was found by its proposed or approved revision")
   excluded = exclusions.of_plan(edit tx, reviser.designer.user(), plan_id)
   plants = substitutes_in(edit tx, from.beds, candidates)
   base = base_if_needed(edit tx, reviser.designer, from, plants, excluded)
