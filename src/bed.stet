@@ -139,7 +139,8 @@ pub fn Bed.substituted(self, dropped: Plant, candidates: [Plant], exclusions: Ex
   @swapped(dropped, candidates[first])
 }
 
-fn Bed.swapped(self, dropped: Plant, chosen: Plant) -> Bed {
+// Returns the bed with `chosen` in place of `dropped`. The caller has to check that it fits there.
+pub fn Bed.swapped(self, dropped: Plant, chosen: Plant) -> Bed {
   require @has(dropped.id)
   claim is_swap(self, result, dropped, chosen)
   claim planted_area(result) == planted_area(self)

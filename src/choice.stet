@@ -9,18 +9,28 @@ pub data Exclusions is Json, Row { plant_ids: List<PlantId>, traits: List<Trait>
 pub type Objection = unavailable | wrong_light | wrong_soil | excluded_plant | excluded_trait
 pub Objection is Json
 
-pub spec fn suits(candidate: Plant, light: Light, soil: Soil, exclusions: Exclusions) -> Bool {
-  candidate.is_available
-    and candidate.lights.has(light)
+// Whether a plant would grow in the bed and isn't excluded, whether or not it's available.
+pub spec fn fits(candidate: Plant, light: Light, soil: Soil, exclusions: Exclusions) -> Bool {
+  candidate.lights.has(light)
     and candidate.soils.has(soil)
     and not exclusions.plant_ids.has(candidate.id)
     and every excluded in exclusions.traits { not candidate.traits.has(excluded) }
+}
+
+pub spec fn suits(candidate: Plant, light: Light, soil: Soil, exclusions: Exclusions) -> Bool {
+  candidate.is_available and fits(candidate, light, soil, exclusions)
 }
 
 pub fn objection(candidate: Plant, light: Light, soil: Soil, exclusions: Exclusions) -> Objection? {
   claim (result is none) == suits(candidate, light, soil, exclusions)
 
   if not candidate.is_available { return :unavailable }
+  misfit(candidate, light, soil, exclusions)
+}
+
+pub fn misfit(candidate: Plant, light: Light, soil: Soil, exclusions: Exclusions) -> Objection? {
+  claim (result is none) == fits(candidate, light, soil, exclusions)
+
   if not candidate.lights.has(light) { return :wrong_light }
   if not candidate.soils.has(soil) { return :wrong_soil }
   if exclusions.plant_ids.has(candidate.id) { return :excluded_plant }

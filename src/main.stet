@@ -13,6 +13,7 @@ import ./accounts
 import ./database
 import ./installers
 import ./substitutions
+import ./swaps
 import ./exclusions
 import ./decisions
 import ./plans
@@ -82,6 +83,7 @@ fn add_routes(edit router: http.Router<Text>) {
   decisions.add_routes(edit router)
   exclusions.add_routes(edit router)
   substitutions.add_routes(edit router)
+  swaps.add_routes(edit router)
   installers.add_routes(edit router)
   router.health("/healthz", () => true)
 }

@@ -83,7 +83,7 @@ fn insert_plan(edit tx: Tx, designer: Designer, new: NewPlan) -> Int {
 
 data NewDrawing is Json { beds: Drawing }
 
-// Once a plan is approved only substitutions revise it, so its beds keep their areas.
+// Once a plan is approved only substitutions and swaps revise it, so its beds keep their areas.
 fn redraw(reviser: Reviser, edit tx: Tx, id: Int, new: NewDrawing) -> Drawn {
   _ = error.found(tx.find<Plan>(access.plans_by(reviser.designer), id))
   own = access.revisions_seen_by(reviser.designer.user())
