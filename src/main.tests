@@ -1634,6 +1634,45 @@ test "a swapped plant that's unavailable, or stops suiting, can't be accepted un
   })
 }
 
+test "two swaps at once, in different beds, are both in the open proposal" {
+  set_time_limit(5m)
+  with_server(() => {
+    (the, _) = practice_with_sage()
+    plan = the.three_beds()
+    swaps = [("Front", the.holly), ("Back", the.yew)]
+    statuses = simulate(
+      only: [],
+      () => tasks.map(
+        swaps,
+        ((name, chosen)) => the.dana.swap(plan, name, the.box, chosen).status(),
+      ),
+    )
+    expect statuses == [200, 200]
+    expect the.cleo.planting(plan, "proposed") == "13 Lavender, 7 Holly; 25 Yew; 19 Lavender"
+  })
+}
+
+test "whatever fails, a swap leaves the other bed's change waiting, and a retry does it once" {
+  set_time_limit(5m)
+  with_server(() => {
+    (the, _) = practice_with_sage()
+    plan = the.three_beds()
+    _ = the.propose(the.box, [the.holly])
+    dana = Person { id: the.dana.id, api: the.dana.api.with_header("idempotency-key", "k") }
+    reply = simulate(() => dana.swap(plan, "Back", the.holly, the.yew))
+    saved: List<Text> = ["approved", "superseded", "proposed"]
+    statuses = all_statuses()
+    if statuses != saved {
+      expect statuses == ["approved", "proposed"]
+      expect reply.end is not :status(200)
+    }
+
+    proposal = dana.swap(plan, "Back", the.holly, the.yew).int_at("revision_id")
+    expect all_statuses() == saved
+    expect the.cleo.changed_beds(proposal) == "Front: 16 Box to 7 Holly; Back: 36 Box to 25 Yew"
+  })
+}
+
 // ## Installers
 
 fn Person.assign(self, plan: Int, installer: Person) -> Reply {
@@ -1864,6 +1903,8 @@ type Act =
   | replace_box
   | replace_yew
   | replace_lavender
+  | swap_front
+  | swap_back
 
 // Returns the ids of such a plan and its proposal.
 fn Practice.waiting(self, is_approved: Bool) -> (Int, Int) {
@@ -1884,6 +1925,8 @@ fn Practice.act(self, act: Act, plan: Int, proposal: Int) -> Int {
     :replace_box => @dana.substitute(@box, [@yew, @holly], only: [plan])
     :replace_yew => @dana.substitute(@yew, [@holly], only: [plan])
     :replace_lavender => @dana.substitute(@lavender, [@holly], only: [plan])
+    :swap_front => @dana.swap(plan, "Front", @yew, @holly)
+    :swap_back => @dana.swap(plan, "Back", @yew, @holly)
   }
 
   reply.status()
@@ -2451,16 +2494,28 @@ fn try_deciding_beds(outsiders: [TestClient], revision: Int) {
   }
 }
 
+// Nor can it make up a swap. These would find whether a bed has a plant, and whether one is
+// excluded.
+fn Practice.try_swapping(self, outsiders: [TestClient], plan: Int) {
+  for outsider in outsiders {
+    for (dropped, chosen) in [(@box, @holly), (@yew, @holly), (@holly, @yew)] {
+      _ = outsider.post("/plans/{plan}/swap", swapping("Front", dropped, chosen))
+    }
+  }
+}
+
 test "a plan's installer can't tell that a substitution is waiting" {
   set_time_limit(5m)
   two_worlds.run(with_server, worlds => {
     (the, ivan) = (practice(), add_person("ivan", :installer))
-    _ = the.dana.assign(the.approved([bed("Front", [(the.box, 4.0)])]), ivan)
+    plan = the.approved([bed("Front", [(the.box, 4.0)])])
+    _ = the.dana.assign(plan, ivan)
     report =
       worlds.secretly(the.cleo.api, [ivan.api], () => the.dana.substitute(the.box, [the.holly]))
     hidden = report.int_at("plans.0.revision_id")
     for verb in ["accept", "reject", "withdraw"] { _ = ivan.decide(verb, hidden) }
     try_deciding_beds([ivan.api], hidden)
+    the.try_swapping([ivan.api], plan)
     worlds.also_get([
       "/plans?plant_id={the.box}",
       "/plans?plant_id={the.holly}",
@@ -2495,6 +2550,7 @@ test "nobody else can tell what's in a plan, or whether it's approved" {
     _ = drew.substitute(the.yew, [the.lavender])
     _ = drew.substitute(the.yew, [the.lavender], only: [plan])
     try_deciding_beds(outsiders, substituted)
+    the.try_swapping(outsiders, plan)
     worlds.also_get(["/plans?plant_id={the.yew}", "/plans?plant_id={the.holly}"])
   })
 }
@@ -2504,12 +2560,15 @@ test "nobody but a client's designers can tell what they exclude" {
   two_worlds.run(with_server, worlds => {
     (the, drew) = (practice(), add_person("drew", :designer))
     (carl, ivan) = (add_person("carl", :client), add_person("ivan", :installer))
-    _ = drew.send_plan(carl, [bed("Side", [(the.box, 1.0)])])
-    _ = the.dana.assign(the.approved([bed("Front", [(the.box, 4.0)])]), ivan)
+    own = drew.send_plan(carl, [bed("Side", [(the.box, 1.0)])]).int_at("id")
+    plan = the.approved([bed("Front", [(the.box, 4.0)])])
+    _ = the.dana.assign(plan, ivan)
     proposal = the.propose(the.box, [the.yew])
     outsiders = [drew.api, carl.api, ivan.api, admin()]
     _ = worlds.secretly(the.cleo.api, outsiders, () => the.cleo.exclude([the.holly], [:toxic]))
     _ = drew.substitute(the.box, [the.yew, the.holly])
+    _ = drew.swap(own, "Side", the.yew, the.holly)
     try_deciding_beds(outsiders, proposal)
+    the.try_swapping(outsiders, plan)
   })
 }
