@@ -2125,6 +2125,22 @@ fn Model.reopened(self, at: Int, home: ModelBed, dropped: Shrub) -> List<ModelPa
   patches
 }
 
+fn Model.replaced(self, patches: [ModelPatch], dropped: Shrub, shrub: Shrub) -> List<ModelPatch> {
+  var kept = List<ModelPatch>()
+  var merged = ModelPatch { shrub, area: 0, spacing: @spacings[Int(shrub)] }
+  for patch in patches {
+    if patch.shrub == dropped or patch.shrub == shrub {
+      merged.area += patch.area
+      if patch.shrub == shrub { merged.replaces.extend(patch.replaces) }
+    } else {
+      kept.push(patch)
+    }
+  }
+
+  merged.replaces.push_unique(dropped)
+  kept + [merged]
+}
+
 // Returns the plan's outcome, or none if it isn't in the report.
 fn Model.substitute(edit self, dropped: Shrub, preferred: [Shrub]) -> Text? {
   if not @has(dropped) { return none }
@@ -2135,19 +2151,7 @@ fn Model.substitute(edit self, dropped: Shrub, preferred: [Shrub]) -> Text? {
     if not patches.any(patch => patch.shrub == dropped) { continue }
     is_reported = true
     shrub = preferred.first_where(one => @allows(one, home)) else continue
-    var kept = List<ModelPatch>()
-    var merged = ModelPatch { shrub, area: 0, spacing: @spacings[Int(shrub)] }
-    for patch in patches {
-      if patch.shrub == dropped or patch.shrub == shrub {
-        merged.area += patch.area
-        if patch.shrub == shrub { merged.replaces.extend(patch.replaces) }
-      } else {
-        kept.push(patch)
-      }
-    }
-
-    merged.replaces.push_unique(dropped)
-    home.patches = kept + [merged]
+    home.patches = @replaced(patches, dropped, shrub)
     is_changed = true
   }
 
@@ -2157,6 +2161,24 @@ fn Model.substitute(edit self, dropped: Shrub, preferred: [Shrub]) -> Text? {
 
   @proposed = revised
   "proposed"
+}
+
+type BedAt = Int where 0 <= it <= 2
+data ModelSwap { at: BedAt, dropped: Shrub, chosen: Shrub }
+
+// Makes the swap, or returns the code of the refusal.
+fn Model.swap(edit self, wanted: ModelSwap) -> Str? {
+  ModelSwap { at, dropped, chosen } = wanted
+  if dropped == chosen { return "own_substitute" }
+  var beds = copy (@proposed else @approved else return "unknown_bed")
+  if not beds[at].has(dropped) { return "not_in_bed" }
+  if @excluded.has(chosen) or (beds[at].is_shady and @needs_sun.has(chosen)) {
+    return "unsuitable_substitute"
+  }
+
+  beds[at].patches = @replaced(beds[at].patches, dropped, chosen)
+  @proposed = beds
+  none
 }
 
 fn Model.turn_down(edit self) {
@@ -2258,6 +2280,17 @@ fn Model.expect_substituted(edit self, the: Practice, dropped: Shrub, listed: [S
   }
 }
 
+// Sends a swap to the server and to the model, and compares their answers.
+fn Model.expect_swapped(edit self, the: Practice, plan: Int, wanted: ModelSwap) {
+  before = the.cleo.plan(plan)
+  reply = the.dana.swap(plan, model_beds[wanted.at], the.id(wanted.dropped), the.id(wanted.chosen))
+  if @swap(wanted) is some(code) {
+    expect reply.text_at("code") == code and the.cleo.plan(plan).body == before.body
+  } else {
+    expect reply.int_at("revision_id") == the.proposal(plan)
+  }
+}
+
 fn describe_model(patches: [ModelPatch]) -> Text {
   patches.map(patch => "{patch.count()} {patch.shrub.title}").join(", ")
 }
@@ -2312,9 +2345,9 @@ fn toggle(edit shrubs: List<Shrub>, shrub: Shrub) -> Bool {
   shrubs.has(shrub)
 }
 
-// In each round the designer substitutes, something changes, she may send another list, and the
-// proposal may be decided, first by some of its beds and then whole. Unless `changed` is given,
-// what changes is about her first choice.
+// In each round the designer substitutes, something changes, she may send another list, she swaps
+// plants in single beds, and the proposal may be decided, first by some of its beds and then whole.
+// Unless `changed` is given, what changes is about her first choice.
 type Change = exclusion | availability | light | spacing
 type Ending = accept | leave_open | reject | withdraw
 
@@ -2324,6 +2357,7 @@ data Round {
   change: Change,
   changed: Shrub?,
   sent_again: [Shrub; 3]?,
+  swaps: [ModelSwap?; 2],
   bed_ending: Ending,
   is_named: [Bool; 3],
   names_only_changed: Bool,
@@ -2383,6 +2417,11 @@ test "the server agrees with a plain model" (starts_approved: Bool, rounds: [Rou
       model.expect_shown(plan, the.cleo, ivan)
       if round.sent_again is some(listed) {
         model.expect_substituted(the, round.dropped, listed)
+        model.expect_shown(plan, the.cleo, ivan)
+      }
+
+      for wanted in round.swaps {
+        model.expect_swapped(the, plan, wanted else continue)
         model.expect_shown(plan, the.cleo, ivan)
       }
 
