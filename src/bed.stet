@@ -90,7 +90,7 @@ pub spec fn marks_new_patches(before: [Bed], after: [Bed], base: [Bed]) -> Bool 
 }
 
 // Whether `after` is `before`, with one patch of `chosen` in place of its own and `dropped`'s.
-spec fn is_swap(before: Bed, after: Bed, dropped: Plant, chosen: Plant) -> Bool {
+pub spec fn is_swap(before: Bed, after: Bed, dropped: Plant, chosen: Plant) -> Bool {
   others =
     before.patches.filter(patch => patch.plant_id != dropped.id and patch.plant_id != chosen.id)
   after.patches.last() is some(added)
@@ -142,6 +142,7 @@ pub fn Bed.substituted(self, dropped: Plant, candidates: [Plant], exclusions: Ex
 // Returns the bed with `chosen` in place of `dropped`. The caller has to check that it fits there.
 pub fn Bed.swapped(self, dropped: Plant, chosen: Plant) -> Bed {
   require @has(dropped.id)
+  claim result.name == @name and result.light == @light and result.soil == @soil
   claim is_swap(self, result, dropped, chosen)
   claim planted_area(result) == planted_area(self)
   claim bulk(result.patches) <= bulk(@patches)

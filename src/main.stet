@@ -38,9 +38,10 @@ claim before revisions.propose(_, _, id, beds) inside db.change {
     or any revisions.latest(_, _, read_id) returned some(from) {
       read_id == id
         and bed.same_ground(from.beds, beds)
-        and any substitutions.base_if_needed(_, _, of, _, _) returned base {
-          of == from and bed.marks_new_patches(from.beds, beds, base)
-        }
+        and (bed.marks_new_patches(from.beds, beds, [])
+          or any substitutions.base_if_needed(_, _, of, _, _) returned base {
+            of == from and bed.marks_new_patches(from.beds, beds, base)
+          })
     }
 }
 

@@ -5,6 +5,7 @@ import server/db { Tx }
 import server/http
 import server/verbs { Verbs }
 import ./access { Reviser }
+import ./bed
 import ./catalog
 import ./choice
 import ./exclusions
@@ -20,6 +21,35 @@ data Swap is Json { bed: Text, plant_id: PlantId, substitute_id: PlantId }
 data Swapped is Json { revision_id: Int }
 
 fn swap_plant(reviser: Reviser, edit tx: Tx, id: Int, wanted: Swap) -> Swapped {
+  // No bed gains or loses ground, and every other bed is just as it stood, with whatever was
+  // waiting.
+  claim before revisions.propose(_, _, revised_id, saved) {
+    revised_id == id and any revisions.latest(_, _, read_id) returned some(from) {
+      read_id == id
+        and bed.same_ground(from.beds, saved)
+        and every place, one in from.beds { one.name == wanted.bed or saved[place] == one }
+    }
+  }
+
+  // The named bed gets the named plant, which fits it and isn't excluded by the plan's own client.
+  claim before revisions.propose(_, _, _, saved) {
+    any revisions.latest(_, _, _) returned some(from) {
+      any catalog.look_up(_, _) returned found {
+        any exclusions.of_plan(_, _, asked_id) returned theirs {
+          asked_id == id
+            and saved.size == from.beds.size
+            and from.beds.find_where(one => one.name == wanted.bed) is some(place)
+            and found.by_id.get(wanted.plant_id) is some(dropped)
+            and found.by_id.get(wanted.substitute_id) is some(substitute)
+            and bed.is_swap(from.beds[place], saved[place], dropped, substitute)
+            and choice.fits(substitute, saved[place].light, saved[place].soil, theirs)
+        }
+      }
+    }
+  }
+
+  claim if succeeds { revisions.propose returned result.revision_id }
+
   _ = error.found(tx.find<Plan>(access.plans_by(reviser.designer), id))
   if wanted.substitute_id == wanted.plant_id {
     fail error.bad_request("A plant can't be its own substitute.", code: "own_substitute")
