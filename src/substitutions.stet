@@ -18,7 +18,11 @@ import ./revisions { Revision }
 import ./second_choice
 
 pub fn add_routes(edit router: http.Router<Text>) {
-  router.change("POST /substitutions", substitute)
+  // The largest report is about 100 MB, and can take more than the usual 250 ms to write out.
+  router.with(
+    http.Options { cpu: 1s },
+    reports => reports.change("POST /substitutions", substitute),
+  )
 }
 
 const max_substitutes = 20
