@@ -29,3 +29,25 @@ Each of these was seen. The first two aren't written down anywhere, and the rest
 7. **Any designer can read any client's exclusions,** by drawing them an empty plan.
 8. **Thirteen clients can hold up other gardens.** When that many decide during their designer's substitution, another designer's plant list waits for it to end. That was 1.6 s here, and the largest substitutions took up to 12 s. Twelve clients held up nobody.
 9. **A swap to an unavailable plant gets 200 with no warning.** The client's acceptance then gets 409.
+
+## 2027-01-07, at 07792fa
+
+No new bug was found. The code is as it was for the review above, so that one's bug and its nine questions still stand.
+
+**What was tried,** over HTTP, on a development build and Postgres, where the review above hadn't looked:
+- **Two copies on one database.** Sixteen callers sent 34,000 mixed changes and reads across both, with no 5xx. Each of the 473 acceptances approved just what the client had been shown, and nothing else was approved. Forty swaps at once lost nothing, and a key that was sent to both copies was acted on once. Three copies also started together on empty tables.
+- **Losing the database.** Its connection was cut at each step of a substitution, a swap, a bed's acceptance and a rejection. Each was saved whole or not at all, and a retry under its key did it once.
+- **Interrupting a substitution.** A copy that was frozen held up the other for 3 s, and saved nothing when it woke. One that was told to stop finished first, and so did one whose caller hung up.
+- **Old data.** Plans that d0d309a and 24e551c had saved, with substitutions waiting, read the same after an upgrade, and could be substituted in and turned down. Plans also came back the same from `pg_dump` and `pg_restore`.
+- **Size.** With 10,000 plans and 216,000 revisions, 6,000 of them one plan's, the lists, changes, rejections and substitutions that were timed took under 0.5 s. Eight designers each substituted in 200 plans of 1,000 patches at once, in under 13 s.
+- README.md's example, names in other scripts or that look like JSON, odd corrections and exclusions, a changed `ADMIN_TOKEN`, and a pool of one connection.
+
+### For the owner to decide
+Each of these was seen. The first three follow from rules in NOTES.md, and the rest aren't written down anywhere. They're numbered on from the list above.
+
+10. **Any designer can undo another garden's exclusion by correcting the catalog.** A client excluded `toxic`, and Yew was passed over. A designer with no part in the plan sent `{"traits":["invasive"]}` for Yew, which replaces its traits and doesn't add to them. The same substitution then proposed Yew, and it was accepted with no conflict. No route shows who changed a plant.
+11. **The installer isn't told that an approved plant has stopped suiting.** That Yew was then marked toxic again, and unavailable. The plant list still had 12 Yew with no word of either, and the conflicts route answers 409 for an approved revision.
+12. **A rejected drawing can't be read back.** Once the client rejects it, `GET /plans/:id` shows no beds, and no route shows a closed revision. To change one bed of a hundred, the designer needs her own copy of the rest.
+13. **An unknown query parameter is ignored.** `POST /substitutions?plan_ids=3`, with the list in the address and not in the body, also made a proposal for plan 4. `POST /revisions/:id/accept?beds=Front` accepts the whole proposal, much as in 1.
+14. **`GET /healthz` answers `ok` while the database can't be reached,** though other requests get 503. A load balancer would go on sending callers to a copy that has lost it.
+15. **The plant list is sorted by bytes,** so it goes Box, Yew, abelia, Érable.
