@@ -2043,6 +2043,56 @@ test "two designers who correct a plant at once are both answered, and neither's
   })
 }
 
+// ## Stray parts of a request
+
+test "a whole decision that's sent with a body is refused, and decides nothing" {
+  with_server(() => {
+    (the, carl) = (practice_with_sage().0, add_person("carl", :client))
+    plan = the.three_beds()
+    proposal = the.propose(the.box, [the.holly])
+    for verb in ["accept", "reject", "withdraw"] {
+      for body in [naming(["Front"]), "Front"] {
+        expect the.who_may(verb).api.post("/revisions/{proposal}/{verb}", body).status() == 400
+      }
+    }
+
+    path = "/revisions/{proposal}/accept"
+    expect carl.api.post(path, naming(["Front"])).status() == 404
+    expect the.proposal(plan) == proposal
+    expect the.cleo.plant_list(plan) == "52 Box, 32 Lavender"
+
+    expect the.cleo.api.post(path, `{}`).status() == 204
+    expect the.cleo.plant_list(plan) == "22 Holly, 32 Lavender"
+    again = the.cleo.api.post(path, naming(["Front"]))
+    expect again.status() == 409 and again.text_at("code") == "not_proposed"
+  })
+}
+
+test "a whole decision is refused for its caller, a closed revision, its body and then a conflict" {
+  with_server(() => {
+    (the, _) = practice_with_sage()
+    _ = the.three_beds()
+    (stale, proposal) = (the.propose(the.box, [the.yew]), the.propose(the.yew, [the.holly]))
+    the.make_unavailable(the.holly)
+
+    verb = each("accept", "reject", "withdraw")
+    (partner, stranger) = if verb == "withdraw" {
+      (the.cleo, add_person("drew", :designer))
+    } else {
+      (the.dana, add_person("carl", :client))
+    }
+
+    path = "/revisions/{proposal}/{verb}"
+    expect anonymous().post(path, "Front").status() == 401
+    expect partner.api.post(path, "Front").status() == 403
+    expect stranger.api.post(path, "Front").status() == 404
+    own = the.who_may(verb).api
+    expect own.post("/revisions/{stale}/{verb}", "Front").text_at("code") == "not_proposed"
+    expect own.post(path, "Front").status() == 400
+    expect own.post(path, `{}`).status() == if verb == "accept" { 409 } else { 204 }
+  })
+}
+
 // ## A model
 // It's written from the spec and NOTES.md, and uses none of the server's rules.
 
