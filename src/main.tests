@@ -6,7 +6,7 @@ import tasks
 import server/access_test { Customer }
 import server/db { Schema }
 import server/scenarios {
-  Call, Reply, TestClient, anonymous, as_user, served_routes, set_peer, wait,
+  BodyType, Call, Reply, TestClient, anonymous, as_user, served_routes, set_peer, wait,
 }
 import server/test_db
 import server/two_worlds
@@ -2090,6 +2090,62 @@ test "a whole decision is refused for its caller, a closed revision, its body an
     expect own.post("/revisions/{stale}/{verb}", "Front").text_at("code") == "not_proposed"
     expect own.post(path, "Front").status() == 400
     expect own.post(path, `{}`).status() == if verb == "accept" { 409 } else { 204 }
+  })
+}
+
+fn saved_rows() -> List<List<Text?>> {
+  test_db.rows("select account::text from account order by id")
+    + test_db.rows("select plant::text from plant order by id")
+    + test_db.rows("select plan::text from plan order by id")
+    + test_db.rows("select revision::text from revision order by id")
+    + test_db.rows("select exclusions::text from exclusions order by client_id")
+}
+
+// Takes each route that writes. Every request that `spoil` makes of one that works has to get 400
+// and change nothing.
+fn expect_writes_refused(spoil: fn(Call) -> List<Call>) {
+  writes = practice().every_write(add_person("ivan", :installer))
+  expect writes.size == served_routes().count(((method, _)) => method != "GET")
+  went_ahead = writes.filter(write => {
+    before = saved_rows()
+    statuses = spoil(write).map(spoiled => spoiled.send().status())
+    is_refused = statuses.all(status => status == 400) and saved_rows() == before
+    if is_refused { expect write.send().status() is 200 | 201 | 204 }
+    not is_refused
+  })
+
+  expect went_ahead.map(write => "{write.method} {write.path}") == []
+}
+
+test "no write goes ahead with a body that it has no use for, or a part of one" {
+  with_server(() => expect_writes_refused(write => {
+    own: Text = if write.body.is_empty() { `{}` } else { write.body }
+    comma = if write.body.is_empty() { "" } else { "," }
+    bodies: List<Text> = [
+      "Front",
+      "stray=1",
+      " ",
+      "null",
+      "[]",
+      `""`,
+      `{"stray":null}`,
+      `{"stray":1` + comma + own[1..],
+      own + own,
+    ]
+    bodies.map(body => Call { ..copy write, body })
+      + [Call { ..copy write, body: "stray=1", body_type: :form }]
+      + [Call { ..copy write, binary_body: [0xff], body_type: :bytes }]
+  }))
+}
+
+test "a write that takes no body accepts an empty object, however it's spaced or labeled" {
+  with_server(() => {
+    (body, body_type) = (each(`{}`, "\{ }\n"), each(BodyType.json, BodyType.form))
+    for write in practice().every_write(add_person("ivan", :installer)) {
+      if write.body.is_empty() {
+        expect Call { ..write, body, body_type }.send().status() is 201 | 204
+      }
+    }
   })
 }
 
