@@ -30,6 +30,7 @@
 - A plan's *base* is its approved revision or, if it has none, the drawing that its designer last sent.
 - A proposal's bed is *changed* when its patches differ from the base's in anything but their order. Only a changed bed can be decided on by itself, and a drawing has none.
 - Accepting every changed bed by name also approves another bed's new order, as the whole accept does. If a changed bed is left waiting, the unchanged beds keep the base's order.
+- A whole decision is refused first for its caller, then for a closed revision, its body, and a conflict, in that order.
 - A decision on beds is refused first for its caller, then for a closed revision, `not_approved`, its body or an empty list, the first wrong name, and a conflict in a named bed, in that order.
 - The revisions that a decision on some beds makes keep the proposal's `created_at`, so that it doesn't tell an installer that other beds were left waiting.
 - When a never-approved plan's substitutions are rejected or withdrawn, its base is proposed again under a new id, counted as it was drawn. If a drawing itself is turned down, the plan has no beds until it's redrawn.

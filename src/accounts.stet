@@ -9,6 +9,7 @@ import server/row
 import server/verbs { Verbs }
 import ./access { Designer, Role }
 import ./plant { Name }
+import ./stray { NoBody }
 
 pub fn add_routes(edit router: http.Router<Text>) {
   router.change("POST /accounts", add_account)
@@ -28,7 +29,7 @@ fn add_account(admin: Staff<Text>, edit tx: Tx, new: NewAccount) -> Created<Adde
 }
 
 // The account's last token stops working. `must_change` fails with 404 if no row matches.
-fn replace_token(admin: Staff<Text>, edit tx: Tx, id: Int) -> http.Response {
+fn replace_token(admin: Staff<Text>, edit tx: Tx, id: Int, _: NoBody) -> http.Response {
   if id == access.first_admin_id {
     fail error.conflict("To replace that token, change ADMIN_TOKEN.", code: "token_is_setting")
   }

@@ -11,13 +11,14 @@ import ./changes { Changes }
 import ./conflicts
 import ./recheck { Conflict }
 import ./revisions { Revision }
+import ./stray { NoBody }
 
 pub fn add_routes(edit router: http.Router<Text>) {
   router.query("GET /revisions/:id/conflicts", list_conflicts)
   router.query("GET /revisions/:id/changes", show_changes)
-  router.change("POST /revisions/:id/accept", accept)
-  router.change("POST /revisions/:id/reject", reject)
-  router.change("POST /revisions/:id/withdraw", withdraw)
+  router.change("POST /revisions/:id/accept", accept_whole)
+  router.change("POST /revisions/:id/reject", reject_whole)
+  router.change("POST /revisions/:id/withdraw", withdraw_whole)
 
   // There's room for the longest names of all of a plan's beds, however they're escaped.
   router.with(http.Options { max_body: 256 << 10 }, by_bed => {
@@ -52,8 +53,9 @@ fn show_changes(user: User, edit tx: Tx, id: Int) -> Changes {
   changes.of(base_of(edit tx, user, proposal).beds, proposal.beds)
 }
 
-fn accept(decider: Decider, edit tx: Tx, id: Int) {
+fn accept_whole(decider: Decider, edit tx: Tx, id: Int, body: Later<NoBody>) {
   proposal = open_proposal(edit tx, decider.client.user(), id)
+  _ = body.read()
   approve_if_suited(edit tx, decider, proposal, id)
 }
 
@@ -80,20 +82,28 @@ fn approve(edit tx: Tx, decider: Decider, proposal: Revision) {
     """)
 }
 
-fn reject(decider: Decider, edit tx: Tx, id: Int) {
-  user = decider.client.user()
-  proposal = open_proposal(edit tx, user, id)
-  own = access.revisions_to_decide(decider)
-  tx.must_change("update {own} set status = 'rejected' where id = {id}")
-  restore_drawing(edit tx, user, own, proposal.plan_id)
+fn reject_whole(decider: Decider, edit tx: Tx, id: Int, body: Later<NoBody>) {
+  proposal = open_proposal(edit tx, decider.client.user(), id)
+  _ = body.read()
+  reject(edit tx, decider, proposal)
 }
 
-fn withdraw(reviser: Reviser, edit tx: Tx, id: Int) {
-  user = reviser.designer.user()
-  proposal = open_proposal(edit tx, user, id)
+fn reject(edit tx: Tx, decider: Decider, proposal: Revision) {
+  own = access.revisions_to_decide(decider)
+  tx.must_change("update {own} set status = 'rejected' where id = {proposal.id}")
+  restore_drawing(edit tx, decider.client.user(), own, proposal.plan_id)
+}
+
+fn withdraw_whole(reviser: Reviser, edit tx: Tx, id: Int, body: Later<NoBody>) {
+  proposal = open_proposal(edit tx, reviser.designer.user(), id)
+  _ = body.read()
+  withdraw(edit tx, reviser, proposal)
+}
+
+fn withdraw(edit tx: Tx, reviser: Reviser, proposal: Revision) {
   own = access.proposals_by(reviser)
-  tx.must_change("update {own} set status = 'withdrawn' where id = {id}")
-  restore_drawing(edit tx, user, own, proposal.plan_id)
+  tx.must_change("update {own} set status = 'withdrawn' where id = {proposal.id}")
+  restore_drawing(edit tx, reviser.designer.user(), own, proposal.plan_id)
 }
 
 // Follows a proposal's being turned down. If the plan's base is superseded, it's a drawing that
@@ -196,7 +206,9 @@ fn reject_beds(decider: Decider, edit tx: Tx, id: Int, body: Later<NamedBeds>) -
           and (last revisions.propose_part returned rest
             and changes.is_rest(rest.beds, base.beds, shown.beds, named))
       } else {
-        reject(id: id) returned _ and revisions.propose_part never called
+        open_proposal(id: id) returned shown
+          and reject(proposal: shown) returned _
+          and revisions.propose_part never called
       }
     }
   }
@@ -206,7 +218,7 @@ fn reject_beds(decider: Decider, edit tx: Tx, id: Int, body: Later<NamedBeds>) -
   base = base_of(edit tx, user, proposal)
   named = read_names(body, base, proposal)
   if changes.names_every_change(base.beds, proposal.beds, named) {
-    reject(decider, edit tx, id)
+    reject(edit tx, decider, proposal)
   } else {
     rest = changes.left_waiting(base.beds, proposal.beds, named)
     _ = revisions.propose_part(edit tx, access.proposals_to_split(decider), proposal, rest)
@@ -226,7 +238,9 @@ fn withdraw_beds(reviser: Reviser, edit tx: Tx, id: Int, body: Later<NamedBeds>)
           and (last revisions.propose_part returned rest
             and changes.is_rest(rest.beds, base.beds, shown.beds, named))
       } else {
-        withdraw(id: id) returned _ and revisions.propose_part never called
+        open_proposal(id: id) returned shown
+          and withdraw(proposal: shown) returned _
+          and revisions.propose_part never called
       }
     }
   }
@@ -236,7 +250,7 @@ fn withdraw_beds(reviser: Reviser, edit tx: Tx, id: Int, body: Later<NamedBeds>)
   base = base_of(edit tx, user, proposal)
   named = read_names(body, base, proposal)
   if changes.names_every_change(base.beds, proposal.beds, named) {
-    withdraw(reviser, edit tx, id)
+    withdraw(edit tx, reviser, proposal)
   } else {
     rest = changes.left_waiting(base.beds, proposal.beds, named)
     _ = revisions.propose_part(edit tx, access.proposals_by(reviser), proposal, rest)

@@ -9,6 +9,7 @@ import ./accounts
 import ./plans { Plan }
 import ./plant_list
 import ./revisions
+import ./stray { NoBody }
 
 pub fn add_routes(edit router: http.Router<Text>) {
   router.change("PUT /plans/:id/installer", assign)
@@ -25,7 +26,7 @@ fn assign(designer: Designer, edit tx: Tx, id: Int, new: Assignment) {
   )
 }
 
-fn dismiss(designer: Designer, edit tx: Tx, id: Int) {
+fn dismiss(designer: Designer, edit tx: Tx, id: Int, _: NoBody) {
   tx.must_change("update {access.plans_by(designer)} set installer_id = null where id = {id}")
 }
 
