@@ -2093,6 +2093,28 @@ test "a whole decision is refused for its caller, a closed revision, its body an
   })
 }
 
+test "a write with a query is refused, and a read still passes over a parameter that it doesn't know" {
+  with_server(() => {
+    (the, _) = practice_with_sage()
+    (first, second) = (the.three_beds(), the.three_beds())
+    body = json.object().put("plant_id", the.box).put("substitute_ids", [the.holly]).finish()
+    expect the.dana.api.post("/substitutions?plan_ids={first}", body).status() == 400
+    for plan in [first, second] { expect the.cleo.plan(plan).json_at("proposed") == "null" }
+
+    report = the.dana.substitute(the.box, [the.holly], only: [first])
+    proposal = report.int_at("plans.0.revision_id")
+    expect the.cleo.plan(second).json_at("proposed") == "null"
+
+    path = "/revisions/{proposal}/accept?beds=Front"
+    expect anonymous().post(path, "").status() == 401
+    expect the.cleo.api.post(path, "").status() == 400
+    expect the.proposal(first) == proposal
+
+    listed = the.dana.api.get("/plans?limit=1&x=1")
+    expect listed.status() == 200 and listed.body == the.dana.api.get("/plans?limit=1").body
+  })
+}
+
 fn saved_rows() -> List<List<Text?>> {
   test_db.rows("select account::text from account order by id")
     + test_db.rows("select plant::text from plant order by id")
