@@ -2160,6 +2160,14 @@ test "no write goes ahead with a body that it has no use for, or a part of one" 
   }))
 }
 
+test "no write goes ahead with a query, whatever is in it" {
+  queries: List<Str> = ["dry_run=true", "limit=1", "id=1&id=2", "x", "x=", "=1", "&x=1", "%ff", "?"]
+  with_server(() => expect_writes_refused(write => queries.map(query => Call {
+    ..copy write,
+    path: "{write.path}?{query}",
+  })))
+}
+
 test "a write that takes no body accepts an empty object, however it's spaced or labeled" {
   with_server(() => {
     (body, body_type) = (each(`{}`, "\{ }\n"), each(BodyType.json, BodyType.form))
