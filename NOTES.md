@@ -20,6 +20,7 @@
 13. Nothing that I accept, bed by bed or whole, has a new substitute that's unsuited to its bed or excluded.
 14. A swap changes only the bed that I name, and keeps its planted area.
 15. A swap never alters or loses a change that's waiting in another bed.
+16. A write never goes ahead with its body or its query ignored.
 
 ## Other rules
 - Plants stand on a square grid, so a count is area / spacing², rounded up.
@@ -30,6 +31,7 @@
 - A plan's *base* is its approved revision or, if it has none, the drawing that its designer last sent.
 - A proposal's bed is *changed* when its patches differ from the base's in anything but their order. Only a changed bed can be decided on by itself, and a drawing has none.
 - Accepting every changed bed by name also approves another bed's new order, as the whole accept does. If a changed bed is left waiting, the unchanged beds keep the base's order.
+- A write's query is refused as soon as its caller is known to be signed in, so before any 403 or 404. A `?` with nothing after it isn't a query.
 - A whole decision is refused first for its caller, then for a closed revision, its body, and a conflict, in that order.
 - A decision on beds is refused first for its caller, then for a closed revision, `not_approved`, its body or an empty list, the first wrong name, and a conflict in a named bed, in that order.
 - The revisions that a decision on some beds makes keep the proposal's `created_at`, so that it doesn't tell an installer that other beds were left waiting.

@@ -2109,6 +2109,7 @@ test "a write with a query is refused, and a read still passes over a parameter 
     expect anonymous().post(path, "").status() == 401
     expect the.cleo.api.post(path, "").status() == 400
     expect the.proposal(first) == proposal
+    expect the.cleo.api.post("/revisions/{proposal}/accept?", "").status() == 204
 
     listed = the.dana.api.get("/plans?limit=1&x=1")
     expect listed.status() == 200 and listed.body == the.dana.api.get("/plans?limit=1").body

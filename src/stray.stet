@@ -21,3 +21,11 @@ pub NoBody is http.Input {
     NoBody {}
   }
 }
+
+// No write takes a query. A stranger gets 401 first, as they do for a wrong body.
+pub fn refuse_query(edit arrived: http.Arrived<Text>) {
+  query = arrived.request().target().cut('?').1 else return
+  if query.is_empty() { return }
+  arrived.require_caller()
+  fail error.bad_request("A write takes no query parameters.", code: "unexpected_query")
+}
