@@ -159,6 +159,71 @@ test "a plant needs a name of its own, a spacing and known traits" {
   })
 }
 
+// Returns the status, and the code if it's a 409.
+fn Person.try_name(self, name: Str) -> Text {
+  reply = @api.post("/plants", plant_json(name, 50))
+  if reply.status() == 409 { "409 {reply.text_at("code")}" } else { "{reply.status()}" }
+}
+
+test "other spaces or invisible characters don't make a new name, or a name at all" {
+  with_server(() => {
+    dana = add_person("dana", :designer)
+    expect dana.try_name("Taxus baccata") == "201"
+    for twin in [
+      "Taxus  baccata",
+      "Taxus\u{a0}baccata",
+      "Taxus baccata\u{200b}",
+      "Taxus bac\u{ad}cata",
+    ] {
+      expect dana.try_name(twin) == "409 name_taken"
+    }
+
+    expect dana.try_name("Taxusbaccata") == "201"
+    expect dana.try_name("T\u{430}xus baccata") == "201"  // with a Cyrillic letter
+    for blank in ["\u{200b}", "\u{200b} \u{200b}"] { expect dana.try_name(blank) == "400" }
+  })
+}
+
+test "a plan's, a bed's or a person's name may still be invisible, or differ only in its spaces" {
+  with_server(() => {
+    the = practice()
+    beds = ["Long border", "Long  border", "\u{200b}"].map(name => bed(name, []))
+    expect the.dana.send_plan(add_person("\u{200b}", :client), beds, "\u{200b}").status() == 201
+  })
+}
+
+test "plants that an earlier build saved stay as they are, twins too, and their names are taken" {
+  saved: Sql = """
+    insert into account (name, role) values ('dana', 'designer'), ('cleo', 'client');
+    insert into plant (name, name_key, spacing_cm, lights, soils, traits, is_available)
+    select name, lower(name), 50, array['full_sun'], array['loam'], array[]::text[], true
+    from unnest(array['Ilex  crenata', 'Ilex crenata', 'Buxus  sempervirens', '\u{200b}']) name;
+    insert into plan (name, designer_id, client_id) values ('Garden', 2, 3);
+    insert into revision (plan_id, status, plant_ids, layout)
+    select 1, 'proposed', array_agg(id), jsonb_build_object('beds', jsonb_build_array(
+      jsonb_build_object('name', 'Front', 'light', 'full_sun', 'soil', 'loam', 'patches', jsonb_agg(
+        jsonb_build_object('plant_id', id, 'plant_name', name, 'area_m2', 4.00, 'spacing_cm', 50,
+          'count', 16, 'replaces', jsonb_build_array()) order by id))))
+    from plant
+    """
+  test_db.run(main, database.Migrations.steps[..19], inserts: [saved], () => {
+    token = admin().post("/accounts/2/token", "").text_at("token")
+    dana = Person { id: 2, api: with_token("dana", token) }
+    for name in ["Buxus sempervirens", "Buxus  sempervirens", "Ilex crenata", "Ilex   crenata"] {
+      expect dana.try_name(name) == "409 name_taken"
+    }
+
+    expect dana.try_name("\u{200b}") == "400"
+    names: List<Text> = ["Ilex  crenata", "Ilex crenata", "Buxus  sempervirens", "\u{200b}"]
+    listed = json.parse(dana.api.get("/plants").body)
+    expect listed.at("items").items().map(one => one.at("name").text()) == names
+    expect dana.planting(1, "proposed") == names.map(name => "16 {name}").join(", ")
+    for id in 1..=4 {
+      expect dana.api.patch("/plants/{id}", `{"spacing_cm":60}`).status() == 204
+    }
+  })
+}
+
 // ## Plans
 
 data SentPatch is json.Json { plant_id: Int, area_m2: F64 }
