@@ -3,10 +3,11 @@ import json
 import keys { FakeKeys }
 import sql
 import tasks
+import unicode
 import server/access_test { Customer }
 import server/db { Schema }
 import server/scenarios {
-  BodyType, Call, Reply, TestClient, anonymous, as_user, served_routes, set_peer, wait,
+  BodyType, Call, Reply, TestClient, anonymous, as_user, kill, served_routes, set_peer, start, wait,
 }
 import server/test_db
 import server/two_worlds
@@ -181,6 +182,108 @@ test "other spaces or invisible characters don't make a new name, or a name at a
     expect dana.try_name("Taxusbaccata") == "201"
     expect dana.try_name("T\u{430}xus baccata") == "201"  // with a Cyrillic letter
     for blank in ["\u{200b}", "\u{200b} \u{200b}"] { expect dana.try_name(blank) == "400" }
+  })
+}
+
+// How one character of a name is typed. A gap is what stands for a space.
+table Gap  | typed: Str {
+  plain    | " "
+  double   | "  "
+  no_break | "\u{a0}"
+  thin     | "\u{2009}"
+  mixed    | "\u{3000}\u{200b} "
+}
+
+table Unseen  | typed: Str {
+  nothing     | ""
+  zero_width  | "\u{200b}"
+  soft_hyphen | "\u{ad}"
+  joiner      | "\u{34f}"
+  filler      | "\u{3164}"
+  tag         | "\u{e0041}"
+}
+
+data Keystroke { is_upper: Bool, is_accent_apart: Bool, gap: Gap, unseen: Unseen }
+data Spelling { strokes: [Keystroke; 10], before: Gap?, after: Gap? }
+
+fn Spelling.of(self, name: Str) -> Text {
+  var typed: Text = @before?.typed else ""
+  for at, character in name.char_list() {
+    stroke = @strokes[at]
+    var part: Text = if character == ' ' { stroke.gap.typed } else { "{character}" }
+    if stroke.is_upper { part = unicode.upper(part) }
+    if stroke.is_accent_apart { part = unicode.nfd(part) }
+    for piece in part.chars { typed.add("{piece}{stroke.unseen.typed}") }
+  }
+
+  typed + (@after?.typed else "")
+}
+
+// Saves a plant as the builds did that told names apart by their spaces, and starts this one again.
+fn add_as_earlier_build(name: Str) {
+  kill()
+  _ = is_saved("""
+    insert into plant (name, name_key, spacing_cm, lights, soils, traits, is_available)
+    values ({name}, {unicode.name_key(name)}, 50, array['full_sun'], array['loam'],
+      array[]::text[], true)
+    """)
+  start([])
+}
+
+test "however two plants' names are typed, they're one name exactly when they read the same" (
+  earlier: [Spelling?; 2],
+  sent: [Spelling; 4],
+) {
+  with_server(() => {
+    dana = add_person("dana", :designer)
+    for spelling in earlier {
+      add_as_earlier_build((spelling else continue).of("rosa aimée"))
+    }
+
+    is_new = earlier.all(spelling => spelling is none)
+    for at, spelling in sent {
+      expect dana.try_name(spelling.of("rosa aimée"))
+        == if is_new and at == 0 { "201" } else { "409 name_taken" }
+    }
+
+    for at, other in ["rosa aimee", "rosaaimée", "ros aaimée", "rosa aimé"] {
+      expect dana.try_name(sent[at].of(other)) == "201"
+      expect dana.try_name(sent[at].of("   ")) == "400"
+    }
+  })
+}
+
+test "no space or invisible character in all of Unicode makes a new name, or a name at all" {
+  allowed = List
+    .filled_by(0x11_0000, code => Char.of(u32(code)))
+    .filter_map(found => found)
+    .filter(character => not character.is_unsafe_to_print())
+  with_server(() => {
+    dana = add_person("dana", :designer)
+    expect dana.try_name("Taxus baccata") == "201"
+    for space in allowed.filter(character => character.is_space()) {
+      expect dana.try_name("Taxus{space}baccata") == "409 name_taken"
+    }
+
+    for batch in allowed.filter(character => unicode.is_default_ignorable(character)).chunks(80) {
+      unseen = batch.map(character => "{character}").join("")
+      expect dana.try_name("Taxus bac{unseen}cata") == "409 name_taken"
+      expect dana.try_name(unseen) == "400"
+    }
+  })
+}
+
+test "of several designers who add one name at once, each in their own way, one succeeds" {
+  with_server(() => {
+    adders = Gap.all.map(gap => (add_person(gap.name, :designer), "Taxus{gap.typed}baccata"))
+    (answers, _) = tasks.all(
+      () => {
+        wait(400ms)
+        tasks.map(adders, ((designer, name)) => designer.try_name(name))
+      },
+      () => hold_up_writes(1s),
+    )
+    expect answers.sorted() == ["201"] + List<Text>.filled(4, "409 name_taken")
   })
 }
 
