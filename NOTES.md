@@ -21,6 +21,7 @@
 14. A swap changes only the bed that I name, and keeps its planted area.
 15. A swap never alters or loses a change that's waiting in another bed.
 16. A write never goes ahead with its body or its query ignored.
+17. No new plant has the name of another, whatever its case, spaces or invisible characters.
 
 ## Other rules
 - Plants stand on a square grid, so a count is area / spacing², rounded up.
@@ -44,7 +45,7 @@
 - A new exclusion, or a change to the catalog, alters no existing patch. Each keeps the spacing that it was counted at.
 - A patch's `replaces` names the plants whose place it took, and not what those had replaced.
 - A substitution neither needs the dropped plant to be marked unavailable, nor marks it.
-- A plant's name is unique, whatever its case, and never changes. Plants, plans and revisions are never deleted.
+- A plant's name never changes. Plants, plans and revisions are never deleted.
 - A plan's client and designer never change.
 - A plan with an open proposal has that proposal's plants and its base's: for a substitution, for its limit of plans, and in the list of plans by plant. An installer learns only of what's approved.
 - A substitution's report of over 1 MiB isn't kept, so a retry under the same `Idempotency-Key` gets 409 `already_done`.
@@ -53,6 +54,6 @@
 - The admin sees no plans, and can't decide for a client, but is trusted to hand out everyone's tokens.
 - It's one practice. Designers share the catalog, and may name any client or installer by their id, but don't share their plans. So any designer can read a client's exclusions, by drawing them a plan.
 - Plans and revisions are numbered in order, so gaps in my ids show how many others were made, but not whose they are or what's in them.
-- Names that only look alike are different plants. Excluding Yew doesn't cover a "Yew" with an invisible character in it, and a name can be wholly invisible.
+- A name with a control character, such as a tab, or with a mark that changes the text's direction gets 400, even if it's also another plant's.
 - The admin may add more admins, who keep their tokens when `ADMIN_TOKEN` is changed. No route lists accounts.
 - Nobody has a quota. Nothing limits a caller's rate, or how many plans, revisions and idempotency keys they store.

@@ -146,12 +146,15 @@ pub type Plants {}
 
 Plants is tables.Shared {
   name = "plant"
-  fixed = ["name", "name_key"]
+  fixed = ["name"]
 }
 
 pub fn plants() -> sql.Rows<Plants> { Plants.rows().read_only() }
 
 pub fn plants_to_change(_: Designer) -> sql.Writable<Plants, sql.Everyone> { Plants.rows() }
+
+// This is for the server itself, as it starts.
+pub fn plants_to_rekey() -> sql.Writable<Plants, sql.Everyone> { Plants.rows() }
 
 // ## Plans
 

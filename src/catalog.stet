@@ -2,13 +2,12 @@
 import error
 import json { Json }
 import sql { Row }
-import unicode
 import server/db { Page, Tx }
 import server/http { Created, SignedIn }
 import server/owned
 import server/verbs { Verbs }
 import ./access { Designer }
-import ./plant { Light, Name, Plant, PlantId, Soil, Spacing, Trait }
+import ./plant { Light, NewName, Plant, PlantId, Soil, Spacing, Trait }
 
 pub fn add_routes(edit router: http.Router<Text>) {
   router.read("GET /plants", list_plants)
@@ -22,7 +21,7 @@ fn list_plants(_: SignedIn<Text>, paging: owned.Wanted<100>) -> Page<Plant> {
 
 // `traits` has no default, so that a toxic plant can't pass for harmless by an oversight.
 data NewPlant is Json {
-  name: Name,
+  name: NewName,
   spacing_cm: Spacing,
   lights: Set<Light>,
   soils: Set<Soil>,
@@ -36,12 +35,37 @@ fn add_plant(designer: Designer, edit tx: Tx, new: NewPlant) -> Created<Added> {
   id = tx.execute_one<PlantId>("""
     insert into {access.plants_to_change(designer)}
       (name, name_key, spacing_cm, lights, soils, traits, is_available)
-    values ({new.name}, {unicode.name_key(new.name)}, {new.spacing_cm}, {new.lights}::text[],
+    values ({new.name}, {plant.name_key(new.name)}, {new.spacing_cm}, {new.lights}::text[],
       {new.soils}::text[], {new.traits}::text[], {new.is_available})
     on conflict (name_key) do nothing returning id
     """)
     else fail error.conflict("The catalog has a plant of that name.", code: "name_taken")
   Created(Added { id })
+}
+
+data Keyed is Row { id: Int, name: Text, name_key: Text }
+
+// Runs at startup, since an earlier build may have made its keys another way, and SQL can't make
+// them. Where twins come to the same key, one of them holding it is enough to keep the name taken.
+pub fn update_name_keys() {
+  var stale = List<(Int, Text)>()
+  db.each_batch<Keyed>("select id, name, name_key from {access.plants()} order by id", batch => {
+    for saved in batch {
+      key = plant.name_key(saved.name)
+      if key != saved.name_key { stale.push((saved.id, key)) }
+    }
+  })
+
+  if stale.is_empty() { return }
+  db.transaction(tx => {
+    for (id, key) in stale {
+      tx.execute("""
+        update {access.plants_to_rekey()} set name_key = {key}
+        where id = {id}
+          and not exists (select 1 from {access.plants()} twin where twin.name_key = {key})
+        """)
+    }
+  })
 }
 
 // The name isn't here. Clients approve and exclude a plant by it, so it has to stay that plant's.

@@ -149,5 +149,8 @@ pub Migrations is db.Schema {
             and (kept.status = 'approved' or (kept.status = 'proposed' and kept.is_drawing)))
         """,
     ),
+    // This only records that `name_key` has a new meaning. `catalog.update_name_keys` does the
+    // work.
+    db.step("name_keys_ignore_what_is_unseen", "select 1 as name_keys_ignore_what_is_unseen"),
   ]
 }

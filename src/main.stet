@@ -77,6 +77,8 @@ claim never uses access.proposals_by except [
 
 claim never uses access.proposals_to_split except [decisions.accept_beds, decisions.reject_beds]
 
+claim never uses access.plants_to_rekey except [catalog.update_name_keys]
+
 fn add_routes(edit router: http.Router<Text>) {
   accounts.add_routes(edit router)
   catalog.add_routes(edit router)
@@ -108,6 +110,7 @@ fn main() {
   // substitution would have to start again whenever anyone else saved a plan.
   var opened = db.open_from_settings(db.all_read_committed())
   opened.migrate<database.Migrations>()
+  with Db = opened { catalog.update_name_keys() }
 
   // Up to four cores serve requests. They share what's created above, and the database's
   // connections. Each has its own copy of anything that's created inside this call.

@@ -24,6 +24,20 @@ fn is_name(text: Str) -> Bool {
     and not text.char_list().any(character => character.is_unsafe_to_print())
 }
 
+// Two plants have the same name if they have the same key. It leaves out case, how an accent was
+// typed, invisible characters, and the number and kind of spaces between words.
+pub fn name_key(name: Str) -> Text {
+  var visible = ""
+  for character in name.chars {
+    if not unicode.is_default_ignorable(character) { visible.push_char(character) }
+  }
+
+  unicode.name_key(unicode.words(visible).join(" "))
+}
+
+// A plant that's already in the catalog only has to have a Name.
+pub type NewName = Name where not name_key(it).is_empty(), "must have a visible character"
+
 pub type PlantId = distinct Int
 pub PlantId is Json
 pub PlantId is Row
