@@ -1153,6 +1153,8 @@ test "a drawing that an earlier build saved comes back too" {
   test_db.run(main, database.Migrations.steps[..17], inserts: [waiting], () => {
     token = admin().post("/accounts/3/token", "").text_at("token")
     cleo = Person { id: 3, api: with_token("cleo", token) }
+    dana = with_token("dana", admin().post("/accounts/2/token", "").text_at("token"))
+    expect Person { id: 2, api: dana }.drawing(1) == [bed("Front", [(1, 4.0)])]
     expect cleo.decide("reject", 2).status() == 204
     expect cleo.planting(1, "proposed") == "16 Box"
   })
@@ -1316,13 +1318,17 @@ test "however a substitute stops suiting, sending it again ends as if it had nev
 
 // ## Seeing the changes
 
-// Returns the id of a new plan whose list has 52 Box and 32 Lavender, in `practice_with_sage`.
-fn Practice.three_beds(self, is_approved: Bool = true) -> Int {
-  beds = [
+fn Practice.three_drawn_beds(self) -> List<SentBed> {
+  [
     bed("Front", [(@box, 4.0), (@lavender, 2.0)]),
     bed("Back", [(@box, 9.0)], :part_shade),
     bed("Side", [(@lavender, 3.0)]),
   ]
+}
+
+// Returns the id of a new plan whose list has 52 Box and 32 Lavender, in `practice_with_sage`.
+fn Practice.three_beds(self, is_approved: Bool = true) -> Int {
+  beds = @three_drawn_beds()
   if is_approved { @approved(beds) } else { @draft(beds) }
 }
 
@@ -1838,6 +1844,52 @@ test "whatever fails, a swap leaves the other bed's change waiting, and a retry 
     proposal = dana.swap(plan, "Back", the.holly, the.yew).int_at("revision_id")
     expect all_statuses() == saved
     expect the.cleo.changed_beds(proposal) == "Front: 16 Box to 7 Holly; Back: 36 Box to 25 Yew"
+  })
+}
+
+// ## Reading a drawing back
+
+data SentDrawing is json.Json { beds: List<SentBed> }
+
+// Returns the beds that the route shows, and fails if it shows anything that a drawing doesn't
+// have.
+fn Person.drawing(self, plan: Int) -> List<SentBed> {
+  reply = @api.get("/plans/{plan}/drawing")
+  expect reply.status() == 200
+  json.decode_strict<SentDrawing>(reply.body).beds
+}
+
+test "a drawing that's rejected can be read back, changed and sent again" {
+  with_server(() => {
+    (the, _) = practice_with_sage()
+    plan = the.three_beds(is_approved: false)
+    expect the.cleo.decide("reject", the.proposal(plan)).status() == 204
+    expect the.dana.drawing(plan) == the.three_drawn_beds()
+    expect the.dana.plan(plan).json_at("proposed") == "null"
+
+    shown = the.dana.api.get("/plans/{plan}/drawing").body
+    expect the.dana.api.put("/plans/{plan}/beds", shown.replace("9.00", "4")).status() == 200
+    expect the.cleo.decide("accept", the.proposal(plan)).status() == 204
+    expect the.cleo.plant_list(plan) == "32 Box, 32 Lavender"
+    expect the.dana.drawing(plan)[1] == bed("Back", [(the.box, 4.0)], :part_shade)
+  })
+}
+
+test "a drawing is read back without its substitutes, and only by its designer" {
+  with_server(() => {
+    (the, ivan) = (practice_with_sage().0, add_person("ivan", :installer))
+    plan = the.three_beds()
+    _ = the.dana.assign(plan, ivan)
+    proposal = the.propose(the.box, [the.holly])
+    expect the.dana.drawing(plan) == the.three_drawn_beds()
+    expect the.cleo.decide("accept", proposal).status() == 204
+    expect the.dana.drawing(plan) == the.three_drawn_beds()
+
+    path = "/plans/{plan}/drawing"
+    for other in [the.cleo.api, ivan.api, admin()] { expect other.get(path).status() == 403 }
+    expect add_person("drew", :designer).api.get(path).status() == 404
+    expect anonymous().get(path).status() == 401
+    expect the.dana.api.get("/plans/{plan + 1}/drawing").status() == 404
   })
 }
 
