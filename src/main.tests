@@ -1893,6 +1893,50 @@ test "a drawing is read back without its substitutes, and only by its designer" 
   })
 }
 
+type Hundredths = Int where 1 <= it <= 33_333_333
+
+// Front and Back have plants that an `Act` can replace. The third bed may be anything.
+data Sketch { light: Light, soil: Soil, patches: [(Shrub, Hundredths)?; 3], is_reversed: Bool }
+
+fn Sketch.beds(self, the: Practice) -> List<SentBed> {
+  patches = @patches.filter_map(drawn => drawn.map(((shrub, area)) => {
+    (the.id(shrub), F64(area) / 100.0)
+  }))
+
+  beds: List<SentBed> = [
+    bed("Front", [(the.box, 4.0), (the.lavender, 2.0), (the.box, 0.01)]),
+    bed("Back", [(the.yew, 1.5), (the.box, 1.0)]),
+    bed(` Allée  "B"`, patches, @light, @soil),
+  ]
+  if @is_reversed { beds.reversed() } else { beds }
+}
+
+test "whatever becomes of a plan, its designer can read back the drawing that she last sent" (
+  first: Sketch,
+  steps: [(Act, Sketch); 12],
+) {
+  set_time_limit(5m)
+  with_server(() => {
+    the = practice()
+    var sent = first.beds(the)
+    plan = the.draft(sent)
+    _ = the.draft([bed("Elsewhere", [(the.holly, 1.0)])])
+    for (act, sketch) in steps {
+      if act is :redraw {
+        drawing = json.encode(SentDrawing { beds: sketch.beds(the) })
+        if the.dana.api.put("/plans/{plan}/beds", drawing).status() == 200 {
+          sent = sketch.beds(the)
+        }
+      } else {
+        shown = json.parse(the.cleo.plan(plan).body)
+        _ = the.act(act, plan, shown.at("proposed").at("id").as_int() else 0)
+      }
+
+      expect the.dana.drawing(plan) == sent
+    }
+  })
+}
+
 // ## Installers
 
 fn Person.assign(self, plan: Int, installer: Person) -> Reply {
