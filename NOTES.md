@@ -22,6 +22,7 @@
 15. A swap never alters or loses a change that's waiting in another bed.
 16. A write never goes ahead with its body or its query ignored.
 17. No new plant has the name of another, whatever its case, spaces or invisible characters.
+18. I can always read back the drawing that I last sent.
 
 ## Other rules
 - Plants stand on a square grid, so a count is area / spacing², rounded up.

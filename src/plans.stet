@@ -23,6 +23,7 @@ pub fn add_routes(edit router: http.Router<Text>) {
 
   router.read("GET /plans", list_plans)
   router.query("GET /plans/:id", show_plan)
+  router.query("GET /plans/:id/drawing", show_drawing)
 }
 
 pub data Plan is Json, Row {
@@ -81,10 +82,10 @@ fn insert_plan(edit tx: Tx, designer: Designer, new: NewPlan) -> Int {
     """))
 }
 
-data NewDrawing is Json { beds: Drawing }
+data WholeDrawing is Json { beds: Drawing }
 
 // Once a plan is approved only substitutions and swaps revise it, so its beds keep their areas.
-fn redraw(reviser: Reviser, edit tx: Tx, id: Int, new: NewDrawing) -> Drawn {
+fn redraw(reviser: Reviser, edit tx: Tx, id: Int, new: WholeDrawing) -> Drawn {
   _ = error.found(tx.find<Plan>(access.plans_by(reviser.designer), id))
   own = access.revisions_seen_by(reviser.designer.user())
   if revisions.current(edit tx, own, id, :approved) is not none {
@@ -93,6 +94,17 @@ fn redraw(reviser: Reviser, edit tx: Tx, id: Int, new: NewDrawing) -> Drawn {
 
   beds = beds_of(edit tx, new.beds)
   Drawn { id, revision_id: revisions.propose(edit tx, reviser, id, beds) }
+}
+
+// The reply can be sent to `redraw` as it is.
+fn show_drawing(designer: Designer, edit tx: Tx, id: Int) -> WholeDrawing {
+  _ = error.found(tx.find<Plan>(access.plans_by(designer), id))
+  WholeDrawing { beds: revisions.last_drawing(edit tx, designer, id).beds.map(as_drawn) }
+}
+
+fn as_drawn(saved: Bed) -> DrawnBed {
+  patches = saved.patches.map(one => DrawnPatch { plant_id: one.plant_id, area_m2: one.area_m2 })
+  DrawnBed { name: saved.name, light: saved.light, soil: saved.soil, patches }
 }
 
 // ## Looking

@@ -88,9 +88,18 @@ pub fn bases(rows: sql.Rows<Revisions>) -> sql.Rows<Revisions> {
 }
 
 pub fn base(edit tx: Tx, rows: sql.Rows<Revisions>, plan_id: Int) -> Revision {
-  stored = tx.one<Stored>(
-    "select * from {bases(rows)} where plan_id = {plan_id} order by id desc limit 1"
-  ) else panic("a plan starts with a drawing, and no revision is deleted")
+  newest(edit tx, bases(rows), plan_id)
+}
+
+// Returns the drawing that the designer last sent, or a copy of it that was proposed again.
+pub fn last_drawing(edit tx: Tx, designer: Designer, plan_id: Int) -> Revision {
+  newest(edit tx, access.revisions_seen_by(designer.user()).where("is_drawing"), plan_id)
+}
+
+// `rows` has to have the plan's drawings.
+fn newest(edit tx: Tx, rows: sql.Rows<Revisions>, plan_id: Int) -> Revision {
+  stored = tx.one<Stored>("select * from {rows} where plan_id = {plan_id} order by id desc limit 1")
+    else panic("a plan starts with a drawing, and no revision is deleted")
   stored.revision()
 }
 
