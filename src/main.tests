@@ -1847,6 +1847,79 @@ test "whatever fails, a swap leaves the other bed's change waiting, and a retry 
   })
 }
 
+// ## Replacing a plant that has been replaced already
+
+test "a substitution reports a plan where a substitute for its plant waits, and any conflict" {
+  with_server(() => {
+    (the, sage) = practice_with_sage()
+    beds = [bed("Back", [(the.box, 9.0)])]
+    plan = if each(true, false) { the.approved(beds) } else { the.draft(beds) }
+    _ = the.propose(the.box, [the.holly])
+    proposal = if each(true, false) {
+      the.dana.swap(plan, "Back", the.holly, the.yew).int_at("revision_id")
+    } else {
+      the.propose(the.holly, [the.yew])
+    }
+
+    for conflicts in ["", "Back: {the.yew} is unavailable"] {
+      report = the.dana.substitute(the.holly, [sage])
+      expect report.int_at("plans.size") == 1
+      expect report.text_at("plans.0.outcome") == "already_proposed"
+      expect report.int_at("plans.0.revision_id") == proposal
+      expect report.json_at("plans.0.beds") == "[]"
+      expect conflicts_of(report) == conflicts
+      the.make_unavailable(the.yew)
+    }
+
+    expect the.proposal(plan) == proposal and the.cleo.planting(plan, "proposed") == "25 Yew"
+    expect not the.dana.has_plan_with(the.holly)
+    expect add_person("drew", :designer).substitute(the.holly, [sage]).int_at("plans.size") == 0
+    _ = the.propose(the.yew, [sage])
+    expect the.cleo.planting(plan, "proposed") == "45 Sage"
+  })
+}
+
+test "a substitution leaves out a plan where its plant's substitute is approved already" {
+  with_server(() => {
+    (the, sage) = practice_with_sage()
+    _ = the.three_beds()
+    _ = the.propose(the.box, [the.holly])
+    expect the.cleo.decide("accept", the.propose(the.holly, [the.yew])).status() == 204
+
+    // Yew waits again once Front's Lavender has joined it, but not in place of Holly.
+    _ = the.propose(the.lavender, [each(sage, the.yew)])
+    expect the.dana.substitute(the.holly, [sage]).body == `{"plans":[]}`
+  })
+}
+
+// Returns the ids of a report's plans.
+fn reported(report: Reply) -> List<Int> {
+  json.parse(report.body).at("plans").items().map(one => one.at("plan_id").int())
+}
+
+test "a plan that's only reported counts toward the limit, and obeys the list of plans" {
+  set_time_limit(5m)
+  with_server(() => {
+    (the, sage) = practice_with_sage()
+    beds = [bed("Front", [(the.box, 4.0), (the.lavender, 2.0)])]
+    settled = the.draft(beds)
+    waiting = List.filled_by(199, _ => the.draft(beds))
+    _ = the.dana.substitute(the.box, [the.holly])
+    _ = the.dana.substitute(the.holly, [the.yew])
+    _ = the.cleo.decide("accept", the.proposal(settled))
+    _ = the.dana.substitute(the.lavender, [sage], only: [settled])
+    with_holly = List.filled_by(2, _ => the.draft([bed("Front", [(the.holly, 4.0)])]))
+
+    before = all_statuses()
+    expect the.dana.substitute(the.holly, [sage]).text_at("code") == "too_many_plans"
+    expect all_statuses() == before
+
+    expect reported(the.dana.substitute(the.holly, [sage], only: [waiting[7]])) == [waiting[7]]
+    most = waiting + [with_holly[0]]
+    expect reported(the.dana.substitute(the.holly, [sage], only: most + [settled])) == most
+  })
+}
+
 // ## Reading a drawing back
 
 data SentDrawing is json.Json { beds: List<SentBed> }
