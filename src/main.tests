@@ -2577,6 +2577,14 @@ fn ModelPatch.newly_replaces(self, base: ModelBed) -> List<Shrub> {
   if shrubs.is_empty() { @replaces } else { shrubs }
 }
 
+fn Model.is_being_replaced(self, shrub: Shrub) -> Bool {
+  for at, home in @proposed else [] {
+    if home.patches.any(patch => patch.newly_replaces(@base()[at]).has(shrub)) { return true }
+  }
+
+  false
+}
+
 // Returns a bed's patches, with the base's in place of a substitute that's to be chosen again.
 fn Model.reopened(self, at: Int, home: ModelBed, dropped: Shrub) -> List<ModelPatch> {
   base = @base()[at]
@@ -2617,7 +2625,7 @@ fn Model.replaced(self, patches: [ModelPatch], dropped: Shrub, shrub: Shrub) -> 
 
 // Returns the plan's outcome, or none if it isn't in the report.
 fn Model.substitute(edit self, dropped: Shrub, preferred: [Shrub]) -> Text? {
-  if not @has(dropped) { return none }
+  if not @has(dropped) and not @is_being_replaced(dropped) { return none }
   var revised = copy (try (@proposed else @approved))
   var is_reported = false, is_changed = false
   for at, edit home in revised {
@@ -2745,10 +2753,23 @@ fn Model.expect_substituted(edit self, the: Practice, dropped: Shrub, listed: [S
   reply = the.dana.substitute(the.id(dropped), preferred.map(shrub => the.id(shrub)))
   expect reply.status() == if preferred.is_empty() { 400 } else { 200 }
   if preferred.is_empty() { return }
-  if @substitute(dropped, preferred) is some(outcome) {
-    expect reply.text_at("plans.0.outcome") == outcome
-    reported = json.decode<List<Conflict>>(reply.json_at("plans.0.conflicts"))
-    expect reported.map(found => Int(found.plant_id)) == @conflicts().map(shrub => the.id(shrub))
+  outcome = @substitute(dropped, preferred)
+  @expect_report(the, reply, outcome)
+}
+
+// Compares what each shrub's substitution would report, by offering a plant that suits no bed.
+fn Model.expect_every_report(edit self, the: Practice, unsuited_id: Int) {
+  for shrub in Shrub.all {
+    outcome = @substitute(shrub, [])
+    @expect_report(the, the.dana.substitute(the.id(shrub), [unsuited_id]), outcome)
+  }
+}
+
+fn Model.expect_report(self, the: Practice, reply: Reply, expected: Text?) {
+  if expected is some(outcome) {
+    expect reply.int_at("plans.size") == 1 and reply.text_at("plans.0.outcome") == outcome
+    listed = json.decode<List<Conflict>>(reply.json_at("plans.0.conflicts"))
+    expect listed.map(found => Int(found.plant_id)) == @conflicts().map(shrub => the.id(shrub))
   } else {
     expect reply.int_at("plans.size") == 0
   }
@@ -2842,6 +2863,7 @@ test "the server agrees with a plain model" (starts_approved: Bool, rounds: [Rou
   set_time_limit(5m)
   with_server(() => {
     (the, ivan) = (practice(), add_person("ivan", :installer))
+    heather = the.dana.add_plant(plant_json("Heather", 30, soils: [:peat]))
     var model = Model {}
     drawn = [Shrub.box, :yew, :box, :holly]
     sent = drawn.map(shrub => (the.id(shrub), 3.0))
@@ -2899,6 +2921,7 @@ test "the server agrees with a plain model" (starts_approved: Bool, rounds: [Rou
         model.expect_shown(plan, the.cleo, ivan)
       }
 
+      model.expect_every_report(the, heather)
       model.expect_changes(plan, the.cleo)
       if model.proposed is not none and round.bed_ending is not :leave_open {
         offered = if round.names_only_changed { model.changed() } else { [2, 0, 1] }
