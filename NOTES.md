@@ -42,13 +42,14 @@
 - When a substitution chooses again, the usual rules apply to the whole bed. So the new substitute is combined with any waiting patch of the same plant, and also replaces any of the dropped plant that's waiting there.
 - A waiting patch counts as mixed, and isn't chosen again, while another waiting patch replaces its own plant, even if its area agrees by chance. Once that other patch has been replaced too, it no longer counts as mixed.
 - If the approved patch already named all that a waiting patch replaces, the waiting one newly replaces all of them. So it's only chosen again if it names just the dropped plant.
-- A swap never chooses again, but what it puts in is a waiting substitute like any other. So once that's in conflict, a substitution of the plant that it replaced chooses again for it.
+- A swap never chooses again, but what it puts in is a waiting substitute like any other. Once that's in conflict, a substitution of the plant that it replaced only chooses again for it if the base's bed has that plant. Otherwise it just reports the conflict.
 - A new exclusion, or a change to the catalog, alters no existing patch. Each keeps the spacing that it was counted at.
 - A patch's `replaces` names the plants whose place it took, and not what those had replaced.
 - A substitution neither needs the dropped plant to be marked unavailable, nor marks it.
 - A plant's name never changes. Plants, plans and revisions are never deleted.
 - A plan's client and designer never change.
 - A plan with an open proposal has that proposal's plants and its base's: for a substitution, for its limit of plans, and in the list of plans by plant. An installer learns only of what's approved.
+- A substitution also reports each plan where a waiting substitute newly replaces the dropped plant. That plan obeys `plan_ids` and counts toward the limit, but isn't in the list of plans by plant.
 - A substitution's report of over 1 MiB isn't kept, so a retry under the same `Idempotency-Key` gets 409 `already_done`.
 - Changes to one designer's revisions take turns, so her clients' decisions wait while she substitutes. A substitution reads the plants that it names as it starts. It reads a client's exclusions, and any other waiting substitutes, as it comes to each plan.
 - Each copy of the server works on two of a caller's writes at a time. The rest wait their turn, and get 429 `busy` after 15 s, with nothing saved.

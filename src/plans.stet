@@ -124,6 +124,19 @@ pub fn using(user: User, plant_id: PlantId) -> sql.Rows<Plans> {
     """)
 }
 
+// The user's plans whose open proposal has a patch that replaces this plant. That patch may be
+// approved already.
+pub fn replacing(user: User, name: Name) -> sql.Rows<Plans> {
+  access.plans_seen_by(user).where("""
+    (select jsonb_path_exists(
+        revision.layout,
+        '$.beds[*].patches[*].replaces[*] ? (@ == $name)',
+        jsonb_build_object('name', {name}::text))
+      from {access.revisions_seen_by(user)}
+      where revision.plan_id = plan.id and revision.status = 'proposed' and not revision.is_drawing)
+    """)
+}
+
 data Filter is http.Query { plant_id: Int? = none }
 
 fn list_plans(user: User, filter: Filter, paging: owned.Wanted<100>) -> Page<Plan> {

@@ -61,6 +61,11 @@ pub spec fn is_revised(
   }
 }
 
+fn original_of(proposed: Bed, base: [Bed]) -> read Bed {
+  base.first_where(one => one.name == proposed.name)
+    else panic("a substitution keeps a plan's beds")
+}
+
 // Returns the plants whose place a patch has taken since the base. A patch names each only once, so
 // if it has no new name, it could have been any of them.
 fn newly_replaced(patch: Patch, original: Bed) -> List<Name> {
@@ -68,6 +73,14 @@ fn newly_replaced(patch: Patch, original: Bed) -> List<Name> {
   joined = original.patches.filter(one => one.plant_id == patch.plant_id)
   added = patch.replaces.filter(name => not joined.any(one => one.replaces.has(name)))
   if added.is_empty() { patch.replaces } else { added }
+}
+
+// Whether a waiting substitute in the bed newly replaces `dropped`.
+pub fn is_being_replaced(proposed: Bed, base: [Bed], dropped: Plant) -> Bool {
+  original = original_of(proposed, base)
+  proposed.patches.any(
+    patch => patch.replaces.has(dropped.name) and newly_replaced(patch, original).has(dropped.name)
+  )
 }
 
 // Returns the base's patches that were combined into `waiting`, unless it's more than a substitute
@@ -79,8 +92,7 @@ fn combined_into(waiting: Patch, proposed: Bed, base: [Bed], dropped: Plant) -> 
       and every one in both { bed.is_in(one, proposed, base) }
   }
 
-  original = base.first_where(one => one.name == proposed.name)
-    else panic("a substitution keeps a plan's beds")
+  original = original_of(proposed, base)
   if not original.has(dropped.id) or newly_replaced(waiting, original) != [dropped.name] {
     return none
   }

@@ -37,7 +37,7 @@ Substitution is Json { null_is_none = false }
 type Outcome =
   | proposed          // At least one bed has a substitute, in a new revision.
   | no_substitute     // None suits any bed that has the plant.
-  | already_proposed  // The plan's base has the plant, but its open proposal doesn't.
+  | already_proposed  // The plan's open proposal has replaced the plant.
 
 data PassedOver { plant_id: PlantId, reason: Objection }
 data BedReport { name: Text, substitute_id: PlantId?, passed_over: List<PassedOver> }
@@ -71,22 +71,30 @@ fn substitute(reviser: Reviser, edit tx: Tx, wanted: Substitution) -> Report {
   plants = catalog.look_up(edit tx, [wanted.plant_id] + wanted.substitute_ids)
   dropped = plants.get(wanted.plant_id)
   candidates = wanted.substitute_ids.map(id => copy plants.get(id))
-  affected = affected_plans(edit tx, reviser.designer, wanted)
+  affected = affected_plans(edit tx, reviser.designer, dropped, wanted.plan_ids)
   Report { plans: affected.map(id => revise(edit tx, reviser, id, dropped, candidates)) }
 }
 
-fn affected_plans(edit tx: Tx, designer: Designer, wanted: Substitution) -> List<Int> {
-  var rows = plans.using(designer.user(), wanted.plant_id)
-  if wanted.plan_ids is some(named) {
+// Returns the plans that have the plant, and those where a waiting substitute newly replaces it.
+fn affected_plans(edit tx: Tx, designer: Designer, dropped: Plant, only: List<Int>?) -> List<Int> {
+  var using = plans.using(designer.user(), dropped.id)
+  var replacing = plans.replacing(designer.user(), dropped.name)
+  if only is some(named) {
     own = tx.all<Int>("select id from {access.plans_by(designer)} where id = any({named})")
     if Set.of(own) != Set.of(named) {
       fail error.bad_request("One of those isn't a plan of yours.", code: "unknown_plan")
     }
 
-    rows = rows.where("id = any({own})")
+    using = using.where("id = any({own})")
+    replacing = replacing.where("id = any({own})")
   }
 
-  ids = tx.all<Int>("select id from {rows} order by id limit {max_plans + 1}")
+  var ids = tx.all<Int>("select id from {using} order by id limit {max_plans + 1}")
+  for id in tx.all<Int>("select id from {replacing} where id <> all({ids}) order by id") {
+    if ids.size > max_plans { break }
+    if is_being_replaced(edit tx, designer, id, dropped) { ids.push(id) }
+  }
+
   if ids.size > max_plans {
     fail error.bad_request(
       "Over {max_plans} plans have that plant. Name some at a time in plan_ids.",
@@ -94,7 +102,15 @@ fn affected_plans(edit tx: Tx, designer: Designer, wanted: Substitution) -> List
     )
   }
 
-  ids
+  ids.sorted()
+}
+
+fn is_being_replaced(edit tx: Tx, designer: Designer, plan_id: Int, dropped: Plant) -> Bool {
+  own = access.revisions_seen_by(designer.user())
+  proposal = revisions.current(edit tx, own, plan_id, :proposed)
+    else panic("the plan was found by its proposal")
+  base = revisions.base(edit tx, own, plan_id)
+  proposal.beds.any(one => second_choice.is_being_replaced(one, base.beds, dropped))
 }
 
 // Returns every plant that may be a substitute in these beds, before or after the substitution. The
