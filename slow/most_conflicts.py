@@ -12,7 +12,7 @@ def run():
     (_, designer), (client_id, client) = add_person("designer"), add_person("client")
     drawn = [add_plant(designer, number, 50) for number in range(10)]
     first_choices = [add_plant(designer, number, 80) for number in range(10, 20)]
-    second_choice = add_plant(designer, 20, 60)
+    second_choice, third_choice = add_plant(designer, 20, 60), add_plant(designer, 40, 70)
     unsuited = [add_plant(designer, number, 30, "peat") for number in range(21, 40)]
     for _ in range(PLANS):
         call(designer, "POST", "/plans", {"name": "Park", "client_id": client_id, "beds": most_beds(drawn)})
@@ -30,7 +30,11 @@ def run():
         substitute(dropped, chosen, "proposed", 0)
     call(client, "PUT", "/exclusions", {"plant_ids": first_choices, "traits": []})
     substitute(drawn[0], first_choices[0], "no_substitute", 1000)
-    plans = substitute(drawn[0], second_choice, "proposed", 900)
+    substitute(drawn[0], second_choice, "proposed", 900)
+
+    # Once its own substitute waits, the second choice is in neither the proposals nor the drawings.
+    substitute(second_choice, third_choice, "proposed", 900)
+    plans = substitute(second_choice, third_choice, "already_proposed", 900)
     assert len(call(client, "GET", f"/plans?plant_id={drawn[0]}&limit=100")["items"]) == 100
 
     for plan in plans:
