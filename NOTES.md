@@ -1,8 +1,7 @@
 # Notes
 
 ## Open questions about the spec
-- **May a swap put in a plant that's unsuited to the bed, or that the client has excluded?** The ticket says that the bed gets that plant, and lists no such refusal, but rule 2 and SPEC.md forbid it. The rule is kept: that swap gets 409 `unsuitable_substitute`, after the ticket's own refusals.
-- **May a swap put in a plant that's unavailable?** A substitution passes one over, but no rule below forbids proposing it. Taken as the ticket says, so the bed gets it. It's listed as a conflict, and the bed can't be accepted until the plant is available or replaced.
+None.
 
 ## Rules that must always hold
 1. A bed that I approved changes only when I accept that bed or the whole revision, and then exactly as I was shown.
@@ -40,10 +39,15 @@
 - When a never-approved plan's substitutions are rejected or withdrawn, its base is proposed again under a new id, counted as it was drawn. If a drawing itself is turned down, the plan has no beds until it's redrawn.
 - A bed can't be accepted, by name or with its whole proposal, while a new substitute in it is unavailable, unsuited to it or excluded. The designer sends the substitution again, withdraws it, or replaces that substitute.
 - When a substitution chooses again, the usual rules apply to the whole bed. So the new substitute is combined with any waiting patch of the same plant, and also replaces any of the dropped plant that's waiting there.
+- Choosing again can bring back a patch of the base's that the designer had swapped out, once the swaps that show it have been replaced too. That patch is no conflict, even if it's now excluded.
 - A waiting patch counts as mixed, and isn't chosen again, while another waiting patch replaces its own plant, even if its area agrees by chance. Once that other patch has been replaced too, it no longer counts as mixed.
 - If the approved patch already named all that a waiting patch replaces, the waiting one newly replaces all of them. So it's only chosen again if it names just the dropped plant.
+- A swap to a plant that's unsuited to the bed or excluded is refused. One to an unavailable plant is proposed with no warning, and is then a conflict.
+- Swapping back doesn't undo a swap. The bed stays changed, and the plant that's back counts as a substitute. Withdrawing the bed does undo it.
 - A swap never chooses again, but what it puts in is a waiting substitute like any other. Once that's in conflict, a substitution of the plant that it replaced only chooses again for it if the base's bed has that plant. Otherwise it just reports the conflict.
-- A new exclusion, or a change to the catalog, alters no existing patch. Each keeps the spacing that it was counted at.
+- A new exclusion, or a change to the catalog, alters no existing patch. Each keeps the spacing that it was counted at, even while it waits, and nobody is warned.
+- The plant list doesn't say that an approved plant has since become unavailable, unsuited or excluded.
+- The plant list is sorted by its names' bytes, so it goes Box, Yew, abelia, Érable.
 - A patch's `replaces` names the plants whose place it took, and not what those had replaced.
 - A substitution neither needs the dropped plant to be marked unavailable, nor marks it.
 - A plant's name never changes. Plants, plans and revisions are never deleted.
@@ -53,9 +57,12 @@
 - A substitution's report of over 1 MiB isn't kept, so a retry under the same `Idempotency-Key` gets 409 `already_done`.
 - Changes to one designer's revisions take turns, so her clients' decisions wait while she substitutes. A substitution reads the plants that it names as it starts. It reads a client's exclusions, and any other waiting substitutes, as it comes to each plan.
 - Each copy of the server works on two of a caller's writes at a time. The rest wait their turn, and get 429 `busy` after 15 s, with nothing saved.
+- Thirteen or more clients who decide during their designer's substitution can hold up other gardens until it ends.
 - The admin sees no plans, and can't decide for a client, but is trusted to hand out everyone's tokens.
 - It's one practice. Designers share the catalog, and may name any client or installer by their id, but don't share their plans. So any designer can read a client's exclusions, by drawing them a plan.
+- Any designer can correct any plant, and so take off a trait that another garden's client excludes. A correction's list replaces the old one, and no route shows who made it.
 - Plans and revisions are numbered in order, so gaps in my ids show how many others were made, but not whose they are or what's in them.
 - A name with a control character, such as a tab, or with a mark that changes the text's direction gets 400, even if it's also another plant's.
 - The admin may add more admins, who keep their tokens when `ADMIN_TOKEN` is changed. No route lists accounts.
 - Nobody has a quota. Nothing limits a caller's rate, or how many plans, revisions and idempotency keys they store.
+- `GET /healthz` answers `ok` even while the database can't be reached.
