@@ -43,6 +43,7 @@ None.
 **Decisions**
 - Accepting every changed bed by name also approves another bed's new order, as the whole accept does. If a changed bed is left waiting, the unchanged beds keep the base's order.
 - A decision that leaves beds waiting makes its proposal `superseded`. The revisions that it makes keep that proposal's `created_at`, so that it doesn't tell an installer that other beds were left waiting.
+- No route shows a closed revision, and only an open proposal has changes or conflicts to show. Any other gets 409 `not_proposed`, even the approved one.
 - A decision is refused first for its caller, and then for a closed revision. After those, a whole one is refused for its body and then a conflict. One on beds is refused for `not_approved`, its body or an empty list, the first wrong name, and a conflict in a named bed, in that order.
 
 **People and the catalog**
@@ -58,4 +59,4 @@ None.
 - Changes to one designer's revisions take turns, so her clients' decisions wait while she substitutes. Thirteen or more clients who decide then can hold up other gardens until it ends.
 - Each copy of the server works on two of a caller's writes at a time. The rest wait their turn, and get 429 `busy` after 15 s, with nothing saved.
 - Nobody has a quota. Nothing limits a caller's rate, or how many plans, revisions and idempotency keys they store.
-- `GET /healthz` answers `ok` even while the database can't be reached.
+- `GET /healthz` answers `ok` even while the database can't be reached, though other requests then get 503.
