@@ -1,46 +1,28 @@
 // These tests run the real server beside an empty database, on a simulated network and clock.
 import json
-import keys { FakeKeys }
 import sql
 import tasks
 import unicode
 import server/access_test { Customer }
 import server/db { Schema }
 import server/scenarios {
-  BodyType, Call, Reply, TestClient, anonymous, as_user, kill, served_routes, set_peer, start, wait,
+  BodyType, Call, Reply, TestClient, anonymous, kill, served_routes, start, wait,
 }
 import server/test_db
 import server/two_worlds
 import ./choice
-import ./plant { Light, Soil, Trait }
-import ./plant_list
+import ./plant { Light, Soil }
 import ./recheck { Conflict }
+import ./scenes/helpers {
+  Act, Person, Practice, SentBed, SentDrawing, Shrub, add_person, admin, all_statuses, bed,
+  conflicts_of, history, hold_up_writes, is_saved, naming, plant_json, practice, practice_with_sage,
+  secrets, swapping, with_saved_data, with_server, with_token,
+}
 
 with scenarios
-
-const admin_token: Str = "the admin's token for tests"
-
-// The test database accepts any client, so its password is empty.
-with Keys, KeyChecks =
-  FakeKeys.with_keys([("DATABASE_URL", "".bytes), ("ADMIN_TOKEN", admin_token.bytes)])
-
-fn with_server(scene: fn()) { test_db.run(main, database.Migrations.steps, scene) }
+with Keys, KeyChecks = secrets()
 
 // ## Accounts
-
-data Person { id: Int, api: TestClient }
-
-fn with_token(name: Str, token: Str) -> TestClient {
-  as_user(name).with_header("authorization", "Bearer {token}")
-}
-
-fn admin() -> TestClient { with_token("admin", admin_token) }
-
-fn add_person(name: Str, role: Role) -> Person {
-  body = json.object().put("name", name).put("role", role).finish()
-  id = admin().post("/accounts", body).int_at("id")
-  Person { id, api: with_token(name, admin().post("/accounts/{id}/token", "").text_at("token")) }
-}
 
 test "only the admin adds accounts and hands out tokens, and a new token ends the last one" {
   with_server(() => {
@@ -86,30 +68,12 @@ test "the database holds no token for the first admin, which would outlast their
 
 test "a token that an earlier build stored for the first admin is removed" {
   spare: Sql = "update account set token_hash = sha256('spare')"
-  test_db.run(main, database.Migrations.steps[..3], inserts: [spare], () => {
+  with_saved_data(spare, database.Migrations.steps[..3], () => {
     expect test_db.rows("select id from account where token_hash is not null").is_empty()
   })
 }
 
 // ## The catalog
-
-fn plant_json(
-  name: Str,
-  spacing_cm: Int,
-  lights: [Light] = [:full_sun, :full_shade],
-  soils: [Soil] = [:loam, :clay],
-  traits: [Trait] = [],
-) -> Text {
-  json.object()
-    .put("name", name)
-    .put("spacing_cm", spacing_cm)
-    .put("lights", lights)
-    .put("soils", soils)
-    .put("traits", traits)
-    .finish()
-}
-
-fn Person.add_plant(self, body: Str) -> Int { @api.post("/plants", body).int_at("id") }
 
 test "designers keep the catalog, and clients read it" {
   with_server(() => {
@@ -309,7 +273,7 @@ test "plants that an earlier build saved stay as they are, twins too, and their 
           'count', 16, 'replaces', jsonb_build_array()) order by id))))
     from plant
     """
-  test_db.run(main, database.Migrations.steps[..19], inserts: [saved], () => {
+  with_saved_data(saved, database.Migrations.steps[..19], () => {
     token = admin().post("/accounts/2/token", "").text_at("token")
     dana = Person { id: 2, api: with_token("dana", token) }
     for name in ["Buxus sempervirens", "Buxus  sempervirens", "Ilex crenata", "Ilex   crenata"] {
@@ -328,45 +292,6 @@ test "plants that an earlier build saved stay as they are, twins too, and their 
 }
 
 // ## Plans
-
-data SentPatch is json.Json { plant_id: Int, area_m2: F64 }
-data SentBed is json.Json { name: Text, light: Light, soil: Soil, patches: List<SentPatch> }
-
-fn bed(name: Str, patches: [(Int, F64)], light: Light = :full_sun, soil: Soil = :loam) -> SentBed {
-  SentBed {
-    name,
-    light,
-    soil,
-    patches: patches.map(((plant_id, area_m2)) => SentPatch { plant_id, area_m2 }),
-  }
-}
-
-// A designer, her client and some shrubs. Box is the one that the nursery drops.
-data Practice { dana: Person, cleo: Person, box: Int, lavender: Int, yew: Int, holly: Int }
-
-fn practice() -> Practice {
-  dana = add_person("dana", :designer)
-  Practice {
-    cleo: add_person("cleo", :client),
-    box: dana.add_plant(plant_json("Box", 50)),
-    lavender: dana.add_plant(plant_json("Lavender", 40, lights: [:full_sun], soils: [:loam])),
-    yew: dana.add_plant(plant_json("Yew", 80, traits: [:toxic])),
-    holly: dana.add_plant(plant_json("Holly", 100, traits: [:thorny])),
-    dana,
-  }
-}
-
-fn Person.send_plan(self, client: Person, beds: [SentBed], name: Str = "Garden") -> Reply {
-  @api.post(
-    "/plans",
-    json.object().put("name", name).put("client_id", client.id).put("beds", beds).finish(),
-  )
-}
-
-// Returns the id of a new plan for Cleo.
-fn Practice.draft(self, beds: [SentBed]) -> Int { @dana.send_plan(@cleo, beds).int_at("id") }
-
-fn Person.plan(self, id: Int) -> Reply { @api.get("/plans/{id}") }
 
 test "a new plan is counted, and only its designer and its client see it" {
   with_server(() => {
@@ -412,12 +337,6 @@ test "a plan that makes no sense is refused" {
 
 // ## Decisions
 
-fn Person.decide(self, verb: Str, revision: Int) -> Reply {
-  @api.post("/revisions/{revision}/{verb}", "")
-}
-
-fn Practice.proposal(self, plan: Int) -> Int { @cleo.plan(plan).int_at("proposed.id") }
-
 test "only a plan's own client accepts or rejects it" {
   with_server(() => {
     the = practice()
@@ -451,13 +370,6 @@ test "when a proposal is accepted, rejected and withdrawn at once, only one of t
   })
 }
 
-// Returns the id of a new plan that Cleo has approved.
-fn Practice.approved(self, beds: [SentBed]) -> Int {
-  plan = @draft(beds)
-  expect @cleo.decide("accept", @proposal(plan)).status() == 204
-  plan
-}
-
 test "a plan can be redrawn until it's approved" {
   with_server(() => {
     the = practice()
@@ -469,15 +381,6 @@ test "a plan can be redrawn until it's approved" {
     expect the.cleo.planting(plan, "approved") == "6 Holly"
     expect the.dana.api.put("/plans/{plan}/beds", drawing).text_at("code") == "already_approved"
   })
-}
-
-// Sends a statement as another program would, and returns whether it was saved.
-fn is_saved(statement: sql.Statement) -> Bool {
-  with db.Pool = db.new_pool(), Db = test_db.of_scene() {
-    db.transaction(tx => tx.execute(statement)) catch _ { return false }
-  }
-
-  true
 }
 
 test "the database refuses to change an approved plan without its client" {
@@ -579,10 +482,6 @@ test "the database refuses to revive a revision, or to approve two of a plan's a
 
 // ## Exclusions
 
-fn Person.exclude(self, plant_ids: [Int] = [], traits: [Trait] = []) -> Reply {
-  @api.put("/exclusions", json.object().put("plant_ids", plant_ids).put("traits", traits).finish())
-}
-
 test "a client sets their exclusions, and their designer can only read them" {
   with_server(() => {
     the = practice()
@@ -601,20 +500,6 @@ test "a client sets their exclusions, and their designer can only read them" {
 }
 
 // ## Substitutions
-
-fn Person.substitute(self, plant_id: Int, substitute_ids: [Int], only: List<Int>? = none) -> Reply {
-  body = json.object().put("plant_id", plant_id).put("substitute_ids", substitute_ids)
-  @api.post(
-    "/substitutions",
-    if only is some(ids) { body.put("plan_ids", ids).finish() } else { body.finish() },
-  )
-}
-
-// Describes a plan's "approved" or "proposed" beds, as in "16 Box, 4 Holly; 7 Yew".
-fn Person.planting(self, plan: Int, which: Str) -> Text {
-  shown = json.parse(@plan(plan).json_at("{which}.beds"))
-  shown.root().items().map(one => describe_patches(one.at("patches"))).join("; ")
-}
 
 test "each bed of each plan gets the first substitute that suits it and its client" {
   with_server(() => {
@@ -722,10 +607,6 @@ test "a substitution reaches only the designer's own plans, or those that she na
   })
 }
 
-fn Person.has_plan_with(self, plant_id: Int) -> Bool {
-  @api.get("/plans?plant_id={plant_id}").int_at("items.size") > 0
-}
-
 test "a never-approved plan has its last drawing's plants, for as long as it has a proposal" {
   with_server(() => {
     (the, ivan) = (practice(), add_person("ivan", :installer))
@@ -811,19 +692,6 @@ test "a substitution takes 20 substitutes and a plan 100 beds, and neither takes
 
 // ## What changes while a proposal waits
 
-// Makes a plant stop suiting Cleo's beds of sunny loam.
-fn Practice.rule_out(self, plant_id: Int, reason: choice.Objection) {
-  path = "/plants/{plant_id}"
-  _ = @cleo.exclude(traits: [:allergenic])
-  _ = match reason {
-    :unavailable => @dana.api.patch(path, `{"is_available":false}`)
-    :wrong_light => @dana.api.patch(path, `{"lights":["full_shade"]}`)
-    :wrong_soil => @dana.api.patch(path, `{"soils":["chalk"]}`)
-    :excluded_plant => @cleo.exclude([plant_id])
-    :excluded_trait => @dana.api.patch(path, `{"traits":["allergenic"]}`)
-  }
-}
-
 test "a substitute that has stopped suiting can't be accepted, even inside a later proposal" {
   with_server(() => {
     the = practice()
@@ -858,17 +726,6 @@ test "a new exclusion doesn't hold up a revision over what's already approved" {
   })
 }
 
-// Describes why a revision can't be accepted, as in "Front: 3 is excluded_trait".
-fn Person.conflicts(self, revision: Int) -> Text {
-  describe_conflicts(@api.get("/revisions/{revision}/conflicts").json_at("items"))
-}
-
-fn describe_conflicts(items: Str) -> Text {
-  json.decode<List<Conflict>>(items)
-    .map(found => "{found.bed}: {Int(found.plant_id)} is {found.reason}")
-    .join(", ")
-}
-
 test "only a proposal's designer and client see its conflicts" {
   with_server(() => {
     (the, ivan) = (practice(), add_person("ivan", :installer))
@@ -885,9 +742,6 @@ test "only a proposal's designer and client see its conflicts" {
     }
   })
 }
-
-// Describes the conflicts that a substitution reported for its first plan.
-fn conflicts_of(report: Reply) -> Text { describe_conflicts(report.json_at("plans.0.conflicts")) }
 
 test "whatever its outcome, a substitution reports the conflicts of the proposal that it leaves" {
   with_server(() => {
@@ -1032,10 +886,6 @@ test "a plant that's excluded just as it's substituted is never approved" {
   })
 }
 
-fn all_statuses() -> List<Text> {
-  test_db.rows("select status from revision order by id").map(row => row[0] else "")
-}
-
 test "whatever fails, an acceptance leaves its plan with one approved revision" {
   set_time_limit(5m)
   with_server(() => {
@@ -1070,22 +920,6 @@ test "whatever fails, a substitution revises all of its plans or none, and a ret
 }
 
 // ## Turning a substitution down
-
-// A practice with other spacings, where every shrub suits sun and part shade, and the id of Sage.
-fn practice_with_sage() -> (Practice, Int) {
-  dana = add_person("dana", :designer)
-  lights = [Light.full_sun, :part_shade]
-  the = Practice {
-    cleo: add_person("cleo", :client),
-    box: dana.add_plant(plant_json("Box", 50, lights)),
-    lavender: dana.add_plant(plant_json("Lavender", 40, lights)),
-    yew: dana.add_plant(plant_json("Yew", 60, lights)),
-    holly: dana.add_plant(plant_json("Holly", 80, lights, traits: [:thorny])),
-    dana,
-  }
-
-  (the, dana.add_plant(plant_json("Sage", 45, lights)))
-}
 
 test "withdrawing a substitution brings the drawing back, as a new proposal" {
   with_server(() => {
@@ -1150,7 +984,7 @@ test "a drawing that an earlier build saved comes back too" {
       '\{"beds": [\{"name": "Front", "light": "full_sun", "soil": "loam", "patches": [\{"plant_id": 2,
         "plant_name": "Holly", "area_m2": 4.00, "spacing_cm": 80, "count": 7, "replaces": ["Box"]}]}]}')
     """
-  test_db.run(main, database.Migrations.steps[..17], inserts: [waiting], () => {
+  with_saved_data(waiting, database.Migrations.steps[..17], () => {
     token = admin().post("/accounts/3/token", "").text_at("token")
     cleo = Person { id: 3, api: with_token("cleo", token) }
     dana = with_token("dana", admin().post("/accounts/2/token", "").text_at("token"))
@@ -1178,10 +1012,6 @@ test "the database refuses to turn down a substitution unless a drawing comes ba
 }
 
 // ## Choosing again
-
-fn Practice.make_unavailable(self, plant_id: Int) {
-  expect @dana.api.patch("/plants/{plant_id}", `{"is_available":false}`).status() == 204
-}
 
 // Describes what a report's first bed passed over, as in "4 is unavailable, 3 is wrong_soil".
 fn passed_over(report: Reply) -> Text {
@@ -1318,53 +1148,6 @@ test "however a substitute stops suiting, sending it again ends as if it had nev
 
 // ## Seeing the changes
 
-fn Practice.three_drawn_beds(self) -> List<SentBed> {
-  [
-    bed("Front", [(@box, 4.0), (@lavender, 2.0)]),
-    bed("Back", [(@box, 9.0)], :part_shade),
-    bed("Side", [(@lavender, 3.0)]),
-  ]
-}
-
-// Returns the id of a new plan whose list has 52 Box and 32 Lavender, in `practice_with_sage`.
-fn Practice.three_beds(self, is_approved: Bool = true) -> Int {
-  beds = @three_drawn_beds()
-  if is_approved { @approved(beds) } else { @draft(beds) }
-}
-
-// Makes a substitution in Dana's only plan, and returns the id of its proposal.
-fn Practice.propose(self, plant_id: Int, substitute_ids: [Int]) -> Int {
-  @dana.substitute(plant_id, substitute_ids).int_at("plans.0.revision_id")
-}
-
-fn Person.changes(self, revision: Int) -> Reply { @api.get("/revisions/{revision}/changes") }
-
-fn describe_patches(patches: json.Node) -> Text {
-  patches.items()
-    .map(patch => "{patch.at("count").int()} {patch.at("plant_name").text()}")
-    .join(", ")
-}
-
-// Describes what's removed and added, as in "Front: 16 Box to 7 Holly; Back: 36 Box to 15 Holly".
-fn Person.changed_beds(self, revision: Int) -> Text {
-  shown = json.parse(@changes(revision).body)
-  beds = shown.at("beds").items().map(one => {
-    (removed, added) = (describe_patches(one.at("removed")), describe_patches(one.at("added")))
-    "{one.at("name").text()}: {removed} to {added}"
-  })
-
-  beds.join("; ")
-}
-
-// Describes the totals that differ, as in "Box 52 to 0, Holly 0 to 22".
-fn Person.changed_plants(self, revision: Int) -> Text {
-  shown = json.parse(@changes(revision).body)
-  shown.at("plants")
-    .items()
-    .map(one => "{one.at("plant_name").text()} {one.at("before").int()} to {one.at("after").int()}")
-    .join(", ")
-}
-
 test "a proposal's changes are from its base, however many substitutions it took" {
   with_server(() => {
     (the, _) = practice_with_sage()
@@ -1415,17 +1198,6 @@ test "each patch that's combined is shown as removed, even if it equals another"
 }
 
 // ## Deciding bed by bed
-
-fn naming(beds: [Str]) -> Text { json.object().put("beds", beds).finish() }
-
-fn Person.decide_beds(self, verb: Str, revision: Int, beds: [Str]) -> Reply {
-  @api.post("/revisions/{revision}/beds/{verb}", naming(beds))
-}
-
-// Returns who may accept, reject or withdraw.
-fn Practice.who_may(self, verb: Str) -> Person {
-  if verb == "withdraw" { @dana } else { @cleo }
-}
 
 test "an accepted bed is approved as it was counted, and the other goes on waiting" {
   with_server(() => {
@@ -1657,18 +1429,6 @@ test "whatever fails, a bed's acceptance and what's left waiting are saved toget
 }
 
 // ## Swapping a plant in one bed
-
-fn swapping(name: Str, plant_id: Int, substitute_id: Int) -> Text {
-  json.object()
-    .put("bed", name)
-    .put("plant_id", plant_id)
-    .put("substitute_id", substitute_id)
-    .finish()
-}
-
-fn Person.swap(self, plan: Int, name: Str, plant_id: Int, substitute_id: Int) -> Reply {
-  @api.post("/plans/{plan}/swap", swapping(name, plant_id, substitute_id))
-}
 
 test "a swap proposes a change to one bed of one plan, which waits for the client" {
   with_server(() => {
@@ -1922,16 +1682,6 @@ test "a plan that's only reported counts toward the limit, and obeys the list of
 
 // ## Reading a drawing back
 
-data SentDrawing is json.Json { beds: List<SentBed> }
-
-// Returns the beds that the route shows, and fails if it shows anything that a drawing doesn't
-// have.
-fn Person.drawing(self, plan: Int) -> List<SentBed> {
-  reply = @api.get("/plans/{plan}/drawing")
-  expect reply.status() == 200
-  json.decode_strict<SentDrawing>(reply.body).beds
-}
-
 test "a drawing that's rejected can be read back, changed and sent again" {
   with_server(() => {
     (the, _) = practice_with_sage()
@@ -2012,15 +1762,6 @@ test "whatever becomes of a plan, its designer can read back the drawing that sh
 
 // ## Installers
 
-fn Person.assign(self, plan: Int, installer: Person) -> Reply {
-  @api.put("/plans/{plan}/installer", json.object().put("installer_id", installer.id).finish())
-}
-
-fn Person.plant_list(self, plan: Int) -> Text {
-  lines = json.decode<List<plant_list.Line>>(@api.get("/plans/{plan}/plant-list").json_at("plants"))
-  lines.map(line => "{line.count} {line.plant_name}").join(", ")
-}
-
 test "an installer's list is of what the client has approved" {
   with_server(() => {
     (the, ivan) = (practice(), add_person("ivan", :installer))
@@ -2058,22 +1799,6 @@ test "an installer sees a plan only while it's assigned to them" {
 }
 
 // ## Sharing the server
-
-// Another program keeps writes waiting for this long, as a large substitution may.
-fn hold_up_writes(time: Duration, only_revisions: Bool = false) {
-  set_peer("sql", :slow(20ms))  // so that its statements take some time
-  with db.Pool = db.new_pool(), Db = test_db.of_scene() {
-    db.transaction(tx => {
-      tx.execute("lock table revision in exclusive mode")
-      if not only_revisions {
-        tx.execute("lock table account, plant, plan, exclusions in exclusive mode")
-      }
-
-      until = Clock.monotonic() + time
-      while Clock.monotonic() < until { _ = tx.one<Int>("select 1") }
-    })
-  }
-}
 
 // Sends a write more times at once than the server has connections, and returns the statuses.
 // While they all wait, `reader` has to be shown the plan at once.
@@ -2118,50 +1843,6 @@ test "a caller's third write waits for one of the first two, and gives up after 
   })
 }
 
-// Returns a request that decides on one of two changed beds, in a plan of its own.
-fn Practice.bed_decision(self, verb: Str) -> Call {
-  plan = @approved([bed("Front", [(@lavender, 4.0)]), bed("Back", [(@lavender, 4.0)])])
-  proposal = @dana.substitute(@lavender, [@holly], only: [plan]).int_at("plans.0.revision_id")
-  @who_may(verb).api.new_request("POST", "/revisions/{proposal}/beds/{verb}", naming(["Front"]))
-}
-
-// Returns a request that swaps a plant, in a plan of its own.
-fn Practice.one_swap(self) -> Call {
-  plan = @approved([bed("Front", [(@lavender, 4.0)])])
-  @dana.api.new_request("POST", "/plans/{plan}/swap", swapping("Front", @lavender, @holly))
-}
-
-// Returns a request that works for each route that writes, on plans of its own that have no Box.
-fn Practice.every_write(self, installer: Person) -> List<Call> {
-  beds = [bed("Front", [(@lavender, 4.0)])]
-  plan = @draft(beds)
-  (accepted, rejected, withdrawn) =
-    (@proposal(@draft(beds)), @proposal(@draft(beds)), @proposal(@draft(beds)))
-  new_plan = json.object().put("name", "Park").put("client_id", @cleo.id).put("beds", beds).finish()
-  assignment = json.object().put("installer_id", installer.id).finish()
-  substitution =
-    json.object().put("plant_id", @lavender).put("substitute_ids", [@holly]).put("plan_ids", [plan])
-  [
-    admin().new_request("POST", "/accounts", `{"name":"carl","role":"client"}`),
-    admin().new_request("POST", "/accounts/{installer.id}/token", ""),
-    @dana.api.new_request("POST", "/plants", plant_json("Rose", 50)),
-    @dana.api.new_request("PATCH", "/plants/{@holly}", `{"spacing_cm":90}`),
-    @dana.api.new_request("POST", "/plans", new_plan),
-    @dana.api.new_request("PUT", "/plans/{plan}/beds", json.object().put("beds", beds).finish()),
-    @dana.api.new_request("POST", "/substitutions", substitution.finish()),
-    @one_swap(),
-    @dana.api.new_request("PUT", "/plans/{plan}/installer", assignment),
-    @dana.api.new_request("DELETE", "/plans/{plan}/installer", ""),
-    @dana.api.new_request("POST", "/revisions/{withdrawn}/withdraw", ""),
-    @cleo.api.new_request("POST", "/revisions/{accepted}/accept", ""),
-    @cleo.api.new_request("POST", "/revisions/{rejected}/reject", ""),
-    @bed_decision("accept"),
-    @bed_decision("reject"),
-    @bed_decision("withdraw"),
-    @cleo.api.new_request("PUT", "/exclusions", `{"plant_ids":[],"traits":["invasive"]}`),
-  ]
-}
-
 test "whichever write someone sends many of at once, it's done, and nobody else is held up" {
   set_time_limit(5m)
   with_server(() => {
@@ -2177,13 +1858,6 @@ test "whichever write someone sends many of at once, it's done, and nobody else 
       expect statuses[1..] == List.filled(19, statuses[0]) or statuses[1..] == List.filled(19, 409)
     }
   })
-}
-
-// Gives Dana so many plans with Box, on so slow a database, that replacing it takes several
-// seconds.
-fn Practice.make_substitution_long(self) {
-  for _ in 0..20 { _ = @draft([bed("Front", [(@box, 4.0)])]) }
-  set_peer("sql", :slow(50ms))
 }
 
 test "a long substitution finishes while another designer goes on working" {
@@ -2226,54 +1900,6 @@ test "no write, in its own garden or another, makes a long substitution fail or 
     expect test_db.rows("select max(id) from revision")
       == test_db.rows("select count(*) from revision")
   })
-}
-
-// What can be done to a plan whose open proposal has Yew in place of Box.
-type Act =
-  | accept
-  | reject
-  | withdraw
-  | accept_front
-  | reject_front
-  | withdraw_back
-  | redraw
-  | replace_box
-  | replace_yew
-  | replace_lavender
-  | swap_front
-  | swap_back
-
-// Returns the ids of such a plan and its proposal.
-fn Practice.waiting(self, is_approved: Bool) -> (Int, Int) {
-  beds = [bed("Front", [(@box, 4.0), (@lavender, 2.0)]), bed("Back", [(@box, 1.0)])]
-  plan = if is_approved { @approved(beds) } else { @draft(beds) }
-  (plan, @dana.substitute(@box, [@yew], only: [plan]).int_at("plans.0.revision_id"))
-}
-
-fn Practice.act(self, act: Act, plan: Int, proposal: Int) -> Int {
-  drawing = json.object().put("beds", [bed("Front", [(@yew, 6.0)])]).finish()
-  reply = match act {
-    :accept | :reject => @cleo.decide(act.name, proposal)
-    :withdraw => @dana.decide(act.name, proposal)
-    :accept_front => @cleo.decide_beds("accept", proposal, ["Front"])
-    :reject_front => @cleo.decide_beds("reject", proposal, ["Front"])
-    :withdraw_back => @dana.decide_beds("withdraw", proposal, ["Back"])
-    :redraw => @dana.api.put("/plans/{plan}/beds", drawing)
-    :replace_box => @dana.substitute(@box, [@yew, @holly], only: [plan])
-    :replace_yew => @dana.substitute(@yew, [@holly], only: [plan])
-    :replace_lavender => @dana.substitute(@lavender, [@holly], only: [plan])
-    :swap_front => @dana.swap(plan, "Front", @yew, @holly)
-    :swap_back => @dana.swap(plan, "Back", @yew, @holly)
-  }
-
-  reply.status()
-}
-
-// Returns the status and the beds of each of a plan's revisions.
-fn history(plan: Int) -> List<List<Text?>> {
-  test_db.rows("select plan_id, status, layout from revision order by id")
-    .filter(row => row[0] == "{plan}")
-    .map(row => copy row[1..])
 }
 
 // Takes three like plans from `waiting`. Two get the acts one by one, in each order, and the last
@@ -2519,15 +2145,6 @@ test "a write that takes no body accepts an empty object, however it's spaced or
 
 // ## A model
 // It's written from the spec and NOTES.md, and uses none of the server's rules.
-
-table Shrub | title: Str {
-  box       | "Box"
-  lavender  | "Lavender"
-  yew       | "Yew"
-  holly     | "Holly"
-}
-
-fn Practice.id(self, shrub: Shrub) -> Int { [@box, @lavender, @yew, @holly][Int(shrub)] }
 
 // An area is in whole square meters.
 data ModelPatch { shrub: Shrub, area: Int, spacing: Int, replaces: List<Shrub> = [] }
@@ -2958,7 +2575,7 @@ const ids_apart: Sql = """
   """
 
 fn with_catalog(scene: fn()) {
-  test_db.run(main, database.Migrations.steps, inserts: [ids_apart], () => {
+  with_saved_data(ids_apart, database.Migrations.steps, () => {
     keeper = add_person("keeper", :designer)
     for name in ["Box", "Yew"] { _ = keeper.add_plant(plant_json(name, 50)) }
     scene()
