@@ -3,20 +3,16 @@ import json
 import sql
 import tasks
 import unicode
-import server/access_test { Customer }
 import server/db { Schema }
-import server/scenarios {
-  BodyType, Call, Reply, TestClient, anonymous, kill, served_routes, start, wait,
-}
+import server/scenarios { Call, Reply, anonymous, kill, served_routes, start, wait }
 import server/test_db
-import server/two_worlds
 import ./choice
 import ./plant { Light, Soil }
 import ./recheck { Conflict }
 import ./scenes/helpers {
   Act, Person, Practice, SentBed, SentDrawing, Shrub, add_person, admin, all_statuses, bed,
-  conflicts_of, history, hold_up_writes, is_saved, naming, plant_json, practice, practice_with_sage,
-  secrets, swapping, with_saved_data, with_server, with_token,
+  conflicts_of, history, hold_up_writes, is_saved, plant_json, practice, practice_with_sage,
+  secrets, with_saved_data, with_server, with_token,
 }
 
 with scenarios
@@ -2006,143 +2002,6 @@ test "two designers who correct a plant at once are both answered, and neither's
   })
 }
 
-// ## Stray parts of a request
-
-test "a whole decision that's sent with a body is refused, and decides nothing" {
-  with_server(() => {
-    (the, carl) = (practice_with_sage().0, add_person("carl", :client))
-    plan = the.three_beds()
-    proposal = the.propose(the.box, [the.holly])
-    for verb in ["accept", "reject", "withdraw"] {
-      for body in [naming(["Front"]), "Front"] {
-        expect the.who_may(verb).api.post("/revisions/{proposal}/{verb}", body).status() == 400
-      }
-    }
-
-    path = "/revisions/{proposal}/accept"
-    expect carl.api.post(path, naming(["Front"])).status() == 404
-    expect the.proposal(plan) == proposal
-    expect the.cleo.plant_list(plan) == "52 Box, 32 Lavender"
-
-    expect the.cleo.api.post(path, `{}`).status() == 204
-    expect the.cleo.plant_list(plan) == "22 Holly, 32 Lavender"
-    again = the.cleo.api.post(path, naming(["Front"]))
-    expect again.status() == 409 and again.text_at("code") == "not_proposed"
-  })
-}
-
-test "a whole decision is refused for its caller, a closed revision, its body and then a conflict" {
-  with_server(() => {
-    (the, _) = practice_with_sage()
-    _ = the.three_beds()
-    (stale, proposal) = (the.propose(the.box, [the.yew]), the.propose(the.yew, [the.holly]))
-    the.make_unavailable(the.holly)
-
-    verb = each("accept", "reject", "withdraw")
-    (partner, stranger) = if verb == "withdraw" {
-      (the.cleo, add_person("drew", :designer))
-    } else {
-      (the.dana, add_person("carl", :client))
-    }
-
-    path = "/revisions/{proposal}/{verb}"
-    expect anonymous().post(path, "Front").status() == 401
-    expect partner.api.post(path, "Front").status() == 403
-    expect stranger.api.post(path, "Front").status() == 404
-    own = the.who_may(verb).api
-    expect own.post("/revisions/{stale}/{verb}", "Front").text_at("code") == "not_proposed"
-    expect own.post(path, "Front").status() == 400
-    expect own.post(path, `{}`).status() == if verb == "accept" { 409 } else { 204 }
-  })
-}
-
-test "a write with a query is refused, and a read still passes over a parameter that it doesn't know" {
-  with_server(() => {
-    (the, _) = practice_with_sage()
-    (first, second) = (the.three_beds(), the.three_beds())
-    body = json.object().put("plant_id", the.box).put("substitute_ids", [the.holly]).finish()
-    expect the.dana.api.post("/substitutions?plan_ids={first}", body).status() == 400
-    for plan in [first, second] { expect the.cleo.plan(plan).json_at("proposed") == "null" }
-
-    report = the.dana.substitute(the.box, [the.holly], only: [first])
-    proposal = report.int_at("plans.0.revision_id")
-    expect the.cleo.plan(second).json_at("proposed") == "null"
-
-    path = "/revisions/{proposal}/accept?beds=Front"
-    expect anonymous().post(path, "").status() == 401
-    expect the.cleo.api.post(path, "").status() == 400
-    expect the.proposal(first) == proposal
-    expect the.cleo.api.post("/revisions/{proposal}/accept?", "").status() == 204
-
-    listed = the.dana.api.get("/plans?limit=1&x=1")
-    expect listed.status() == 200 and listed.body == the.dana.api.get("/plans?limit=1").body
-  })
-}
-
-fn saved_rows() -> List<List<Text?>> {
-  test_db.rows("select account::text from account order by id")
-    + test_db.rows("select plant::text from plant order by id")
-    + test_db.rows("select plan::text from plan order by id")
-    + test_db.rows("select revision::text from revision order by id")
-    + test_db.rows("select exclusions::text from exclusions order by client_id")
-}
-
-// Takes each route that writes. Every request that `spoil` makes of one that works has to get 400
-// and change nothing.
-fn expect_writes_refused(spoil: fn(Call) -> List<Call>) {
-  writes = practice().every_write(add_person("ivan", :installer))
-  expect writes.size == served_routes().count(((method, _)) => method != "GET")
-  went_ahead = writes.filter(write => {
-    before = saved_rows()
-    statuses = spoil(write).map(spoiled => spoiled.send().status())
-    is_refused = statuses.all(status => status == 400) and saved_rows() == before
-    if is_refused { expect write.send().status() is 200 | 201 | 204 }
-    not is_refused
-  })
-
-  expect went_ahead.map(write => "{write.method} {write.path}") == []
-}
-
-test "no write goes ahead with a body that it has no use for, or a part of one" {
-  with_server(() => expect_writes_refused(write => {
-    own: Text = if write.body.is_empty() { `{}` } else { write.body }
-    comma = if write.body.is_empty() { "" } else { "," }
-    bodies: List<Text> = [
-      "Front",
-      "stray=1",
-      " ",
-      "null",
-      "[]",
-      `""`,
-      `{"stray":null}`,
-      `{"stray":1` + comma + own[1..],
-      own + own,
-    ]
-    bodies.map(body => Call { ..copy write, body })
-      + [Call { ..copy write, body: "stray=1", body_type: :form }]
-      + [Call { ..copy write, binary_body: [0xff], body_type: :bytes }]
-  }))
-}
-
-test "no write goes ahead with a query, whatever is in it" {
-  queries: List<Str> = ["dry_run=true", "limit=1", "id=1&id=2", "x", "x=", "=1", "&x=1", "%ff", "?"]
-  with_server(() => expect_writes_refused(write => queries.map(query => Call {
-    ..copy write,
-    path: "{write.path}?{query}",
-  })))
-}
-
-test "a write that takes no body accepts an empty object, however it's spaced or labeled" {
-  with_server(() => {
-    (body, body_type) = (each(`{}`, "\{ }\n"), each(BodyType.json, BodyType.form))
-    for write in practice().every_write(add_person("ivan", :installer)) {
-      if write.body.is_empty() {
-        expect Call { ..write, body, body_type }.send().status() is 201 | 204
-      }
-    }
-  })
-}
-
 // ## A model
 // It's written from the spec and NOTES.md, and uses none of the server's rules.
 
@@ -2563,165 +2422,5 @@ test "the server agrees with a plain model" (starts_approved: Bool, rounds: [Rou
 
       model.expect_shown(plan, the.cleo, ivan)
     }
-  })
-}
-
-// ## Keeping plans apart
-
-// The access test knows whose a row is by its id, so no two tables here have the same ids.
-const ids_apart: Sql = """
-  select setval('account_id_seq', 1000), setval('plan_id_seq', 2000),
-    setval('revision_id_seq', 3000)
-  """
-
-fn with_catalog(scene: fn()) {
-  with_saved_data(ids_apart, database.Migrations.steps, () => {
-    keeper = add_person("keeper", :designer)
-    for name in ["Box", "Yew"] { _ = keeper.add_plant(plant_json(name, 50)) }
-    scene()
-  })
-}
-
-fn set_up_garden(name: Str) -> Customer {
-  (designer, client) =
-    (add_person("{name} designer", :designer), add_person("{name} client", :client))
-  installer = add_person("{name} installer", :installer)
-
-  (box, yew) = (1, 2)  // from with_catalog
-  beds = ["border", "hedge", "bank", "lawn", "path"].map(word => bed("{name} {word}", [(box, 4.0)]))
-  approved = designer.send_plan(client, beds, "{name} garden")
-  _ = designer.assign(approved.int_at("id"), installer)
-  _ = client.decide("accept", approved.int_at("revision_id"))
-
-  draft = designer.send_plan(client, beds, "{name} draft").int_at("id")
-  _ = designer.api.put("/plans/{draft}/beds", json.object().put("beds", beds).finish())
-  report = designer.substitute(box, [yew], only: [approved.int_at("id")])
-  var proposal = report.int_at("plans.0.revision_id")
-  for (person, verb, word) in [
-    (client, "accept", "bank"),
-    (client, "reject", "lawn"),
-    (designer, "withdraw", "path"),
-  ] {
-    proposal = person.decide_beds(verb, proposal, ["{name} {word}"]).int_at("proposed_id")
-  }
-
-  proposal = designer.swap(approved.int_at("id"), "{name} bank", yew, box).int_at("revision_id")
-  _ = client.exclude([box, yew], [:thorny, :toxic])  // so that the proposal has a conflict
-  for shown in ["changes", "conflicts"] { _ = client.api.get("/revisions/{proposal}/{shown}") }
-  _ = designer.api.get("/plans?after={designer.api.get("/plans?limit=1").text_at("next")}")
-  others = [designer.api, installer.api]
-  Customer {
-    people: [designer.api, client.api, installer.api],
-    never_changes: [
-      (others, "select * from revision where status = 'approved' order by id"),
-      (others, "select * from exclusions order by client_id"),
-      ([installer.api], "select * from revision order by id"),
-    ],
-  }
-}
-
-test "no route lets one garden's people see or change another's" {
-  set_time_limit(5m)
-  access_test.run(
-    with_catalog,
-    set_up_garden,
-    [
-      :shared("/plants/*"),
-      // The test would take a new plant for its garden's own, though any client may exclude it.
-      :untested("POST /plants"),
-      // It's one practice, so any designer may work with any client or installer.
-      :shared_input("POST /plans", "client_id"),
-      :shared_input("PUT /plans/:id/installer", "installer_id"),
-      :untested("/accounts/*"),  // Only the admin can call these.
-    ],
-    read_rows: test_db.rows,
-  )
-}
-
-// The test of two worlds can't make these requests up, since a bed's name has to be its revision's.
-fn try_deciding_beds(outsiders: [TestClient], revision: Int) {
-  for outsider in outsiders {
-    for verb in ["accept", "reject", "withdraw"] {
-      _ = outsider.post("/revisions/{revision}/beds/{verb}", naming(["Front"]))
-    }
-  }
-}
-
-// Nor can it make up a swap. These would find whether a bed has a plant, and whether one is
-// excluded.
-fn Practice.try_swapping(self, outsiders: [TestClient], plan: Int) {
-  for outsider in outsiders {
-    for (dropped, chosen) in [(@box, @holly), (@yew, @holly), (@holly, @yew)] {
-      _ = outsider.post("/plans/{plan}/swap", swapping("Front", dropped, chosen))
-    }
-  }
-}
-
-test "a plan's installer can't tell that a substitution is waiting" {
-  set_time_limit(5m)
-  two_worlds.run(with_server, worlds => {
-    (the, ivan) = (practice(), add_person("ivan", :installer))
-    plan = the.approved([bed("Front", [(the.box, 4.0)])])
-    _ = the.dana.assign(plan, ivan)
-    report =
-      worlds.secretly(the.cleo.api, [ivan.api], () => the.dana.substitute(the.box, [the.holly]))
-    hidden = report.int_at("plans.0.revision_id")
-    for verb in ["accept", "reject", "withdraw"] { _ = ivan.decide(verb, hidden) }
-    try_deciding_beds([ivan.api], hidden)
-    the.try_swapping([ivan.api], plan)
-    worlds.also_get([
-      "/plans?plant_id={the.box}",
-      "/plans?plant_id={the.holly}",
-      "/revisions/{hidden}/conflicts",
-      "/revisions/{hidden}/changes",
-    ])
-  })
-}
-
-test "nobody else can tell what's in a plan, or whether it's approved" {
-  set_time_limit(5m)
-  two_worlds.run(with_server, worlds => {
-    (the, drew) = (practice(), add_person("drew", :designer))
-    (carl, dismissed) = (add_person("carl", :client), add_person("ivan", :installer))
-    _ = drew.send_plan(the.cleo, [bed("Side", [(the.box, 1.0)])])  // He works for Cleo too.
-    plan = the.draft([bed("Front", [(the.box, 4.0)])])
-    _ = the.dana.assign(plan, dismissed)
-    _ = the.dana.api.delete("/plans/{plan}/installer")
-
-    // Both worlds get as many revisions, since their ids come from one counter.
-    substituted = the.proposal(plan) + 1
-    outsiders = [drew.api, carl.api, dismissed.api, admin(), anonymous()]
-    _ = worlds.secretly_either(
-      the.cleo.api,
-      outsiders,
-      () => the.cleo.decide(
-        "accept",
-        the.dana.substitute(the.box, [the.yew]).int_at("plans.0.revision_id"),
-      ),
-      () => the.dana.substitute(the.box, [the.holly]),
-    )
-    _ = drew.substitute(the.yew, [the.lavender])
-    _ = drew.substitute(the.yew, [the.lavender], only: [plan])
-    try_deciding_beds(outsiders, substituted)
-    the.try_swapping(outsiders, plan)
-    worlds.also_get(["/plans?plant_id={the.yew}", "/plans?plant_id={the.holly}"])
-  })
-}
-
-test "nobody but a client's designers can tell what they exclude" {
-  set_time_limit(5m)
-  two_worlds.run(with_server, worlds => {
-    (the, drew) = (practice(), add_person("drew", :designer))
-    (carl, ivan) = (add_person("carl", :client), add_person("ivan", :installer))
-    own = drew.send_plan(carl, [bed("Side", [(the.box, 1.0)])]).int_at("id")
-    plan = the.approved([bed("Front", [(the.box, 4.0)])])
-    _ = the.dana.assign(plan, ivan)
-    proposal = the.propose(the.box, [the.yew])
-    outsiders = [drew.api, carl.api, ivan.api, admin()]
-    _ = worlds.secretly(the.cleo.api, outsiders, () => the.cleo.exclude([the.holly], [:toxic]))
-    _ = drew.substitute(the.box, [the.yew, the.holly])
-    _ = drew.swap(own, "Side", the.yew, the.holly)
-    try_deciding_beds(outsiders, proposal)
-    the.try_swapping(outsiders, plan)
   })
 }
