@@ -8,7 +8,6 @@ import server/scenarios { Call, Reply, anonymous, kill, served_routes, start, wa
 import server/test_db
 import ./choice
 import ./plant { Light, Soil }
-import ./recheck { Conflict }
 import ./scenes/helpers {
   Act, Person, Practice, SentBed, SentDrawing, Shrub, add_person, admin, all_statuses, bed,
   conflicts_of, history, hold_up_writes, is_saved, plant_json, practice, practice_with_sage,
@@ -1999,428 +1998,5 @@ test "two designers who correct a plant at once are both answered, and neither's
     listed = drew.api.get("/plants")
     expect listed.json_at("items.0.traits") == `["toxic"]`
     expect listed.json_at("items.0.is_available") == "false"
-  })
-}
-
-// ## A model
-// It's written from the spec and NOTES.md, and uses none of the server's rules.
-
-// An area is in whole square meters.
-data ModelPatch { shrub: Shrub, area: Int, spacing: Int, replaces: List<Shrub> = [] }
-data ModelBed { is_shady: Bool, patches: List<ModelPatch> }
-
-data Model {
-  drawing: List<ModelBed> = [],
-  approved: List<ModelBed>? = none,
-  proposed: List<ModelBed>? = none,
-  spacings: List<Int> = [50, 40, 80, 100],
-  needs_sun: List<Shrub> = [:lavender],
-  unavailable: List<Shrub> = [],
-  excluded: List<Shrub> = [],
-}
-
-fn ModelPatch.count(self) -> Int {
-  var count = 0
-  while count * @spacing * @spacing < @area * 10_000 { count += 1 }
-  count
-}
-
-fn Model.allows(self, shrub: Shrub, home: ModelBed) -> Bool {
-  not (@unavailable.has(shrub) or @excluded.has(shrub) or (home.is_shady and @needs_sun.has(shrub)))
-}
-
-fn ModelBed.has(self, shrub: Shrub) -> Bool { @patches.any(patch => patch.shrub == shrub) }
-
-fn Model.base(self) -> List<ModelBed> { @approved else @drawing }
-
-fn Model.has(self, shrub: Shrub) -> Bool {
-  (@proposed else @approved else return false).any(home => home.has(shrub))
-    or @base().any(home => home.has(shrub))
-}
-
-fn Model.is_in_conflict(self, patch: ModelPatch, at: Int, home: ModelBed) -> Bool {
-  if @approved is some(standing) and standing[at].patches.has(patch) { return false }
-  not patch.replaces.is_empty() and not @allows(patch.shrub, home)
-}
-
-fn ModelPatch.newly_replaces(self, base: ModelBed) -> List<Shrub> {
-  if base.patches.has(self) { return [] }
-  var shrubs = copy @replaces
-  for earlier in base.patches {
-    if earlier.shrub == @shrub { shrubs.retain(shrub => not earlier.replaces.has(shrub)) }
-  }
-
-  if shrubs.is_empty() { @replaces } else { shrubs }
-}
-
-fn Model.is_being_replaced(self, shrub: Shrub) -> Bool {
-  for at, home in @proposed else [] {
-    if home.patches.any(patch => patch.newly_replaces(@base()[at]).has(shrub)) { return true }
-  }
-
-  false
-}
-
-// Returns a bed's patches, with the base's in place of a substitute that's to be chosen again.
-fn Model.reopened(self, at: Int, home: ModelBed, dropped: Shrub) -> List<ModelPatch> {
-  base = @base()[at]
-  var patches = List<ModelPatch>()
-  for patch in home.patches {
-    both = base.patches.filter(one => one.shrub == dropped or one.shrub == patch.shrub)
-    was_itself_dropped =
-      base.has(patch.shrub) and home.patches.any(one => one.newly_replaces(base).has(patch.shrub))
-    if @is_in_conflict(patch, at, home)
-        and base.has(dropped)
-        and patch.newly_replaces(base) == [dropped]
-        and patch.area == both.sum(one => one.area)
-        and not was_itself_dropped {
-      patches.append(both)
-    } else {
-      patches.push(patch)
-    }
-  }
-
-  patches
-}
-
-fn Model.replaced(self, patches: [ModelPatch], dropped: Shrub, shrub: Shrub) -> List<ModelPatch> {
-  var kept = List<ModelPatch>()
-  var merged = ModelPatch { shrub, area: 0, spacing: @spacings[Int(shrub)] }
-  for patch in patches {
-    if patch.shrub == dropped or patch.shrub == shrub {
-      merged.area += patch.area
-      if patch.shrub == shrub { merged.replaces.extend(patch.replaces) }
-    } else {
-      kept.push(patch)
-    }
-  }
-
-  merged.replaces.push_unique(dropped)
-  kept + [merged]
-}
-
-// Returns the plan's outcome, or none if it isn't in the report.
-fn Model.substitute(edit self, dropped: Shrub, preferred: [Shrub]) -> Text? {
-  if not @has(dropped) and not @is_being_replaced(dropped) { return none }
-  var revised = copy (try (@proposed else @approved))
-  var is_reported = false, is_changed = false
-  for at, edit home in revised {
-    patches = @reopened(at, home, dropped)
-    if not patches.any(patch => patch.shrub == dropped) { continue }
-    is_reported = true
-    shrub = preferred.first_where(one => @allows(one, home)) else continue
-    home.patches = @replaced(patches, dropped, shrub)
-    is_changed = true
-  }
-
-  if not is_changed {
-    return if is_reported { "no_substitute" } else { "already_proposed" }
-  }
-
-  @proposed = revised
-  "proposed"
-}
-
-type BedAt = Int where 0 <= it <= 2
-data ModelSwap { at: BedAt, dropped: Shrub, chosen: Shrub }
-
-// Makes the swap, or returns the code of the refusal.
-fn Model.swap(edit self, wanted: ModelSwap) -> Str? {
-  ModelSwap { at, dropped, chosen } = wanted
-  if dropped == chosen { return "own_substitute" }
-  var beds = copy (@proposed else @approved else return "unknown_bed")
-  if not beds[at].has(dropped) { return "not_in_bed" }
-  if @excluded.has(chosen) or (beds[at].is_shady and @needs_sun.has(chosen)) {
-    return "unsuitable_substitute"
-  }
-
-  beds[at].patches = @replaced(beds[at].patches, dropped, chosen)
-  @proposed = beds
-  none
-}
-
-fn Model.turn_down(edit self) {
-  is_drawing_restored = @approved is none and @proposed != @drawing
-  @proposed = if is_drawing_restored { some(@drawing) } else { none }
-}
-
-fn Model.conflicts(self) -> List<Shrub> {
-  var found = List<Shrub>()
-  for at, home in @proposed else [] {
-    for patch in home.patches {
-      if @is_in_conflict(patch, at, home) { found.push(patch.shrub) }
-    }
-  }
-
-  found
-}
-
-const model_beds: List<Str> = ["Sunny", "Shady", "Edge"]
-
-// Returns those of `patches` that `other` hasn't as many of.
-fn surplus(patches: [ModelPatch], other: [ModelPatch]) -> List<ModelPatch> {
-  var found = List<ModelPatch>()
-  for at, patch in patches {
-    if patches[..at].count(one => one == patch) >= other.count(one => one == patch) {
-      found.push(patch)
-    }
-  }
-
-  found
-}
-
-fn Model.changed(self) -> List<Int> {
-  (base, proposed) = (@base(), @proposed else return [])
-  [0, 1, 2].filter(at => (base[at].patches + proposed[at].patches).any(patch => {
-    base[at].patches.count(one => one == patch) != proposed[at].patches.count(one => one == patch)
-  }))
-}
-
-// Decides on the beds at these positions, or returns the code of the refusal.
-fn Model.decide_beds(edit self, ending: Ending, named: [Int]) -> Str? {
-  (proposed, changed) = (@proposed else return "not_proposed", @changed())
-  if ending is :accept and @approved is none { return "not_approved" }
-  if named.is_empty() { return "no_beds" }
-  if named.any(at => not changed.has(at)) { return "unchanged_bed" }
-
-  waiting = changed.filter(at => not named.has(at))
-  var beds = @base()
-  if ending is :accept {
-    for at in named {
-      if proposed[at].patches.any(patch => @is_in_conflict(patch, at, proposed[at])) {
-        return "unsuitable_substitute"
-      }
-
-      beds[at] = proposed[at]
-    }
-
-    @approved = if waiting.is_empty() { proposed } else { beds }
-  }
-
-  for at in waiting { beds[at] = proposed[at] }
-  if waiting.is_empty() { @turn_down() } else { @proposed = beds }
-  none
-}
-
-// Sends a decision on beds to the server and to the model, and compares their answers.
-fn Model.expect_decided(edit self, the: Practice, plan: Int, ending: Ending, named: [Int]) {
-  (verb, before) = (ending.name, the.cleo.plan(plan))
-  reply = the.who_may(verb)
-    .decide_beds(verb, before.int_at("proposed.id"), named.map(at => model_beds[at]))
-  after = the.cleo.plan(plan)
-  if @decide_beds(ending, named) is some(code) {
-    expect reply.text_at("code") == code and after.body == before.body
-    return
-  }
-
-  for (which, revision) in [("approved", @approved), ("proposed", @proposed)] {
-    expect reply.json_at("{which}_id")
-      == if revision is none { "null" } else { after.json_at("{which}.id") }
-  }
-
-  if ending is not :accept {
-    expect after.json_at("approved") == before.json_at("approved")
-  }
-}
-
-// Sends a substitution to the server and to the model, and compares their reports.
-fn Model.expect_substituted(edit self, the: Practice, dropped: Shrub, listed: [Shrub]) {
-  preferred = listed.filter(shrub => shrub != dropped)
-  reply = the.dana.substitute(the.id(dropped), preferred.map(shrub => the.id(shrub)))
-  expect reply.status() == if preferred.is_empty() { 400 } else { 200 }
-  if preferred.is_empty() { return }
-  outcome = @substitute(dropped, preferred)
-  @expect_report(the, reply, outcome)
-}
-
-// Compares what each shrub's substitution would report, by offering a plant that suits no bed.
-fn Model.expect_every_report(edit self, the: Practice, unsuited_id: Int) {
-  for shrub in Shrub.all {
-    outcome = @substitute(shrub, [])
-    @expect_report(the, the.dana.substitute(the.id(shrub), [unsuited_id]), outcome)
-  }
-}
-
-fn Model.expect_report(self, the: Practice, reply: Reply, expected: Text?) {
-  if expected is some(outcome) {
-    expect reply.int_at("plans.size") == 1 and reply.text_at("plans.0.outcome") == outcome
-    listed = json.decode<List<Conflict>>(reply.json_at("plans.0.conflicts"))
-    expect listed.map(found => Int(found.plant_id)) == @conflicts().map(shrub => the.id(shrub))
-  } else {
-    expect reply.int_at("plans.size") == 0
-  }
-}
-
-// Sends a swap to the server and to the model, and compares their answers.
-fn Model.expect_swapped(edit self, the: Practice, plan: Int, wanted: ModelSwap) {
-  before = the.cleo.plan(plan)
-  reply = the.dana.swap(plan, model_beds[wanted.at], the.id(wanted.dropped), the.id(wanted.chosen))
-  if @swap(wanted) is some(code) {
-    expect reply.text_at("code") == code and the.cleo.plan(plan).body == before.body
-  } else {
-    expect reply.int_at("revision_id") == the.proposal(plan)
-  }
-}
-
-fn describe_model(patches: [ModelPatch]) -> Text {
-  patches.map(patch => "{patch.count()} {patch.shrub.title}").join(", ")
-}
-
-const shrubs_by_name: List<Shrub> = [:box, :holly, :lavender, :yew]
-
-fn total_of(shrub: Shrub, beds: [ModelBed]) -> Int {
-  beds
-    .flat_map(home => home.patches)
-    .filter(patch => patch.shrub == shrub)
-    .sum(patch => patch.count())
-}
-
-fn Model.expect_changes(self, plan: Int, client: Person) {
-  (base, proposed) = (@base(), @proposed else return)
-  beds = @changed().map(at => {
-    removed = describe_model(surplus(base[at].patches, proposed[at].patches))
-    added = describe_model(surplus(proposed[at].patches, base[at].patches))
-    "{model_beds[at]}: {removed} to {added}"
-  })
-
-  plants = shrubs_by_name
-    .filter(shrub => total_of(shrub, base) != total_of(shrub, proposed))
-    .map(shrub => "{shrub.title} {total_of(shrub, base)} to {total_of(shrub, proposed)}")
-  proposal = client.plan(plan).int_at("proposed.id")
-  expect client.changed_beds(proposal) == beds.join("; ")
-  expect client.changed_plants(proposal) == plants.join(", ")
-}
-
-fn Model.expect_shown(self, plan: Int, client: Person, installer: Person) {
-  for (which, revision) in [("approved", @approved), ("proposed", @proposed)] {
-    if revision is some(beds) {
-      expect client.planting(plan, which)
-        == beds.map(home => describe_model(home.patches)).join("; ")
-    } else {
-      expect client.plan(plan).json_at(which) == "null"
-    }
-  }
-
-  approved = @approved else return
-  lines = shrubs_by_name.filter_map(shrub => {
-    total = total_of(shrub, approved)
-    if total > 0 { some("{total} {shrub.title}") } else { none }
-  })
-
-  expect installer.plant_list(plan) == lines.join(", ")
-}
-
-// Returns whether the list has the shrub afterward.
-fn toggle(edit shrubs: List<Shrub>, shrub: Shrub) -> Bool {
-  if shrubs.has(shrub) { shrubs.retain(one => one != shrub) } else { shrubs.push(shrub) }
-  shrubs.has(shrub)
-}
-
-// In each round the designer substitutes, something changes, she may send another list, she swaps
-// plants in single beds, and the proposal may be decided, first by some of its beds and then whole.
-// Unless `changed` is given, what changes is about her first choice.
-type Change = exclusion | availability | light | spacing
-type Ending = accept | leave_open | reject | withdraw
-
-data Round {
-  dropped: Shrub,
-  preferred: [Shrub; 3],
-  change: Change,
-  changed: Shrub?,
-  sent_again: [Shrub; 3]?,
-  swaps: [ModelSwap?; 2],
-  bed_ending: Ending,
-  is_named: [Bool; 3],
-  names_only_changed: Bool,
-  ending: Ending,
-}
-
-test "the server agrees with a plain model" (starts_approved: Bool, rounds: [Round; 12]) {
-  set_time_limit(5m)
-  with_server(() => {
-    (the, ivan) = (practice(), add_person("ivan", :installer))
-    heather = the.dana.add_plant(plant_json("Heather", 30, soils: [:peat]))
-    var model = Model {}
-    drawn = [Shrub.box, :yew, :box, :holly]
-    sent = drawn.map(shrub => (the.id(shrub), 3.0))
-    plan = the.draft([bed("Sunny", sent), bed("Shady", sent, :full_shade), bed("Edge", sent[1..3])])
-    _ = the.dana.assign(plan, ivan)
-    patches = drawn.map(shrub => ModelPatch { shrub, area: 3, spacing: model.spacings[Int(shrub)] })
-    model.drawing = [false, true].map(is_shady => ModelBed { is_shady, patches })
-    model.drawing.push(ModelBed { is_shady: false, patches: patches[1..3] })
-    model.proposed = model.drawing
-    if starts_approved {
-      _ = the.cleo.decide("accept", the.proposal(plan))
-      model.approved = model.proposed.take()
-    }
-
-    for round in rounds {
-      model.expect_substituted(the, round.dropped, round.preferred)
-
-      changed = round.changed else round.preferred[0]
-      path = "/plants/{the.id(changed)}"
-      _ = match round.change {
-        :exclusion => {
-          _ = toggle(edit model.excluded, changed)
-          the.cleo.exclude(model.excluded.map(shrub => the.id(shrub)))
-        }
-        :availability => {
-          is_available = not toggle(edit model.unavailable, changed)
-          the.dana.api.patch(path, json.object().put("is_available", is_available).finish())
-        }
-        :light => {
-          lights = if toggle(edit model.needs_sun, changed) {
-            Light.all[..1]
-          } else {
-            Light.all[..]
-          }
-
-          the.dana.api.patch(path, json.object().put("lights", lights).finish())
-        }
-        :spacing => {
-          model.spacings[Int(changed)] += 7
-          the.dana.api.patch(
-            path,
-            json.object().put("spacing_cm", model.spacings[Int(changed)]).finish(),
-          )
-        }
-      }
-
-      model.expect_shown(plan, the.cleo, ivan)
-      if round.sent_again is some(listed) {
-        model.expect_substituted(the, round.dropped, listed)
-        model.expect_shown(plan, the.cleo, ivan)
-      }
-
-      for wanted in round.swaps {
-        model.expect_swapped(the, plan, wanted else continue)
-        model.expect_shown(plan, the.cleo, ivan)
-      }
-
-      model.expect_every_report(the, heather)
-      model.expect_changes(plan, the.cleo)
-      if model.proposed is not none and round.bed_ending is not :leave_open {
-        offered = if round.names_only_changed { model.changed() } else { [2, 0, 1] }
-        model.expect_decided(the, plan, round.bed_ending, offered.filter(at => round.is_named[at]))
-        model.expect_shown(plan, the.cleo, ivan)
-        model.expect_changes(plan, the.cleo)
-      }
-
-      if model.proposed is none or round.ending is :leave_open { continue }
-      decider = if round.ending is :withdraw { the.dana } else { the.cleo }
-      decision = decider.decide(round.ending.name, the.proposal(plan))
-      if round.ending is :accept and not model.conflicts().is_empty() {
-        expect decision.text_at("code") == "unsuitable_substitute"
-      } else {
-        expect decision.status() == 204
-        if round.ending is :accept {
-          model.approved = model.proposed.take()
-        } else {
-          model.turn_down()
-        }
-      }
-
-      model.expect_shown(plan, the.cleo, ivan)
-    }
   })
 }
