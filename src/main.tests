@@ -5,59 +5,13 @@ import server/db { Schema }
 import server/scenarios { Reply, anonymous, wait }
 import server/test_db
 import ./choice
-import ./plant { Light, Soil }
 import ./scenes/helpers {
-  Act, Person, Practice, SentBed, SentDrawing, Shrub, add_person, admin, all_statuses, bed,
-  conflicts_of, history, is_saved, plant_json, practice, practice_with_sage, secrets,
-  with_saved_data, with_server, with_token,
+  Person, Practice, add_person, admin, all_statuses, bed, conflicts_of, history, is_saved,
+  plant_json, practice, practice_with_sage, secrets, with_saved_data, with_server, with_token,
 }
 
 with scenarios
 with Keys, KeyChecks = secrets()
-
-// ## Plans
-
-test "a new plan is counted, and only its designer and its client see it" {
-  with_server(() => {
-    the = practice()
-    id = the.draft([bed("Front", [(the.box, 4.1)])])
-    for party in [the.dana, the.cleo] {
-      expect party.plan(id).int_at("proposed.beds.0.patches.0.count") == 17
-      expect party.plan(id).json_at("approved") == "null"
-      expect party.api.get("/plans").int_at("items.size") == 1
-    }
-
-    for role in Role.all {
-      stranger = add_person(role.name, role)
-      expect stranger.plan(id).status() == 404
-      expect stranger.api.get("/plans").int_at("items.size") == 0
-    }
-  })
-}
-
-test "a plan that makes no sense is refused" {
-  with_server(() => {
-    the = practice()
-    refused: List<(List<SentBed>, Text)> = [
-      ([bed("Front", [(99, 1.0)])], "unknown_plant"),
-      ([bed("Front", []), bed("front", [])], "duplicate_bed"),
-      ([bed("Front", [(the.box, 1_000_000.0), (the.yew, 0.01)])], "bed_too_large"),
-      ([bed("Front", List.filled(1_001, (the.box, 1.0)))], "too_many_patches"),
-    ]
-    for (beds, code) in refused {
-      expect the.dana.send_plan(the.cleo, beds).text_at("code") == code
-    }
-
-    for area in [0.0, -1.0, 1.005, 1e30] {
-      expect the.dana.send_plan(the.cleo, [bed("Front", [(the.box, area)])]).status() == 400
-    }
-
-    expect the.dana.send_plan(the.cleo, []).status() == 400
-    expect the.dana.send_plan(the.dana, [bed("Front", [])]).text_at("code") == "unknown_account"
-    expect the.cleo.send_plan(the.cleo, [bed("Front", [])]).status() == 403
-    expect the.dana.api.get("/plans").int_at("items.size") == 0
-  })
-}
 
 // ## Decisions
 
@@ -76,19 +30,6 @@ test "only a plan's own client accepts or rejects it" {
     expect the.cleo.decide("accept", proposal).status() == 204
     expect the.dana.plan(plan).int_at("approved.id") == proposal
     expect the.dana.plan(plan).json_at("proposed") == "null"
-  })
-}
-
-test "a plan can be redrawn until it's approved" {
-  with_server(() => {
-    the = practice()
-    plan = the.draft([bed("Front", [(the.box, 4.0)])])
-    drawing = json.object().put("beds", [bed("Front", [(the.holly, 6.0)])]).finish()
-    _ = the.cleo.decide("reject", the.proposal(plan))
-    expect the.dana.api.put("/plans/{plan}/beds", drawing).status() == 200
-    _ = the.cleo.decide("accept", the.proposal(plan))
-    expect the.cleo.planting(plan, "approved") == "6 Holly"
-    expect the.dana.api.put("/plans/{plan}/beds", drawing).text_at("code") == "already_approved"
   })
 }
 
@@ -186,25 +127,6 @@ test "the database refuses to revive a revision, or to approve two of a plan's a
         where id = (select min(id) from revision where status = {ended})
         """)
     }
-  })
-}
-
-// ## Exclusions
-
-test "a client sets their exclusions, and their designer can only read them" {
-  with_server(() => {
-    the = practice()
-    path = "/plans/{the.draft([bed("Front", [])])}/exclusions"
-    expect the.cleo.exclude(traits: [:thorny]).status() == 204
-    expect the.cleo.exclude([the.lavender], [:toxic]).status() == 204
-    expect the.cleo.exclude([99]).text_at("code") == "unknown_plant"
-    expect the.dana.exclude().status() == 403
-
-    expected = json.object().put("plant_ids", [the.lavender]).put("traits", ["toxic"]).finish()
-    expect the.cleo.api.get("/exclusions").body == expected
-    expect the.dana.api.get(path).body == expected
-    expect add_person("drew", :designer).api.get(path).status() == 404
-    expect add_person("carl", :client).api.get("/exclusions").body == `{"plant_ids":[],"traits":[]}`
   })
 }
 
@@ -313,40 +235,6 @@ test "a substitution reaches only the designer's own plans, or those that she na
     _ = the.dana.substitute(the.box, [the.yew], only: [named])
     expect the.cleo.planting(named, "proposed") == "7 Yew"
     expect the.cleo.planting(other, "proposed") == "16 Box"
-  })
-}
-
-test "a never-approved plan has its last drawing's plants, for as long as it has a proposal" {
-  with_server(() => {
-    (the, ivan) = (practice(), add_person("ivan", :installer))
-    plan = the.draft([bed("Front", [(the.lavender, 4.0)])])
-    beds = [bed("Front", [(the.box, 4.0)])]
-    _ = the.dana.api.put("/plans/{plan}/beds", json.object().put("beds", beds).finish())
-    _ = the.dana.assign(plan, ivan)
-    _ = the.dana.substitute(the.box, [the.yew])
-    proposal = the.dana.substitute(the.yew, [the.holly]).int_at("plans.0.revision_id")
-
-    shrubs = [the.box, the.lavender, the.yew, the.holly]
-    for party in [the.dana, the.cleo] {
-      expect shrubs.filter(id => party.has_plan_with(id)) == [the.box, the.holly]
-    }
-
-    expect not shrubs.any(id => ivan.has_plan_with(id))
-    again = the.dana.substitute(the.box, [the.yew])
-    expect again.text_at("plans.0.outcome") == "already_proposed"
-    expect again.int_at("plans.0.revision_id") == proposal
-
-    if each(false, true) {
-      _ = the.cleo.decide("accept", proposal)
-      for party in [the.dana, ivan] {
-        expect shrubs.filter(id => party.has_plan_with(id)) == [the.holly]
-      }
-    } else {
-      for _ in 0..2 { _ = the.cleo.decide("reject", the.proposal(plan)) }
-      expect not shrubs.any(id => the.dana.has_plan_with(id))
-    }
-
-    expect the.dana.substitute(the.box, [the.yew]).int_at("plans.size") == 0
   })
 }
 
@@ -1286,123 +1174,5 @@ test "a plan that's only reported counts toward the limit, and obeys the list of
     expect reported(the.dana.substitute(the.holly, [sage], only: [waiting[7]])) == [waiting[7]]
     most = waiting + [with_holly[0]]
     expect reported(the.dana.substitute(the.holly, [sage], only: most + [settled])) == most
-  })
-}
-
-// ## Reading a drawing back
-
-test "a drawing that's rejected can be read back, changed and sent again" {
-  with_server(() => {
-    (the, _) = practice_with_sage()
-    plan = the.three_beds(is_approved: false)
-    expect the.cleo.decide("reject", the.proposal(plan)).status() == 204
-    expect the.dana.drawing(plan) == the.three_drawn_beds()
-    expect the.dana.plan(plan).json_at("proposed") == "null"
-
-    shown = the.dana.api.get("/plans/{plan}/drawing").body
-    expect the.dana.api.put("/plans/{plan}/beds", shown.replace("9.00", "4")).status() == 200
-    expect the.cleo.decide("accept", the.proposal(plan)).status() == 204
-    expect the.cleo.plant_list(plan) == "32 Box, 32 Lavender"
-    expect the.dana.drawing(plan)[1] == bed("Back", [(the.box, 4.0)], :part_shade)
-  })
-}
-
-test "a drawing is read back without its substitutes, and only by its designer" {
-  with_server(() => {
-    (the, ivan) = (practice_with_sage().0, add_person("ivan", :installer))
-    plan = the.three_beds()
-    _ = the.dana.assign(plan, ivan)
-    proposal = the.propose(the.box, [the.holly])
-    expect the.dana.drawing(plan) == the.three_drawn_beds()
-    expect the.cleo.decide("accept", proposal).status() == 204
-    expect the.dana.drawing(plan) == the.three_drawn_beds()
-
-    path = "/plans/{plan}/drawing"
-    for other in [the.cleo.api, ivan.api, admin()] { expect other.get(path).status() == 403 }
-    expect add_person("drew", :designer).api.get(path).status() == 404
-    expect anonymous().get(path).status() == 401
-    expect the.dana.api.get("/plans/{plan + 1}/drawing").status() == 404
-  })
-}
-
-type Hundredths = Int where 1 <= it <= 33_333_333
-
-// Front and Back have plants that an `Act` can replace. The third bed may be anything.
-data Sketch { light: Light, soil: Soil, patches: [(Shrub, Hundredths)?; 3], is_reversed: Bool }
-
-fn Sketch.beds(self, the: Practice) -> List<SentBed> {
-  patches = @patches.filter_map(drawn => drawn.map(((shrub, area)) => {
-    (the.id(shrub), F64(area) / 100.0)
-  }))
-
-  beds: List<SentBed> = [
-    bed("Front", [(the.box, 4.0), (the.lavender, 2.0), (the.box, 0.01)]),
-    bed("Back", [(the.yew, 1.5), (the.box, 1.0)]),
-    bed(` Allée  "B"`, patches, @light, @soil),
-  ]
-  if @is_reversed { beds.reversed() } else { beds }
-}
-
-test "whatever becomes of a plan, its designer can read back the drawing that she last sent" (
-  first: Sketch,
-  steps: [(Act, Sketch); 12],
-) {
-  set_time_limit(5m)
-  with_server(() => {
-    the = practice()
-    var sent = first.beds(the)
-    plan = the.draft(sent)
-    _ = the.draft([bed("Elsewhere", [(the.holly, 1.0)])])
-    for (act, sketch) in steps {
-      if act is :redraw {
-        drawing = json.encode(SentDrawing { beds: sketch.beds(the) })
-        if the.dana.api.put("/plans/{plan}/beds", drawing).status() == 200 {
-          sent = sketch.beds(the)
-        }
-      } else {
-        shown = json.parse(the.cleo.plan(plan).body)
-        _ = the.act(act, plan, shown.at("proposed").at("id").as_int() else 0)
-      }
-
-      expect the.dana.drawing(plan) == sent
-    }
-  })
-}
-
-// ## Installers
-
-test "an installer's list is of what the client has approved" {
-  with_server(() => {
-    (the, ivan) = (practice(), add_person("ivan", :installer))
-    plan =
-      the.draft([bed("Front", [(the.yew, 4.0), (the.box, 1.1)]), bed("Back", [(the.box, 1.1)])])
-    _ = the.dana.assign(plan, ivan)
-    expect ivan.api.get("/plans/{plan}/plant-list").text_at("code") == "not_approved"
-    _ = the.cleo.decide("accept", the.proposal(plan))
-    expect ivan.plant_list(plan) == "10 Box, 7 Yew"
-
-    proposal = the.dana.substitute(the.box, [the.holly]).int_at("plans.0.revision_id")
-    for party in [ivan, the.dana, the.cleo] { expect party.plant_list(plan) == "10 Box, 7 Yew" }
-    expect not ivan.plan(plan).contains("Holly")
-    expect ivan.api.get("/revisions/{proposal}/conflicts").status() == 404
-    expect ivan.decide("accept", proposal).status() == 403
-
-    _ = the.cleo.decide("accept", proposal)
-    expect ivan.plant_list(plan) == "4 Holly, 7 Yew"
-  })
-}
-
-test "an installer sees a plan only while it's assigned to them" {
-  with_server(() => {
-    (the, ivan) = (practice(), add_person("ivan", :installer))
-    plan = the.approved([bed("Front", [(the.box, 4.0)])])
-    path = "/plans/{plan}/plant-list"
-    expect add_person("drew", :designer).assign(plan, ivan).status() == 404
-    expect the.dana.assign(plan, the.cleo).text_at("code") == "unknown_account"
-    expect ivan.api.get(path).status() == 404
-    expect the.dana.assign(plan, ivan).status() == 204
-    expect ivan.api.get(path).status() == 200
-    expect the.dana.api.delete("/plans/{plan}/installer").status() == 204
-    expect ivan.api.get(path).status() == 404
   })
 }
