@@ -4,7 +4,7 @@ import server/scenarios { wait }
 import ../access { Role }
 import ../choice
 import ./helpers {
-  Person, add_person, admin, all_statuses, history, practice_with_sage, secrets, with_server,
+  Person, add_person, admin, all_statuses, history, practice, secrets, with_server,
 }
 
 with scenarios
@@ -12,7 +12,7 @@ with Keys, keys.KeyChecks = secrets()
 
 test "an accepted bed is approved as it was counted, and the other goes on waiting" {
   with_server(() => {
-    (the, ivan) = (practice_with_sage().0, add_person("ivan", :installer))
+    (the, ivan) = (practice(), add_person("ivan", :installer))
     plan = the.three_beds()
     _ = the.dana.assign(plan, ivan)
     proposal = the.propose(the.box, [the.holly])
@@ -51,7 +51,7 @@ test "an accepted bed is approved as it was counted, and the other goes on waiti
 
 test "only a named bed's conflict stops an acceptance, and what's left can be chosen again" {
   with_server(() => {
-    (the, _) = practice_with_sage()
+    the = practice()
     plan = the.three_beds()
     proposal = the.propose(the.box, [the.holly, the.yew])
     _ = the.dana.api.patch("/plants/{the.holly}", `{"lights":["full_sun"]}`)
@@ -78,10 +78,10 @@ test "only a named bed's conflict stops an acceptance, and what's left can be ch
 
 test "however a bed's substitute stops suiting, it can be turned down but not accepted" {
   with_server(() => {
-    (the, sage) = practice_with_sage()
+    the = practice()
     plan = the.three_beds()
     _ = the.propose(the.box, [the.holly])
-    proposal = the.propose(the.lavender, [sage])
+    proposal = the.propose(the.lavender, [the.sage])
     the.rule_out(the.holly, each(choice.Objection.all))
     refusal = the.cleo.decide_beds("accept", proposal, ["Side", "Front"])
     expect refusal.text_at("code") == "unsuitable_substitute"
@@ -96,11 +96,11 @@ test "however a bed's substitute stops suiting, it can be turned down but not ac
 
 test "beds that are rejected or withdrawn go back, and the rest can be accepted whole" {
   with_server(() => {
-    (the, sage) = practice_with_sage()
+    the = practice()
     plan = the.three_beds()
     first = the.cleo.plan(plan).int_at("approved.id")
     _ = the.propose(the.box, [the.holly])
-    proposal = the.propose(the.lavender, [sage])
+    proposal = the.propose(the.lavender, [the.sage])
 
     rejected = the.cleo.decide_beds("reject", proposal, ["Back"])
     expect rejected.status() == 200 and rejected.int_at("approved_id") == first
@@ -116,7 +116,7 @@ test "beds that are rejected or withdrawn go back, and the rest can be accepted 
 
 test "a never-approved plan's beds go back to its drawing, which is proposed again after the last" {
   with_server(() => {
-    (the, _) = practice_with_sage()
+    the = practice()
     plan = the.three_beds(is_approved: false)
     drawing = the.cleo.plan(plan)
     proposal = the.propose(the.box, [the.holly])
@@ -142,7 +142,7 @@ test "a never-approved plan's beds go back to its drawing, which is proposed aga
 
 test "naming every changed bed does just what the whole decision does" {
   with_server(() => {
-    (the, verb) = (practice_with_sage().0, each("accept", "reject", "withdraw"))
+    (the, verb) = (practice(), each("accept", "reject", "withdraw"))
     is_approved = verb == "accept" or each(true, false)
     plans = List.filled_by(2, _ => the.three_beds(is_approved))
     _ = the.dana.substitute(the.box, [the.holly])
@@ -155,7 +155,7 @@ test "naming every changed bed does just what the whole decision does" {
 
 test "a decision on beds is refused for a wrong name or caller, and changes nothing" {
   with_server(() => {
-    (the, ivan) = (practice_with_sage().0, add_person("ivan", :installer))
+    (the, ivan) = (practice(), add_person("ivan", :installer))
     plan = the.three_beds()
     _ = the.dana.assign(plan, ivan)
     (stale, proposal) = (the.propose(the.box, [the.yew]), the.propose(the.yew, [the.holly]))
@@ -202,7 +202,7 @@ test "a decision on beds is refused for a wrong name or caller, and changes noth
 test "whatever fails, a bed's acceptance and what's left waiting are saved together, and once" {
   set_time_limit(5m)
   with_server(() => {
-    (the, _) = practice_with_sage()
+    the = practice()
     plan = the.three_beds()
     proposal = the.propose(the.box, [the.holly])
     cleo = Person { id: the.cleo.id, api: the.cleo.api.with_header("idempotency-key", "k") }

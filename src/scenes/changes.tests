@@ -2,14 +2,14 @@
 import keys
 import server/scenarios { anonymous }
 import ../access { Role }
-import ./helpers { add_person, bed, practice_with_sage, secrets, with_server }
+import ./helpers { add_person, bed, practice, secrets, with_server }
 
 with scenarios
 with Keys, keys.KeyChecks = secrets()
 
 test "a proposal's changes are from its base, however many substitutions it took" {
   with_server(() => {
-    (the, _) = practice_with_sage()
+    the = practice()
     plan = the.three_beds(each(true, false))
     _ = the.propose(the.box, [the.holly])
     proposal = the.propose(the.holly, [the.yew])
@@ -25,7 +25,7 @@ test "a proposal's changes are from its base, however many substitutions it took
 
 test "changes have the same readers and refusals as conflicts" {
   with_server(() => {
-    (the, ivan) = (practice_with_sage().0, add_person("ivan", :installer))
+    (the, ivan) = (practice(), add_person("ivan", :installer))
     plan = the.three_beds()
     _ = the.dana.assign(plan, ivan)
     approved = the.cleo.plan(plan).int_at("approved.id")
@@ -44,7 +44,7 @@ test "changes have the same readers and refusals as conflicts" {
 
 test "each patch that's combined is shown as removed, even if it equals another" {
   with_server(() => {
-    (the, _) = practice_with_sage()
+    the = practice()
     _ = the.approved([bed("Front", [(the.box, 0.25), (the.box, 0.25), (the.holly, 1.0)])])
     proposal = the.propose(the.box, [the.holly])
     expect the.cleo.changed_beds(proposal) == "Front: 1 Box, 1 Box, 2 Holly to 3 Holly"

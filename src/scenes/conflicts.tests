@@ -24,7 +24,7 @@ test "a substitute that has stopped suiting can't be accepted, even inside a lat
 
     _ = the.dana.substitute(the.lavender, [the.holly])
     expect the.cleo.decide("accept", the.proposal(plan)).status() == 204
-    expect the.cleo.planting(plan, "approved") == "8 Holly"
+    expect the.cleo.planting(plan, "approved") == "13 Holly"
   })
 }
 
@@ -38,7 +38,7 @@ test "a new exclusion doesn't hold up a revision over what's already approved" {
     _ = the.cleo.exclude(traits: [:toxic])
     expect conflicts_of(the.dana.substitute(the.lavender, [the.yew, the.holly])) == ""
     expect the.cleo.decide("accept", the.proposal(plan)).status() == 204
-    expect the.cleo.planting(plan, "approved") == "7 Yew, 4 Holly"
+    expect the.cleo.planting(plan, "approved") == "12 Yew, 7 Holly"
   })
 }
 
@@ -82,7 +82,7 @@ test "a substitute that's approved in one bed is still checked when it's new in 
 test "an approved substitute can't grow once it's excluded, even if it needs no more plants" {
   with_server(() => {
     the = practice()
-    (added_area, grown) = each((4.0, "13 Yew"), (0.01, "7 Yew"))
+    (added_area, grown) = each((4.0, "23 Yew"), (0.01, "12 Yew"))
     plan = the.approved([bed("Front", [(the.box, 4.0), (the.lavender, added_area)])])
     _ = the.dana.substitute(the.box, [the.yew])
     expect the.cleo.decide("accept", the.proposal(plan)).status() == 204

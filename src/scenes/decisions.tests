@@ -7,8 +7,8 @@ import server/scenarios
 import server/test_db
 import ../database
 import ./helpers {
-  Person, add_person, admin, all_statuses, bed, is_saved, practice, practice_with_sage, secrets,
-  with_saved_data, with_server, with_token,
+  Person, add_person, admin, all_statuses, bed, is_saved, practice, secrets, with_saved_data,
+  with_server, with_token,
 }
 
 with scenarios
@@ -44,7 +44,7 @@ test "an approved plan changes only when its client accepts the revision" {
       expect person.decide(verb, the.proposal(plan)).status() == 204
     }
 
-    expect the.cleo.planting(plan, "approved") == "7 Yew"
+    expect the.cleo.planting(plan, "approved") == "12 Yew"
   })
 }
 
@@ -63,7 +63,7 @@ test "whatever fails, an acceptance leaves its plan with one approved revision" 
     }
 
     expect cleo.decide("accept", proposal).status() == 204
-    expect the.cleo.planting(plan, "approved") == "7 Yew"
+    expect the.cleo.planting(plan, "approved") == "12 Yew"
   })
 }
 
@@ -71,7 +71,7 @@ test "whatever fails, an acceptance leaves its plan with one approved revision" 
 
 test "withdrawing a substitution brings the drawing back, as a new proposal" {
   with_server(() => {
-    (the, _) = practice_with_sage()
+    the = practice()
     plan = the.draft([bed("Front", [(the.box, 4.0), (the.lavender, 2.0)])])
     drawn = the.proposal(plan)
     substituted = the.dana.substitute(the.box, [the.holly]).int_at("plans.0.revision_id")
@@ -88,12 +88,12 @@ test "withdrawing a substitution brings the drawing back, as a new proposal" {
 
 test "rejecting substitutions brings back the last drawing as it was, and that can be rejected" {
   with_server(() => {
-    (the, sage) = practice_with_sage()
+    the = practice()
     plan = the.draft([bed("Front", [(the.box, 4.0), (the.lavender, 2.0)])])
     beds = [bed("Front", [(the.box, 9.0), (the.lavender, 2.0)])]
     _ = the.dana.api.put("/plans/{plan}/beds", json.object().put("beds", beds).finish())
     _ = the.dana.substitute(the.box, [the.holly])
-    _ = the.dana.substitute(the.lavender, [sage])
+    _ = the.dana.substitute(the.lavender, [the.sage])
     _ = the.dana.api.patch("/plants/{the.box}", `{"spacing_cm":30}`)
     expect the.cleo.decide("reject", the.proposal(plan)).status() == 204
 

@@ -52,7 +52,7 @@ pub fn add_person(name: Str, role: Role) -> Person {
 pub fn plant_json(
   name: Str,
   spacing_cm: Int,
-  lights: [Light] = [:full_sun, :full_shade],
+  lights: [Light] = [:full_sun, :part_shade, :full_shade],
   soils: [Soil] = [:loam, :clay],
   traits: [Trait] = [],
 ) -> Text {
@@ -210,36 +210,32 @@ pub fn conflicts_of(report: Reply) -> Text {
 // ## A practice
 
 // A designer, her client and some shrubs. Box is the one that the nursery drops.
-pub data Practice { dana: Person, cleo: Person, box: Int, lavender: Int, yew: Int, holly: Int }
+pub data Practice {
+  dana: Person,
+  cleo: Person,
+  box: Int,
+  lavender: Int,
+  yew: Int,
+  holly: Int,
+  sage: Int,
+}
 
+// 4 m² takes 16 Box, 25 Lavender, 12 Yew, 7 Holly or 20 Sage. All suit loam in sun or part shade,
+// and all but Lavender suit clay and full shade too.
 pub fn practice() -> Practice {
   dana = add_person("dana", :designer)
   Practice {
     cleo: add_person("cleo", :client),
     box: dana.add_plant(plant_json("Box", 50)),
-    lavender: dana.add_plant(plant_json("Lavender", 40, lights: [:full_sun], soils: [:loam])),
-    yew: dana.add_plant(plant_json("Yew", 80, traits: [:toxic])),
-    holly: dana.add_plant(plant_json("Holly", 100, traits: [:thorny])),
+    lavender: dana.add_plant(plant_json("Lavender", 40, [:full_sun, :part_shade], [:loam])),
+    yew: dana.add_plant(plant_json("Yew", 60, traits: [:toxic])),
+    holly: dana.add_plant(plant_json("Holly", 80, traits: [:thorny])),
+    sage: dana.add_plant(plant_json("Sage", 45)),
     dana,
   }
 }
 
-// A practice with other spacings, where every shrub suits sun and part shade, and the id of Sage.
-pub fn practice_with_sage() -> (Practice, Int) {
-  dana = add_person("dana", :designer)
-  lights = [Light.full_sun, :part_shade]
-  the = Practice {
-    cleo: add_person("cleo", :client),
-    box: dana.add_plant(plant_json("Box", 50, lights)),
-    lavender: dana.add_plant(plant_json("Lavender", 40, lights)),
-    yew: dana.add_plant(plant_json("Yew", 60, lights)),
-    holly: dana.add_plant(plant_json("Holly", 80, lights, traits: [:thorny])),
-    dana,
-  }
-
-  (the, dana.add_plant(plant_json("Sage", 45, lights)))
-}
-
+// The shrubs that generated inputs choose from. They're few, so that steps often name the same one.
 pub table Shrub | title: Str {
   box           | "Box"
   lavender      | "Lavender"
@@ -267,7 +263,7 @@ pub fn Practice.three_drawn_beds(self) -> List<SentBed> {
   ]
 }
 
-// Returns the id of a new plan whose list has 52 Box and 32 Lavender, in `practice_with_sage`.
+// Returns the id of a new plan whose list has 52 Box and 32 Lavender.
 pub fn Practice.three_beds(self, is_approved: Bool = true) -> Int {
   beds = @three_drawn_beds()
   if is_approved { @approved(beds) } else { @draft(beds) }

@@ -10,20 +10,20 @@ test "an installer's list is of what the client has approved" {
   with_server(() => {
     (the, ivan) = (practice(), add_person("ivan", :installer))
     plan =
-      the.draft([bed("Front", [(the.yew, 4.0), (the.box, 1.1)]), bed("Back", [(the.box, 1.1)])])
+      the.draft([bed("Front", [(the.yew, 4.0), (the.box, 0.8)]), bed("Back", [(the.box, 0.8)])])
     _ = the.dana.assign(plan, ivan)
     expect ivan.api.get("/plans/{plan}/plant-list").text_at("code") == "not_approved"
     _ = the.cleo.decide("accept", the.proposal(plan))
-    expect ivan.plant_list(plan) == "10 Box, 7 Yew"
+    expect ivan.plant_list(plan) == "8 Box, 12 Yew"
 
     proposal = the.dana.substitute(the.box, [the.holly]).int_at("plans.0.revision_id")
-    for party in [ivan, the.dana, the.cleo] { expect party.plant_list(plan) == "10 Box, 7 Yew" }
+    for party in [ivan, the.dana, the.cleo] { expect party.plant_list(plan) == "8 Box, 12 Yew" }
     expect not ivan.plan(plan).contains("Holly")
     expect ivan.api.get("/revisions/{proposal}/conflicts").status() == 404
     expect ivan.decide("accept", proposal).status() == 403
 
     _ = the.cleo.decide("accept", proposal)
-    expect ivan.plant_list(plan) == "4 Holly, 7 Yew"
+    expect ivan.plant_list(plan) == "4 Holly, 12 Yew"
   })
 }
 

@@ -10,7 +10,7 @@ pub data Model {
   drawing: List<ModelBed> = [],
   approved: List<ModelBed>? = none,
   proposed: List<ModelBed>? = none,
-  spacings: List<Int> = [50, 40, 80, 100],
+  spacings: List<Int> = [50, 40, 60, 80],
   needs_sun: List<Shrub> = [:lavender],
   unavailable: List<Shrub> = [],
   excluded: List<Shrub> = [],

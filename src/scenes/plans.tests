@@ -5,8 +5,8 @@ import server/scenarios { anonymous }
 import ../access { Role }
 import ../plant { Light, Soil }
 import ./helpers {
-  Act, Practice, SentBed, SentDrawing, Shrub, add_person, admin, bed, practice, practice_with_sage,
-  secrets, with_server,
+  Act, Practice, SentBed, SentDrawing, Shrub, add_person, admin, bed, practice, secrets,
+  with_server,
 }
 
 with scenarios
@@ -62,7 +62,7 @@ test "a plan can be redrawn until it's approved" {
     _ = the.cleo.decide("reject", the.proposal(plan))
     expect the.dana.api.put("/plans/{plan}/beds", drawing).status() == 200
     _ = the.cleo.decide("accept", the.proposal(plan))
-    expect the.cleo.planting(plan, "approved") == "6 Holly"
+    expect the.cleo.planting(plan, "approved") == "10 Holly"
     expect the.dana.api.put("/plans/{plan}/beds", drawing).text_at("code") == "already_approved"
   })
 }
@@ -105,7 +105,7 @@ test "a never-approved plan has its last drawing's plants, for as long as it has
 
 test "a drawing that's rejected can be read back, changed and sent again" {
   with_server(() => {
-    (the, _) = practice_with_sage()
+    the = practice()
     plan = the.three_beds(is_approved: false)
     expect the.cleo.decide("reject", the.proposal(plan)).status() == 204
     expect the.dana.drawing(plan) == the.three_drawn_beds()
@@ -121,7 +121,7 @@ test "a drawing that's rejected can be read back, changed and sent again" {
 
 test "a drawing is read back without its substitutes, and only by its designer" {
   with_server(() => {
-    (the, ivan) = (practice_with_sage().0, add_person("ivan", :installer))
+    (the, ivan) = (practice(), add_person("ivan", :installer))
     plan = the.three_beds()
     _ = the.dana.assign(plan, ivan)
     proposal = the.propose(the.box, [the.holly])

@@ -4,8 +4,7 @@ import keys
 import tasks
 import server/scenarios { wait }
 import ./helpers {
-  Act, Practice, add_person, bed, history, hold_up_writes, practice, practice_with_sage, secrets,
-  with_server,
+  Act, Practice, add_person, bed, history, hold_up_writes, practice, secrets, with_server,
 }
 
 with scenarios
@@ -92,7 +91,7 @@ test "a plan that's accepted and redrawn at once gets only one of those" {
     } else {
       expect (statuses[turn], statuses[1 - turn]) == (409, 200)
       expect the.cleo.plan(plan).json_at("approved") == "null"
-      expect the.cleo.planting(plan, "proposed") == "6 Holly"
+      expect the.cleo.planting(plan, "proposed") == "10 Holly"
     }
   })
 }
@@ -109,12 +108,12 @@ test "two substitutions and an acceptance at once lose nothing" {
       else => the.dana.substitute(the.lavender, [the.holly]).status()
     })
 
-    expect the.cleo.planting(plan, "proposed") == "7 Holly"
+    expect the.cleo.planting(plan, "proposed") == "11 Holly"
     if statuses.sorted() == [200, 200, 204] {
-      expect the.cleo.planting(plan, "approved") == "4 Yew, 25 Lavender, 1 Holly"
+      expect the.cleo.planting(plan, "approved") == "6 Yew, 25 Lavender, 2 Holly"
     } else {
       expect statuses.sorted() == [200, 200, 409]
-      expect the.cleo.planting(plan, "approved") == "4 Box, 4 Yew, 25 Lavender"
+      expect the.cleo.planting(plan, "approved") == "4 Box, 6 Yew, 25 Lavender"
     }
   })
 }
@@ -122,7 +121,7 @@ test "two substitutions and an acceptance at once lose nothing" {
 test "a bed that's accepted and withdrawn at once gets one of those, and the other bed waits" {
   set_time_limit(5m)
   with_server(() => {
-    (the, _) = practice_with_sage()
+    the = practice()
     (plan, turn) = (the.three_beds(), each(0..2))
     proposal = the.propose(the.box, [the.holly])
     statuses = simulate(only: [], () => tasks.map_index(2, i => {
@@ -140,7 +139,7 @@ test "a bed that's accepted and withdrawn at once gets one of those, and the oth
 test "two swaps at once, in different beds, are both in the open proposal" {
   set_time_limit(5m)
   with_server(() => {
-    (the, _) = practice_with_sage()
+    the = practice()
     plan = the.three_beds()
     swaps = [("Front", the.holly), ("Back", the.yew)]
     statuses = simulate(
@@ -170,7 +169,7 @@ test "a plant that's excluded just as it's substituted is never approved" {
 
     expect statuses.sorted() == [200, 204]
     status = the.cleo.decide("accept", the.proposal(plan)).status()
-    expect (status, the.cleo.planting(plan, "approved")) is (204, "4 Holly") | (409, "16 Box")
+    expect (status, the.cleo.planting(plan, "approved")) is (204, "7 Holly") | (409, "16 Box")
   })
 }
 

@@ -50,7 +50,7 @@ test "a caller's third write waits for one of the first two, and gives up after 
       () => hold_up_writes(16s),
     )
     expect statuses.sorted() == [201, 201, 429]
-    expect the.dana.api.get("/plants").int_at("items.size") == 6
+    expect the.dana.api.get("/plants").int_at("items.size") == 7
   })
 }
 

@@ -3,14 +3,14 @@ import json
 import keys
 import server/scenarios { BodyType, Call, anonymous, served_routes }
 import server/test_db
-import ./helpers { add_person, naming, practice, practice_with_sage, secrets, with_server }
+import ./helpers { add_person, naming, practice, secrets, with_server }
 
 with scenarios
 with Keys, keys.KeyChecks = secrets()
 
 test "a whole decision that's sent with a body is refused, and decides nothing" {
   with_server(() => {
-    (the, carl) = (practice_with_sage().0, add_person("carl", :client))
+    (the, carl) = (practice(), add_person("carl", :client))
     plan = the.three_beds()
     proposal = the.propose(the.box, [the.holly])
     for verb in ["accept", "reject", "withdraw"] {
@@ -33,7 +33,7 @@ test "a whole decision that's sent with a body is refused, and decides nothing" 
 
 test "a whole decision is refused for its caller, a closed revision, its body and then a conflict" {
   with_server(() => {
-    (the, _) = practice_with_sage()
+    the = practice()
     _ = the.three_beds()
     (stale, proposal) = (the.propose(the.box, [the.yew]), the.propose(the.yew, [the.holly]))
     the.make_unavailable(the.holly)
@@ -58,7 +58,7 @@ test "a whole decision is refused for its caller, a closed revision, its body an
 
 test "a write with a query is refused, and a read still passes over a parameter that it doesn't know" {
   with_server(() => {
-    (the, _) = practice_with_sage()
+    the = practice()
     (first, second) = (the.three_beds(), the.three_beds())
     body = json.object().put("plant_id", the.box).put("substitute_ids", [the.holly]).finish()
     expect the.dana.api.post("/substitutions?plan_ids={first}", body).status() == 400

@@ -5,8 +5,7 @@ import server/scenarios { Reply }
 import server/test_db
 import ../choice
 import ./helpers {
-  Person, Practice, add_person, all_statuses, bed, conflicts_of, practice, practice_with_sage,
-  secrets, with_server,
+  Person, Practice, add_person, all_statuses, bed, conflicts_of, practice, secrets, with_server,
 }
 
 with scenarios
@@ -26,8 +25,8 @@ test "each bed of each plan gets the first substitute that suits it and its clie
     expect the.dana.api.get("/plans?plant_id={the.box}").int_at("items.size") == 2
 
     report = the.dana.substitute(the.box, [the.lavender, the.yew, the.holly])
-    expect the.cleo.planting(cleos, "proposed") == "25 Lavender; 7 Yew; 3 Yew"
-    expect carl.planting(carls, "proposed") == "25 Lavender; 4 Holly; 2 Holly"
+    expect the.cleo.planting(cleos, "proposed") == "25 Lavender; 12 Yew; 5 Yew"
+    expect carl.planting(carls, "proposed") == "25 Lavender; 7 Holly; 3 Holly"
     expect the.cleo.plan(untouched).json_at("proposed") == "null"
 
     expect report.int_at("plans.size") == 2
@@ -64,8 +63,8 @@ test "a second substitution builds on the open proposal, which then can't be acc
       == "already_proposed"
     _ = the.dana.substitute(the.yew, [the.holly])
     expect the.cleo.decide("accept", stale).text_at("code") == "not_proposed"
-    expect the.cleo.planting(plan, "approved") == "16 Box, 7 Yew"
-    expect the.cleo.planting(plan, "proposed") == "25 Lavender, 4 Holly"
+    expect the.cleo.planting(plan, "approved") == "16 Box, 12 Yew"
+    expect the.cleo.planting(plan, "proposed") == "25 Lavender, 7 Holly"
   })
 }
 
@@ -97,7 +96,7 @@ test "a substitution reaches only the designer's own plans, or those that she na
     expect the.dana.substitute(the.box, []).status() == 400
 
     _ = the.dana.substitute(the.box, [the.yew], only: [named])
-    expect the.cleo.planting(named, "proposed") == "7 Yew"
+    expect the.cleo.planting(named, "proposed") == "12 Yew"
     expect the.cleo.planting(other, "proposed") == "16 Box"
   })
 }
@@ -148,7 +147,7 @@ test "whatever fails, a substitution revises all of its plans or none, and a ret
 
 test "a substitution reports a plan where a substitute for its plant waits, and any conflict" {
   with_server(() => {
-    (the, sage) = practice_with_sage()
+    the = practice()
     beds = [bed("Back", [(the.box, 9.0)])]
     plan = if each(true, false) { the.approved(beds) } else { the.draft(beds) }
     _ = the.propose(the.box, [the.holly])
@@ -159,7 +158,7 @@ test "a substitution reports a plan where a substitute for its plant waits, and 
     }
 
     for conflicts in ["", "Back: {the.yew} is unavailable"] {
-      report = the.dana.substitute(the.holly, [sage])
+      report = the.dana.substitute(the.holly, [the.sage])
       expect report.int_at("plans.size") == 1
       expect report.text_at("plans.0.outcome") == "already_proposed"
       expect report.int_at("plans.0.revision_id") == proposal
@@ -170,22 +169,22 @@ test "a substitution reports a plan where a substitute for its plant waits, and 
 
     expect the.proposal(plan) == proposal and the.cleo.planting(plan, "proposed") == "25 Yew"
     expect not the.dana.has_plan_with(the.holly)
-    expect add_person("drew", :designer).substitute(the.holly, [sage]).int_at("plans.size") == 0
-    _ = the.propose(the.yew, [sage])
+    expect add_person("drew", :designer).substitute(the.holly, [the.sage]).int_at("plans.size") == 0
+    _ = the.propose(the.yew, [the.sage])
     expect the.cleo.planting(plan, "proposed") == "45 Sage"
   })
 }
 
 test "a substitution leaves out a plan where its plant's substitute is approved already" {
   with_server(() => {
-    (the, sage) = practice_with_sage()
+    the = practice()
     _ = the.three_beds()
     _ = the.propose(the.box, [the.holly])
     expect the.cleo.decide("accept", the.propose(the.holly, [the.yew])).status() == 204
 
     // Yew waits again once Front's Lavender has joined it, but not in place of Holly.
-    _ = the.propose(the.lavender, [each(sage, the.yew)])
-    expect the.dana.substitute(the.holly, [sage]).body == `{"plans":[]}`
+    _ = the.propose(the.lavender, [each(the.sage, the.yew)])
+    expect the.dana.substitute(the.holly, [the.sage]).body == `{"plans":[]}`
   })
 }
 
@@ -212,7 +211,7 @@ fn Practice.waiting_on_excluded_holly(self) -> Int {
 
 test "sending a substitution again moves on to the next choice, and the approved patch comes back" {
   with_server(() => {
-    (the, _) = practice_with_sage()
+    the = practice()
     plan = the.waiting_on_excluded_holly()
     report = the.dana.substitute(the.box, [the.holly, the.yew])
     expect report.text_at("plans.0.outcome") == "proposed"
@@ -233,7 +232,7 @@ test "sending a substitution again moves on to the next choice, and the approved
 
 test "if no other choice suits, the proposal stays, and the report says why" {
   with_server(() => {
-    (the, _) = practice_with_sage()
+    the = practice()
     plan = the.waiting_on_excluded_holly()
     before = the.cleo.plan(plan).body
     the.make_unavailable(the.yew)
@@ -247,11 +246,11 @@ test "if no other choice suits, the proposal stays, and the report says why" {
 
 test "choosing again leaves a bed's other waiting substitute, whether or not the plan is approved" {
   with_server(() => {
-    (the, sage) = practice_with_sage()
+    the = practice()
     beds = [bed("Front", [(the.box, 4.0), (the.lavender, 2.0)])]
     plan = if each(false, true) { the.approved(beds) } else { the.draft(beds) }
     _ = the.dana.substitute(the.box, [the.holly, the.yew])
-    _ = the.dana.substitute(the.lavender, [sage])
+    _ = the.dana.substitute(the.lavender, [the.sage])
     the.make_unavailable(the.holly)
     _ = the.dana.substitute(the.box, [the.holly, the.yew])
     expect the.cleo.planting(plan, "proposed") == "10 Sage, 12 Yew"
@@ -260,7 +259,7 @@ test "choosing again leaves a bed's other waiting substitute, whether or not the
 
 test "a waiting substitute that still suits stays, whatever the new list says" {
   with_server(() => {
-    (the, _) = practice_with_sage()
+    the = practice()
     plan =
       the.approved([bed("Sunny", [(the.box, 4.0)]), bed("Shaded", [(the.box, 4.0)], :part_shade)])
     first = the.dana.substitute(the.box, [the.holly, the.yew]).int_at("plans.0.revision_id")
@@ -279,7 +278,7 @@ test "a waiting substitute that still suits stays, whatever the new list says" {
 
 test "a substitute that two substitutions went into is left, and reported as a conflict" {
   with_server(() => {
-    (the, _) = practice_with_sage()
+    the = practice()
     plan = the.approved([bed("Front", [(the.box, 4.0), (the.lavender, 2.0)])])
     _ = the.dana.substitute(the.box, [the.holly])
     mixed = the.dana.substitute(the.lavender, [the.holly]).int_at("plans.0.revision_id")
@@ -294,7 +293,7 @@ test "a substitute that two substitutions went into is left, and reported as a c
 
 test "however a substitute stops suiting, sending it again ends as if it had never suited" {
   with_server(() => {
-    (the, sage) = practice_with_sage()
+    the = practice()
     beds = [
       bed("Front", [
         (the.holly, 0.5),
@@ -307,7 +306,7 @@ test "however a substitute stops suiting, sending it again ends as if it had nev
     ]
     is_approved = each(false, true)
     plans = List.filled_by(2, _ => if is_approved { the.approved(beds) } else { the.draft(beds) })
-    _ = the.dana.substitute(the.lavender, [sage])
+    _ = the.dana.substitute(the.lavender, [the.sage])
     _ = the.dana.substitute(the.box, [the.holly, the.yew], only: [plans[0]])
     the.rule_out(the.holly, each(choice.Objection.all))
 
@@ -350,7 +349,7 @@ test "a substitution takes 200 plans, and saves nothing if there's one more" {
 
     // Naming some at a time works, as the refusal says.
     expect the.dana.substitute(the.box, [the.yew], only: first_200).int_at("plans.size") == 200
-    expect the.cleo.planting(first_200[199], "proposed") == "4 Holly, 7 Yew"
+    expect the.cleo.planting(first_200[199], "proposed") == "7 Holly, 12 Yew"
     expect the.cleo.planting(extra, "proposed") == "16 Box"
 
     // A plan counts until its substitution is accepted, since its drawing has the plant.
@@ -370,23 +369,23 @@ fn reported(report: Reply) -> List<Int> {
 test "a plan that's only reported counts toward the limit, and obeys the list of plans" {
   set_time_limit(5m)
   with_server(() => {
-    (the, sage) = practice_with_sage()
+    the = practice()
     beds = [bed("Front", [(the.box, 4.0), (the.lavender, 2.0)])]
     settled = the.draft(beds)
     waiting = List.filled_by(199, _ => the.draft(beds))
     _ = the.dana.substitute(the.box, [the.holly])
     _ = the.dana.substitute(the.holly, [the.yew])
     _ = the.cleo.decide("accept", the.proposal(settled))
-    _ = the.dana.substitute(the.lavender, [sage], only: [settled])
+    _ = the.dana.substitute(the.lavender, [the.sage], only: [settled])
     with_holly = List.filled_by(2, _ => the.draft([bed("Front", [(the.holly, 4.0)])]))
 
     before = all_statuses()
-    expect the.dana.substitute(the.holly, [sage]).text_at("code") == "too_many_plans"
+    expect the.dana.substitute(the.holly, [the.sage]).text_at("code") == "too_many_plans"
     expect all_statuses() == before
 
-    expect reported(the.dana.substitute(the.holly, [sage], only: [waiting[7]])) == [waiting[7]]
+    expect reported(the.dana.substitute(the.holly, [the.sage], only: [waiting[7]])) == [waiting[7]]
     most = waiting + [with_holly[0]]
-    expect reported(the.dana.substitute(the.holly, [sage], only: most + [settled])) == most
+    expect reported(the.dana.substitute(the.holly, [the.sage], only: most + [settled])) == most
   })
 }
 
@@ -399,6 +398,6 @@ test "a substitution takes 20 substitutes and a plan 100 beds, and neither takes
 
     expect the.dana.substitute(the.box, List.filled(20, the.lavender) + [the.yew]).status() == 400
     expect the.dana.substitute(the.box, List.filled(19, the.lavender) + [the.yew]).status() == 200
-    expect the.cleo.planting(plan, "proposed") == "7 Yew" + "; 7 Yew".repeat(99)
+    expect the.cleo.planting(plan, "proposed") == "12 Yew" + "; 12 Yew".repeat(99)
   })
 }

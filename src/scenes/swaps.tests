@@ -3,8 +3,7 @@ import keys
 import server/scenarios
 import ../choice
 import ./helpers {
-  Person, add_person, admin, all_statuses, history, plant_json, practice_with_sage, secrets,
-  with_server,
+  Person, add_person, admin, all_statuses, history, plant_json, practice, secrets, with_server,
 }
 
 with scenarios
@@ -12,7 +11,7 @@ with Keys, keys.KeyChecks = secrets()
 
 test "a swap proposes a change to one bed of one plan, which waits for the client" {
   with_server(() => {
-    (the, _) = practice_with_sage()
+    the = practice()
     (plan, other) = (the.three_beds(), the.three_beds())
     reply = the.dana.swap(plan, "Back", the.box, the.yew)
     expect reply.status() == 200
@@ -28,7 +27,7 @@ test "a swap proposes a change to one bed of one plan, which waits for the clien
 
 test "a swap of a waiting substitute leaves another bed's as it was counted" {
   with_server(() => {
-    (the, _) = practice_with_sage()
+    the = practice()
     plan = the.three_beds()
     substitution = the.propose(the.box, [the.holly])
     _ = the.dana.api.patch("/plants/{the.holly}", `{"spacing_cm":100}`)
@@ -49,7 +48,7 @@ test "a swap of a waiting substitute leaves another bed's as it was counted" {
 
 test "a swap combines the two plants' patches" {
   with_server(() => {
-    (the, _) = practice_with_sage()
+    the = practice()
     plan = the.three_beds()
     proposal = the.dana.swap(plan, "Front", the.box, the.lavender).int_at("revision_id")
     expect the.cleo.planting(plan, "proposed") == "38 Lavender; 36 Box; 19 Lavender"
@@ -60,22 +59,22 @@ test "a swap combines the two plants' patches" {
 
 test "rejecting a swap brings the drawing back, and a drawing that's turned down has no beds" {
   with_server(() => {
-    (the, sage) = practice_with_sage()
+    the = practice()
     plan = the.three_beds(is_approved: false)
-    proposal = the.dana.swap(plan, "Side", the.lavender, sage).int_at("revision_id")
+    proposal = the.dana.swap(plan, "Side", the.lavender, the.sage).int_at("revision_id")
     expect the.cleo.planting(plan, "proposed") == "16 Box, 13 Lavender; 36 Box; 15 Sage"
     expect the.cleo.decide("reject", proposal).status() == 204
     expect the.cleo.planting(plan, "proposed") == "16 Box, 13 Lavender; 36 Box; 19 Lavender"
 
     expect the.cleo.decide("reject", the.proposal(plan)).status() == 204
-    refusal = the.dana.swap(plan, "Side", the.lavender, sage)
+    refusal = the.dana.swap(plan, "Side", the.lavender, the.sage)
     expect refusal.status() == 400 and refusal.text_at("code") == "unknown_bed"
   })
 }
 
 test "a swap is refused for its caller, its plants or its bed, in order, and changes nothing" {
   with_server(() => {
-    (the, ivan) = (practice_with_sage().0, add_person("ivan", :installer))
+    (the, ivan) = (practice(), add_person("ivan", :installer))
     plan = the.three_beds()
     _ = the.dana.assign(plan, ivan)
     proposal = the.propose(the.box, [the.holly])
@@ -113,7 +112,7 @@ test "a swap is refused for its caller, its plants or its bed, in order, and cha
 
 test "a swap never puts in a plant that's unsuited or excluded, even one that's unavailable too" {
   with_server(() => {
-    (the, _) = practice_with_sage()
+    the = practice()
     plan = the.three_beds(each(true, false))
     reason = each(choice.Objection.all.filter(one => one != :unavailable))
     the.rule_out(the.lavender, reason)
@@ -131,7 +130,7 @@ test "a swap never puts in a plant that's unsuited or excluded, even one that's 
 
 test "a swapped plant that's unavailable, or stops suiting, can't be accepted until it's replaced" {
   with_server(() => {
-    (the, _) = practice_with_sage()
+    the = practice()
     (plan, reason) = (the.three_beds(), each(choice.Objection.all))
     if reason == :unavailable { the.make_unavailable(the.yew) }
     proposal = the.dana.swap(plan, "Front", the.box, the.yew).int_at("revision_id")
@@ -151,7 +150,7 @@ test "a swapped plant that's unavailable, or stops suiting, can't be accepted un
 test "whatever fails, a swap leaves the other bed's change waiting, and a retry does it once" {
   set_time_limit(5m)
   with_server(() => {
-    (the, _) = practice_with_sage()
+    the = practice()
     plan = the.three_beds()
     _ = the.propose(the.box, [the.holly])
     dana = Person { id: the.dana.id, api: the.dana.api.with_header("idempotency-key", "k") }
