@@ -205,7 +205,7 @@ test "whatever fails, a bed's acceptance and what's left waiting are saved toget
     the = practice()
     plan = the.three_beds()
     proposal = the.propose(the.box, [the.holly])
-    cleo = Person { id: the.cleo.id, api: the.cleo.api.with_header("idempotency-key", "k") }
+    cleo = the.cleo.with_key()
     reply = simulate(() => cleo.decide_beds("accept", proposal, ["Front"]))
     saved: List<Text> = ["retired", "superseded", "approved", "proposed"]
     statuses = all_statuses()

@@ -8,7 +8,7 @@ import server/db { Schema }
 import server/scenarios { anonymous, kill, start, wait }
 import ../database
 import ./helpers {
-  Person, add_person, admin, bed, hold_up_writes, is_saved, plant_json, practice, secrets,
+  Person, add_person, admin, bed, hold_up_writes, is_saved, plant_json, practice, secrets, sign_in,
   with_saved_data, with_server, with_token,
 }
 
@@ -216,8 +216,7 @@ test "plants that an earlier build saved stay as they are, twins too, and their 
     from plant
     """
   with_saved_data(saved, database.Migrations.steps[..19], () => {
-    token = admin().post("/accounts/2/token", "").text_at("token")
-    dana = Person { id: 2, api: with_token("dana", token) }
+    dana = sign_in("dana", 2)
     for name in ["Buxus sempervirens", "Buxus  sempervirens", "Ilex crenata", "Ilex   crenata"] {
       expect dana.try_name(name) == "409 name_taken"
     }

@@ -18,7 +18,7 @@ test "a substitute that has stopped suiting can't be accepted, even inside a lat
     the.rule_out(the.lavender, reason)
     expect the.cleo.decide("accept", the.proposal(plan)).text_at("code") == "unsuitable_substitute"
 
-    later = the.dana.substitute(the.yew, [the.holly]).int_at("plans.0.revision_id")
+    later = the.propose(the.yew, [the.holly])
     expect the.cleo.decide("accept", later).text_at("code") == "unsuitable_substitute"
     expect the.dana.api.get("/revisions/{later}/conflicts").text_at("items.0.reason") == reason.name
 
@@ -47,7 +47,7 @@ test "only a proposal's designer and client see its conflicts" {
     (the, ivan) = (practice(), add_person("ivan", :installer))
     plan = the.approved([bed("Front", [(the.box, 4.0)])])
     _ = the.dana.assign(plan, ivan)
-    proposal = the.dana.substitute(the.box, [the.yew]).int_at("plans.0.revision_id")
+    proposal = the.propose(the.box, [the.yew])
     _ = the.cleo.exclude([the.yew])
     for party in [the.dana, the.cleo] {
       expect party.conflicts(proposal) == "Front: {the.yew} is excluded_plant"
@@ -68,7 +68,7 @@ test "a substitute that's approved in one bed is still checked when it's new in 
     expect the.cleo.decide("accept", the.proposal(plan)).status() == 204
 
     _ = the.dana.api.patch("/plants/{the.lavender}", `{"lights":["full_sun","full_shade"]}`)
-    proposal = the.dana.substitute(the.box, [the.lavender]).int_at("plans.0.revision_id")
+    proposal = the.propose(the.box, [the.lavender])
     shown = the.cleo.plan(plan)
     expect shown.json_at("proposed.beds.1.patches") == shown.json_at("approved.beds.0.patches")
 
@@ -87,7 +87,7 @@ test "an approved substitute can't grow once it's excluded, even if it needs no 
     _ = the.dana.substitute(the.box, [the.yew])
     expect the.cleo.decide("accept", the.proposal(plan)).status() == 204
 
-    proposal = the.dana.substitute(the.lavender, [the.yew]).int_at("plans.0.revision_id")
+    proposal = the.propose(the.lavender, [the.yew])
     _ = the.cleo.exclude(traits: [:toxic])
     expect the.cleo.conflicts(proposal) == "Front: {the.yew} is excluded_trait"
     expect the.cleo.decide("accept", proposal).text_at("code") == "unsuitable_substitute"
@@ -103,7 +103,7 @@ test "in a plan that was never approved, substitutes are checked again and drawn
   with_server(() => {
     the = practice()
     plan = the.draft([bed("Front", [(the.yew, 4.0)]), bed("Back", [(the.box, 4.0)])])
-    proposal = the.dana.substitute(the.box, [the.yew]).int_at("plans.0.revision_id")
+    proposal = the.propose(the.box, [the.yew])
     _ = the.cleo.exclude([the.yew])
     expect the.cleo.conflicts(proposal) == "Back: {the.yew} is excluded_plant"
     expect the.cleo.decide("accept", proposal).text_at("code") == "unsuitable_substitute"

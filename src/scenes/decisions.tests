@@ -1,5 +1,4 @@
 // Deciding on a whole proposal.
-import json
 import keys
 import sql
 import server/db { Schema }
@@ -7,8 +6,8 @@ import server/scenarios
 import server/test_db
 import ../database
 import ./helpers {
-  Person, add_person, admin, all_statuses, bed, is_saved, practice, secrets, with_saved_data,
-  with_server, with_token,
+  add_person, admin, all_statuses, bed, is_saved, practice, secrets, sign_in, with_saved_data,
+  with_server,
 }
 
 with scenarios
@@ -53,8 +52,8 @@ test "whatever fails, an acceptance leaves its plan with one approved revision" 
   with_server(() => {
     the = practice()
     plan = the.approved([bed("Front", [(the.box, 4.0)])])
-    proposal = the.dana.substitute(the.box, [the.yew]).int_at("plans.0.revision_id")
-    cleo = Person { id: the.cleo.id, api: the.cleo.api.with_header("idempotency-key", "k") }
+    proposal = the.propose(the.box, [the.yew])
+    cleo = the.cleo.with_key()
     reply = simulate(() => cleo.decide("accept", proposal))
     statuses = all_statuses()
     if statuses != ["retired", "approved"] {
@@ -74,7 +73,7 @@ test "withdrawing a substitution brings the drawing back, as a new proposal" {
     the = practice()
     plan = the.draft([bed("Front", [(the.box, 4.0), (the.lavender, 2.0)])])
     drawn = the.proposal(plan)
-    substituted = the.dana.substitute(the.box, [the.holly]).int_at("plans.0.revision_id")
+    substituted = the.propose(the.box, [the.holly])
     expect the.dana.decide("withdraw", substituted).status() == 204
 
     expect the.cleo.plan(plan).json_at("approved") == "null"
@@ -91,7 +90,7 @@ test "rejecting substitutions brings back the last drawing as it was, and that c
     the = practice()
     plan = the.draft([bed("Front", [(the.box, 4.0), (the.lavender, 2.0)])])
     beds = [bed("Front", [(the.box, 9.0), (the.lavender, 2.0)])]
-    _ = the.dana.api.put("/plans/{plan}/beds", json.object().put("beds", beds).finish())
+    _ = the.dana.redraw(plan, beds)
     _ = the.dana.substitute(the.box, [the.holly])
     _ = the.dana.substitute(the.lavender, [the.sage])
     _ = the.dana.api.patch("/plants/{the.box}", `{"spacing_cm":30}`)
@@ -110,7 +109,7 @@ test "whatever fails, a rejection and its drawing's return are saved together, a
   with_server(() => {
     the = practice()
     (plan, proposal) = the.waiting(false)
-    cleo = Person { id: the.cleo.id, api: the.cleo.api.with_header("idempotency-key", "k") }
+    cleo = the.cleo.with_key()
     _ = simulate(() => cleo.decide("reject", proposal))
     expect all_statuses() is ["superseded", "proposed"] | ["superseded", "rejected", "proposed"]
 
@@ -133,10 +132,8 @@ test "a drawing that an earlier build saved comes back too" {
         "plant_name": "Holly", "area_m2": 4.00, "spacing_cm": 80, "count": 7, "replaces": ["Box"]}]}]}')
     """
   with_saved_data(waiting, database.Migrations.steps[..17], () => {
-    token = admin().post("/accounts/3/token", "").text_at("token")
-    cleo = Person { id: 3, api: with_token("cleo", token) }
-    dana = with_token("dana", admin().post("/accounts/2/token", "").text_at("token"))
-    expect Person { id: 2, api: dana }.drawing(1) == [bed("Front", [(1, 4.0)])]
+    (dana, cleo) = (sign_in("dana", 2), sign_in("cleo", 3))
+    expect dana.drawing(1) == [bed("Front", [(1, 4.0)])]
     expect cleo.decide("reject", 2).status() == 204
     expect cleo.planting(1, "proposed") == "16 Box"
   })

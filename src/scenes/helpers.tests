@@ -44,7 +44,17 @@ pub fn admin() -> TestClient { with_token("admin", admin_token) }
 pub fn add_person(name: Str, role: Role) -> Person {
   body = json.object().put("name", name).put("role", role).finish()
   id = admin().post("/accounts", body).int_at("id")
+  sign_in(name, id)
+}
+
+// Gives an account a new token.
+pub fn sign_in(name: Str, id: Int) -> Person {
   Person { id, api: with_token(name, admin().post("/accounts/{id}/token", "").text_at("token")) }
+}
+
+// Returns the same person, sending one idempotency key with every request.
+pub fn Person.with_key(self) -> Person {
+  Person { id: @id, api: @api.with_header("idempotency-key", "k") }
 }
 
 // ## Requests
@@ -70,7 +80,7 @@ pub fn Person.add_plant(self, body: Str) -> Int { @api.post("/plants", body).int
 pub data SentPatch is json.Json { plant_id: Int, area_m2: F64 }
 pub data SentBed is json.Json { name: Text, light: Light, soil: Soil, patches: List<SentPatch> }
 
-pub data SentDrawing is json.Json { beds: List<SentBed> }
+data SentDrawing is json.Json { beds: List<SentBed> }
 
 pub fn bed(
   name: Str,
@@ -91,6 +101,12 @@ pub fn Person.send_plan(self, client: Person, beds: [SentBed], name: Str = "Gard
     "/plans",
     json.object().put("name", name).put("client_id", client.id).put("beds", beds).finish(),
   )
+}
+
+fn redrawing(beds: [SentBed]) -> Text { json.encode(SentDrawing { beds }) }
+
+pub fn Person.redraw(self, plan: Int, beds: [SentBed]) -> Reply {
+  @api.put("/plans/{plan}/beds", redrawing(beds))
 }
 
 pub fn Person.plan(self, id: Int) -> Reply { @api.get("/plans/{id}") }
@@ -115,17 +131,18 @@ pub fn Person.exclude(self, plant_ids: [Int] = [], traits: [Trait] = []) -> Repl
   @api.put("/exclusions", json.object().put("plant_ids", plant_ids).put("traits", traits).finish())
 }
 
+pub fn substituting(plant_id: Int, substitute_ids: [Int], only: List<Int>? = none) -> Text {
+  body = json.object().put("plant_id", plant_id).put("substitute_ids", substitute_ids)
+  if only is some(ids) { body.put("plan_ids", ids).finish() } else { body.finish() }
+}
+
 pub fn Person.substitute(
   self,
   plant_id: Int,
   substitute_ids: [Int],
   only: List<Int>? = none,
 ) -> Reply {
-  body = json.object().put("plant_id", plant_id).put("substitute_ids", substitute_ids)
-  @api.post(
-    "/substitutions",
-    if only is some(ids) { body.put("plan_ids", ids).finish() } else { body.finish() },
-  )
+  @api.post("/substitutions", substituting(plant_id, substitute_ids, only))
 }
 
 pub fn swapping(name: Str, plant_id: Int, substitute_id: Int) -> Text {
@@ -152,7 +169,7 @@ pub fn Person.decide_beds(self, verb: Str, revision: Int, beds: [Str]) -> Reply 
   @api.post("/revisions/{revision}/beds/{verb}", naming(beds))
 }
 
-// ## Replies, in words
+// ## Reading replies
 
 fn describe_patches(patches: json.Node) -> Text {
   patches.items()
@@ -201,6 +218,9 @@ fn describe_conflicts(items: Str) -> Text {
 pub fn Person.conflicts(self, revision: Int) -> Text {
   describe_conflicts(@api.get("/revisions/{revision}/conflicts").json_at("items"))
 }
+
+// Returns the id of the proposal that a substitution reported for its first plan.
+pub fn proposal_of(report: Reply) -> Int { report.int_at("plans.0.revision_id") }
 
 // Describes the conflicts that a substitution reported for its first plan.
 pub fn conflicts_of(report: Reply) -> Text {
@@ -255,6 +275,10 @@ pub fn Practice.approved(self, beds: [SentBed]) -> Int {
   plan
 }
 
+pub fn Practice.new_plan(self, beds: [SentBed], is_approved: Bool) -> Int {
+  if is_approved { @approved(beds) } else { @draft(beds) }
+}
+
 pub fn Practice.three_drawn_beds(self) -> List<SentBed> {
   [
     bed("Front", [(@box, 4.0), (@lavender, 2.0)]),
@@ -265,15 +289,19 @@ pub fn Practice.three_drawn_beds(self) -> List<SentBed> {
 
 // Returns the id of a new plan whose list has 52 Box and 32 Lavender.
 pub fn Practice.three_beds(self, is_approved: Bool = true) -> Int {
-  beds = @three_drawn_beds()
-  if is_approved { @approved(beds) } else { @draft(beds) }
+  @new_plan(@three_drawn_beds(), is_approved)
 }
 
 pub fn Practice.proposal(self, plan: Int) -> Int { @cleo.plan(plan).int_at("proposed.id") }
 
-// Makes a substitution in Dana's only plan, and returns the id of its proposal.
-pub fn Practice.propose(self, plant_id: Int, substitute_ids: [Int]) -> Int {
-  @dana.substitute(plant_id, substitute_ids).int_at("plans.0.revision_id")
+// Makes a substitution that reaches one of Dana's plans, and returns the id of its proposal.
+pub fn Practice.propose(
+  self,
+  plant_id: Int,
+  substitute_ids: [Int],
+  only: List<Int>? = none,
+) -> Int {
+  proposal_of(@dana.substitute(plant_id, substitute_ids, only))
 }
 
 // Returns who may accept, reject or withdraw.
@@ -325,19 +353,18 @@ pub type Act =
 // Returns the ids of such a plan and its proposal.
 pub fn Practice.waiting(self, is_approved: Bool) -> (Int, Int) {
   beds = [bed("Front", [(@box, 4.0), (@lavender, 2.0)]), bed("Back", [(@box, 1.0)])]
-  plan = if is_approved { @approved(beds) } else { @draft(beds) }
-  (plan, @dana.substitute(@box, [@yew], only: [plan]).int_at("plans.0.revision_id"))
+  plan = @new_plan(beds, is_approved)
+  (plan, @propose(@box, [@yew], only: [plan]))
 }
 
 pub fn Practice.act(self, act: Act, plan: Int, proposal: Int) -> Int {
-  drawing = json.object().put("beds", [bed("Front", [(@yew, 6.0)])]).finish()
   reply = match act {
     :accept | :reject => @cleo.decide(act.name, proposal)
     :withdraw => @dana.decide(act.name, proposal)
     :accept_front => @cleo.decide_beds("accept", proposal, ["Front"])
     :reject_front => @cleo.decide_beds("reject", proposal, ["Front"])
     :withdraw_back => @dana.decide_beds("withdraw", proposal, ["Back"])
-    :redraw => @dana.api.put("/plans/{plan}/beds", drawing)
+    :redraw => @dana.redraw(plan, [bed("Front", [(@yew, 6.0)])])
     :replace_box => @dana.substitute(@box, [@yew, @holly], only: [plan])
     :replace_yew => @dana.substitute(@yew, [@holly], only: [plan])
     :replace_lavender => @dana.substitute(@lavender, [@holly], only: [plan])
@@ -356,16 +383,16 @@ pub fn Practice.every_write(self, installer: Person) -> List<Call> {
     (@proposal(@draft(beds)), @proposal(@draft(beds)), @proposal(@draft(beds)))
   new_plan = json.object().put("name", "Park").put("client_id", @cleo.id).put("beds", beds).finish()
   assignment = json.object().put("installer_id", installer.id).finish()
-  substitution =
-    json.object().put("plant_id", @lavender).put("substitute_ids", [@holly]).put("plan_ids", [plan])
   [
     admin().new_request("POST", "/accounts", `{"name":"carl","role":"client"}`),
     admin().new_request("POST", "/accounts/{installer.id}/token", ""),
     @dana.api.new_request("POST", "/plants", plant_json("Rose", 50)),
     @dana.api.new_request("PATCH", "/plants/{@holly}", `{"spacing_cm":90}`),
     @dana.api.new_request("POST", "/plans", new_plan),
-    @dana.api.new_request("PUT", "/plans/{plan}/beds", json.object().put("beds", beds).finish()),
-    @dana.api.new_request("POST", "/substitutions", substitution.finish()),
+    @dana.api.new_request("PUT", "/plans/{plan}/beds", redrawing(beds)),
+    @dana.api.new_request("POST", "/substitutions", substituting(@lavender, [@holly], only: [
+      plan,
+    ])),
     @one_swap(),
     @dana.api.new_request("PUT", "/plans/{plan}/installer", assignment),
     @dana.api.new_request("DELETE", "/plans/{plan}/installer", ""),
@@ -382,7 +409,7 @@ pub fn Practice.every_write(self, installer: Person) -> List<Call> {
 // Returns a request that decides on one of two changed beds, in a plan of its own.
 fn Practice.bed_decision(self, verb: Str) -> Call {
   plan = @approved([bed("Front", [(@lavender, 4.0)]), bed("Back", [(@lavender, 4.0)])])
-  proposal = @dana.substitute(@lavender, [@holly], only: [plan]).int_at("plans.0.revision_id")
+  proposal = @propose(@lavender, [@holly], only: [plan])
   @who_may(verb).api.new_request("POST", "/revisions/{proposal}/beds/{verb}", naming(["Front"]))
 }
 

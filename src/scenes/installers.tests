@@ -16,7 +16,7 @@ test "an installer's list is of what the client has approved" {
     _ = the.cleo.decide("accept", the.proposal(plan))
     expect ivan.plant_list(plan) == "8 Box, 12 Yew"
 
-    proposal = the.dana.substitute(the.box, [the.holly]).int_at("plans.0.revision_id")
+    proposal = the.propose(the.box, [the.holly])
     for party in [ivan, the.dana, the.cleo] { expect party.plant_list(plan) == "8 Box, 12 Yew" }
     expect not ivan.plan(plan).contains("Holly")
     expect ivan.api.get("/revisions/{proposal}/conflicts").status() == 404

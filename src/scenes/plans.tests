@@ -5,7 +5,7 @@ import server/scenarios { anonymous }
 import ../access { Role }
 import ../plant { Light, Soil }
 import ./helpers {
-  Act, Practice, SentBed, SentDrawing, Shrub, add_person, admin, bed, practice, secrets,
+  Act, Practice, SentBed, Shrub, add_person, admin, bed, practice, proposal_of, secrets,
   with_server,
 }
 
@@ -58,12 +58,12 @@ test "a plan can be redrawn until it's approved" {
   with_server(() => {
     the = practice()
     plan = the.draft([bed("Front", [(the.box, 4.0)])])
-    drawing = json.object().put("beds", [bed("Front", [(the.holly, 6.0)])]).finish()
+    drawing = [bed("Front", [(the.holly, 6.0)])]
     _ = the.cleo.decide("reject", the.proposal(plan))
-    expect the.dana.api.put("/plans/{plan}/beds", drawing).status() == 200
+    expect the.dana.redraw(plan, drawing).status() == 200
     _ = the.cleo.decide("accept", the.proposal(plan))
     expect the.cleo.planting(plan, "approved") == "10 Holly"
-    expect the.dana.api.put("/plans/{plan}/beds", drawing).text_at("code") == "already_approved"
+    expect the.dana.redraw(plan, drawing).text_at("code") == "already_approved"
   })
 }
 
@@ -72,10 +72,10 @@ test "a never-approved plan has its last drawing's plants, for as long as it has
     (the, ivan) = (practice(), add_person("ivan", :installer))
     plan = the.draft([bed("Front", [(the.lavender, 4.0)])])
     beds = [bed("Front", [(the.box, 4.0)])]
-    _ = the.dana.api.put("/plans/{plan}/beds", json.object().put("beds", beds).finish())
+    _ = the.dana.redraw(plan, beds)
     _ = the.dana.assign(plan, ivan)
     _ = the.dana.substitute(the.box, [the.yew])
-    proposal = the.dana.substitute(the.yew, [the.holly]).int_at("plans.0.revision_id")
+    proposal = the.propose(the.yew, [the.holly])
 
     shrubs = [the.box, the.lavender, the.yew, the.holly]
     for party in [the.dana, the.cleo] {
@@ -85,7 +85,7 @@ test "a never-approved plan has its last drawing's plants, for as long as it has
     expect not shrubs.any(id => ivan.has_plan_with(id))
     again = the.dana.substitute(the.box, [the.yew])
     expect again.text_at("plans.0.outcome") == "already_proposed"
-    expect again.int_at("plans.0.revision_id") == proposal
+    expect proposal_of(again) == proposal
 
     if each(false, true) {
       _ = the.cleo.decide("accept", proposal)
@@ -167,10 +167,8 @@ test "whatever becomes of a plan, its designer can read back the drawing that sh
     _ = the.draft([bed("Elsewhere", [(the.holly, 1.0)])])
     for (act, sketch) in steps {
       if act is :redraw {
-        drawing = json.encode(SentDrawing { beds: sketch.beds(the) })
-        if the.dana.api.put("/plans/{plan}/beds", drawing).status() == 200 {
-          sent = sketch.beds(the)
-        }
+        drawing = sketch.beds(the)
+        if the.dana.redraw(plan, drawing).status() == 200 { sent = drawing }
       } else {
         shown = json.parse(the.cleo.plan(plan).body)
         _ = the.act(act, plan, shown.at("proposed").at("id").as_int() else 0)

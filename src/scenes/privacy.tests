@@ -1,5 +1,4 @@
 // Keeping plans apart: what one garden's people can reach, or tell, of another's.
-import json
 import keys
 import sql
 import server/access_test { Customer }
@@ -9,7 +8,7 @@ import server/test_db
 import server/two_worlds
 import ../database
 import ./helpers {
-  Practice, add_person, admin, bed, naming, plant_json, practice, secrets, swapping,
+  Practice, add_person, admin, bed, naming, plant_json, practice, proposal_of, secrets, swapping,
   with_saved_data, with_server,
 }
 
@@ -44,9 +43,9 @@ fn set_up_garden(name: Str) -> Customer {
   _ = client.decide("accept", approved.int_at("revision_id"))
 
   draft = designer.send_plan(client, beds, "{name} draft").int_at("id")
-  _ = designer.api.put("/plans/{draft}/beds", json.object().put("beds", beds).finish())
+  _ = designer.redraw(draft, beds)
   report = designer.substitute(box, [yew], only: [approved.int_at("id")])
-  var proposal = report.int_at("plans.0.revision_id")
+  var proposal = proposal_of(report)
   for (person, verb, word) in [
     (client, "accept", "bank"),
     (client, "reject", "lawn"),
@@ -117,7 +116,7 @@ test "a plan's installer can't tell that a substitution is waiting" {
     _ = the.dana.assign(plan, ivan)
     report =
       worlds.secretly(the.cleo.api, [ivan.api], () => the.dana.substitute(the.box, [the.holly]))
-    hidden = report.int_at("plans.0.revision_id")
+    hidden = proposal_of(report)
     for verb in ["accept", "reject", "withdraw"] { _ = ivan.decide(verb, hidden) }
     try_deciding_beds([ivan.api], hidden)
     the.try_swapping([ivan.api], plan)
@@ -146,10 +145,7 @@ test "nobody else can tell what's in a plan, or whether it's approved" {
     _ = worlds.secretly_either(
       the.cleo.api,
       outsiders,
-      () => the.cleo.decide(
-        "accept",
-        the.dana.substitute(the.box, [the.yew]).int_at("plans.0.revision_id"),
-      ),
+      () => the.cleo.decide("accept", the.propose(the.box, [the.yew])),
       () => the.dana.substitute(the.box, [the.holly]),
     )
     _ = drew.substitute(the.yew, [the.lavender])

@@ -1,5 +1,4 @@
 // Changes that overlap, which have to end as if one had come first.
-import json
 import keys
 import tasks
 import server/scenarios { wait }
@@ -77,11 +76,11 @@ test "a plan that's accepted and redrawn at once gets only one of those" {
     the = practice()
     plan = the.draft([bed("Front", [(the.box, 4.0)])])
     (seen, turn) = (the.proposal(plan), each(0..2))
-    drawing = json.object().put("beds", [bed("Front", [(the.holly, 6.0)])]).finish()
+    drawing = [bed("Front", [(the.holly, 6.0)])]
     statuses = simulate(only: [], () => tasks.map_index(2, i => if i == turn {
       the.cleo.decide("accept", seen).status()
     } else {
-      the.dana.api.put("/plans/{plan}/beds", drawing).status()
+      the.dana.redraw(plan, drawing).status()
     }))
 
     if statuses[turn] == 204 {
@@ -100,7 +99,7 @@ test "two substitutions and an acceptance at once lose nothing" {
   with_server(() => {
     the = practice()
     plan = the.approved([bed("Front", [(the.box, 1.0), (the.yew, 2.0), (the.lavender, 4.0)])])
-    seen = the.dana.substitute(the.box, [the.holly]).int_at("plans.0.revision_id")
+    seen = the.propose(the.box, [the.holly])
     turn = each(0..3)
     statuses = tasks.map_index(3, i => match (i + turn) % 3 {
       0 => the.cleo.decide("accept", seen).status()

@@ -1,11 +1,11 @@
 // Sharing the server: nobody's writes hold up other people, or make them start again.
-import json
 import keys
 import tasks
 import server/scenarios { Call, served_routes, wait }
 import server/test_db
 import ./helpers {
-  Person, Practice, add_person, bed, hold_up_writes, plant_json, practice, secrets, with_server,
+  Person, Practice, add_person, bed, hold_up_writes, plant_json, practice, secrets, substituting,
+  with_server,
 }
 
 with scenarios
@@ -32,7 +32,7 @@ test "a designer who sends many substitutions at once doesn't hold up anyone els
   with_server(() => {
     the = practice()
     plan = the.approved([bed("Front", [(the.box, 4.0)])])
-    body = json.object().put("plant_id", the.box).put("substitute_ids", [the.yew]).finish()
+    body = substituting(the.box, [the.yew])
     write = the.dana.api.new_request("POST", "/substitutions", body)
     expect flood(write, the.cleo, plan) == List.filled(20, 200)
   })

@@ -1,9 +1,8 @@
 // A write's body and query are never ignored.
-import json
 import keys
 import server/scenarios { BodyType, Call, anonymous, served_routes }
 import server/test_db
-import ./helpers { add_person, naming, practice, secrets, with_server }
+import ./helpers { add_person, naming, practice, proposal_of, secrets, substituting, with_server }
 
 with scenarios
 with Keys, keys.KeyChecks = secrets()
@@ -60,12 +59,12 @@ test "a write with a query is refused, and a read still passes over a parameter 
   with_server(() => {
     the = practice()
     (first, second) = (the.three_beds(), the.three_beds())
-    body = json.object().put("plant_id", the.box).put("substitute_ids", [the.holly]).finish()
+    body = substituting(the.box, [the.holly])
     expect the.dana.api.post("/substitutions?plan_ids={first}", body).status() == 400
     for plan in [first, second] { expect the.cleo.plan(plan).json_at("proposed") == "null" }
 
     report = the.dana.substitute(the.box, [the.holly], only: [first])
-    proposal = report.int_at("plans.0.revision_id")
+    proposal = proposal_of(report)
     expect the.cleo.plan(second).json_at("proposed") == "null"
 
     path = "/revisions/{proposal}/accept?beds=Front"

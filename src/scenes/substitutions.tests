@@ -5,7 +5,8 @@ import server/scenarios { Reply }
 import server/test_db
 import ../choice
 import ./helpers {
-  Person, Practice, add_person, all_statuses, bed, conflicts_of, practice, secrets, with_server,
+  Practice, add_person, all_statuses, bed, conflicts_of, practice, proposal_of, secrets,
+  with_server,
 }
 
 with scenarios
@@ -30,7 +31,7 @@ test "each bed of each plan gets the first substitute that suits it and its clie
     expect the.cleo.plan(untouched).json_at("proposed") == "null"
 
     expect report.int_at("plans.size") == 2
-    expect report.int_at("plans.0.revision_id") == the.proposal(cleos)
+    expect proposal_of(report) == the.proposal(cleos)
     expect report.int_at("plans.1.beds.1.substitute_id") == the.holly
     expect report.text_at("plans.1.beds.1.passed_over.0.reason") == "wrong_light"
     expect report.text_at("plans.1.beds.1.passed_over.1.reason") == "excluded_trait"
@@ -42,7 +43,7 @@ test "a bed that no substitute suits keeps its plant, and the designer is told" 
     the = practice()
     plan =
       the.approved([bed("Sunny", [(the.box, 4.0)]), bed("Shady", [(the.box, 4.0)], :full_shade)])
-    _ = the.dana.api.patch("/plants/{the.yew}", `{"is_available":false}`)
+    the.make_unavailable(the.yew)
     first = the.dana.substitute(the.box, [the.yew, the.lavender])
     expect first.json_at("plans.0.beds.1.substitute_id") == "null"
     expect first.text_at("plans.0.beds.1.passed_over.0.reason") == "unavailable"
@@ -50,7 +51,7 @@ test "a bed that no substitute suits keeps its plant, and the designer is told" 
 
     expect the.dana.substitute(the.box, [the.lavender]).text_at("plans.0.outcome")
       == "no_substitute"
-    expect the.proposal(plan) == first.int_at("plans.0.revision_id")
+    expect the.proposal(plan) == proposal_of(first)
   })
 }
 
@@ -58,7 +59,7 @@ test "a second substitution builds on the open proposal, which then can't be acc
   with_server(() => {
     the = practice()
     plan = the.approved([bed("Front", [(the.box, 4.0), (the.yew, 4.0)])])
-    stale = the.dana.substitute(the.box, [the.lavender]).int_at("plans.0.revision_id")
+    stale = the.propose(the.box, [the.lavender])
     expect the.dana.substitute(the.box, [the.holly]).text_at("plans.0.outcome")
       == "already_proposed"
     _ = the.dana.substitute(the.yew, [the.holly])
@@ -105,7 +106,7 @@ test "whatever its outcome, a substitution reports the conflicts of the proposal
   with_server(() => {
     the = practice()
     beds = [bed("Front", [(the.box, 4.0)]), bed("Back", [(the.lavender, 4.0)])]
-    plan = if each(false, true) { the.approved(beds) } else { the.draft(beds) }
+    plan = the.new_plan(beds, is_approved: each(false, true))
     expect conflicts_of(the.dana.substitute(the.box, [the.yew])) == ""
     _ = the.cleo.exclude([the.yew])
 
@@ -134,7 +135,7 @@ test "whatever fails, a substitution revises all of its plans or none, and a ret
   with_server(() => {
     the = practice()
     for _ in 0..2 { _ = the.draft([bed("Front", [(the.box, 4.0)])]) }
-    dana = Person { id: the.dana.id, api: the.dana.api.with_header("idempotency-key", "k") }
+    dana = the.dana.with_key()
     _ = simulate(() => dana.substitute(the.box, [the.yew]))
     expect test_db.rows("select id from revision").size is 2 | 4
 
@@ -149,7 +150,7 @@ test "a substitution reports a plan where a substitute for its plant waits, and 
   with_server(() => {
     the = practice()
     beds = [bed("Back", [(the.box, 9.0)])]
-    plan = if each(true, false) { the.approved(beds) } else { the.draft(beds) }
+    plan = the.new_plan(beds, is_approved: each(true, false))
     _ = the.propose(the.box, [the.holly])
     proposal = if each(true, false) {
       the.dana.swap(plan, "Back", the.holly, the.yew).int_at("revision_id")
@@ -161,7 +162,7 @@ test "a substitution reports a plan where a substitute for its plant waits, and 
       report = the.dana.substitute(the.holly, [the.sage])
       expect report.int_at("plans.size") == 1
       expect report.text_at("plans.0.outcome") == "already_proposed"
-      expect report.int_at("plans.0.revision_id") == proposal
+      expect proposal_of(report) == proposal
       expect report.json_at("plans.0.beds") == "[]"
       expect conflicts_of(report) == conflicts
       the.make_unavailable(the.yew)
@@ -225,7 +226,7 @@ test "sending a substitution again moves on to the next choice, and the approved
     expect shown.json_at("proposed.beds.0.patches.1.replaces") == `["Box"]`
 
     expect the.cleo.plant_list(plan) == "16 Box, 2 Holly"
-    expect the.cleo.decide("accept", report.int_at("plans.0.revision_id")).status() == 204
+    expect the.cleo.decide("accept", proposal_of(report)).status() == 204
     expect the.cleo.plant_list(plan) == "2 Holly, 12 Yew"
   })
 }
@@ -248,7 +249,7 @@ test "choosing again leaves a bed's other waiting substitute, whether or not the
   with_server(() => {
     the = practice()
     beds = [bed("Front", [(the.box, 4.0), (the.lavender, 2.0)])]
-    plan = if each(false, true) { the.approved(beds) } else { the.draft(beds) }
+    plan = the.new_plan(beds, is_approved: each(false, true))
     _ = the.dana.substitute(the.box, [the.holly, the.yew])
     _ = the.dana.substitute(the.lavender, [the.sage])
     the.make_unavailable(the.holly)
@@ -262,10 +263,10 @@ test "a waiting substitute that still suits stays, whatever the new list says" {
     the = practice()
     plan =
       the.approved([bed("Sunny", [(the.box, 4.0)]), bed("Shaded", [(the.box, 4.0)], :part_shade)])
-    first = the.dana.substitute(the.box, [the.holly, the.yew]).int_at("plans.0.revision_id")
+    first = the.propose(the.box, [the.holly, the.yew])
     same = the.dana.substitute(the.box, [the.yew, the.holly])
     expect same.text_at("plans.0.outcome") == "already_proposed"
-    expect same.int_at("plans.0.revision_id") == first
+    expect proposal_of(same) == first
     expect conflicts_of(same) == ""
 
     _ = the.dana.api.patch("/plants/{the.holly}", `{"lights":["full_sun"]}`)
@@ -281,11 +282,11 @@ test "a substitute that two substitutions went into is left, and reported as a c
     the = practice()
     plan = the.approved([bed("Front", [(the.box, 4.0), (the.lavender, 2.0)])])
     _ = the.dana.substitute(the.box, [the.holly])
-    mixed = the.dana.substitute(the.lavender, [the.holly]).int_at("plans.0.revision_id")
+    mixed = the.propose(the.lavender, [the.holly])
     the.make_unavailable(the.holly)
     report = the.dana.substitute(the.box, [the.holly, the.yew])
     expect report.text_at("plans.0.outcome") == "already_proposed"
-    expect report.int_at("plans.0.revision_id") == mixed
+    expect proposal_of(report) == mixed
     expect conflicts_of(report) == "Front: {the.holly} is unavailable"
     expect the.cleo.planting(plan, "proposed") == "10 Holly"
   })
@@ -305,7 +306,7 @@ test "however a substitute stops suiting, sending it again ends as if it had nev
       bed("Back", [(the.box, 3.0), (the.yew, 1.0)]),
     ]
     is_approved = each(false, true)
-    plans = List.filled_by(2, _ => if is_approved { the.approved(beds) } else { the.draft(beds) })
+    plans = List.filled_by(2, _ => the.new_plan(beds, is_approved))
     _ = the.dana.substitute(the.lavender, [the.sage])
     _ = the.dana.substitute(the.box, [the.holly, the.yew], only: [plans[0]])
     the.rule_out(the.holly, each(choice.Objection.all))

@@ -153,7 +153,7 @@ test "whatever fails, a swap leaves the other bed's change waiting, and a retry 
     the = practice()
     plan = the.three_beds()
     _ = the.propose(the.box, [the.holly])
-    dana = Person { id: the.dana.id, api: the.dana.api.with_header("idempotency-key", "k") }
+    dana = the.dana.with_key()
     reply = simulate(() => dana.swap(plan, "Back", the.holly, the.yew))
     saved: List<Text> = ["approved", "superseded", "proposed"]
     statuses = all_statuses()
