@@ -1,6 +1,9 @@
-// Plants and beds for the tests of the rules.
+// Plants, beds and exclusions for the tests of the rules.
 import ./bed { Area, Bed, Patch }
+import ./choice { Exclusions }
 import ./plant { Light, Plant, PlantId, Spacing }
+
+pub const no_exclusions = Exclusions { plant_ids: [], traits: [] }
 
 // Returns a harmless, available plant for sunny loam.
 pub fn shrub(id: Int, spacing_cm: Spacing) -> Plant {

@@ -1,6 +1,4 @@
-import ./samples { border, shrub }
-
-const nothing = Exclusions { plant_ids: [], traits: [] }
+import ./samples { border, no_exclusions, shrub }
 
 // At this spacing, a patch's count is its area.
 const box = shrub(1, 100)
@@ -11,7 +9,10 @@ const sage = shrub(5, 100)
 
 fn after(start: Bed, swaps: [(Plant, Plant)]) -> Bed {
   var changed = copy start
-  for (dropped, chosen) in swaps { changed = changed.substituted(dropped, [chosen], nothing) }
+  for (dropped, chosen) in swaps {
+    changed = changed.substituted(dropped, [chosen], no_exclusions)
+  }
+
   changed
 }
 
