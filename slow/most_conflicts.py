@@ -5,17 +5,18 @@ script in test/ gets: PROGRAM, PORT, URL and an empty database in DATABASE_URL."
 import os, sys, time
 
 sys.path.insert(0, os.path.join(os.path.dirname(os.path.abspath(__file__)), "..", "test"))
-from largest import PLANS, add_person, add_plant, call, most_beds, with_server
+from harness import MOST_PLANS, Garden, add_plant, call, most_beds, with_server
 
 
 def run():
-    (_, designer), (client_id, client) = add_person("designer"), add_person("client")
+    garden = Garden()
+    designer, client = garden.designer, garden.client
     drawn = [add_plant(designer, number, 50) for number in range(10)]
     first_choices = [add_plant(designer, number, 80) for number in range(10, 20)]
     second_choice, third_choice = add_plant(designer, 20, 60), add_plant(designer, 40, 70)
     unsuited = [add_plant(designer, number, 30, "peat") for number in range(21, 40)]
-    for _ in range(PLANS):
-        call(designer, "POST", "/plans", {"name": "Park", "client_id": client_id, "beds": most_beds(drawn)})
+    for _ in range(MOST_PLANS):
+        garden.draw(most_beds(drawn))
     drawing = call(client, "GET", "/plans/1")["proposed"]["beds"]
 
     def substitute(dropped, chosen, outcome, conflicts):
@@ -23,7 +24,7 @@ def run():
         wanted = {"plant_id": dropped, "substitute_ids": unsuited + [chosen]}
         plans = call(designer, "POST", "/substitutions", wanted)["plans"]
         print(f"{outcome} with {conflicts} conflicts in each plan, in {time.time() - began:.1f} s")
-        assert [(plan["outcome"], len(plan["conflicts"])) for plan in plans] == [(outcome, conflicts)] * PLANS
+        assert [(plan["outcome"], len(plan["conflicts"])) for plan in plans] == [(outcome, conflicts)] * MOST_PLANS
         return plans
 
     for dropped, chosen in zip(drawn, first_choices):

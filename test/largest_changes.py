@@ -1,26 +1,13 @@
 #!/usr/bin/env python3
 """Shows the changes of the largest proposals, and decides on them bed by bed, through the built
 server. One plan has the most beds, with the longest names, and one has the fullest bed."""
-import time
-
-from largest import add_person, add_plant, call, longest_name, most_beds, with_server
-
-
-def timed(token, method, path, body=None):
-    began = time.time()
-    reply = call(token, method, path, body, escapes=True)
-    print(f"{method} {path} took {time.time() - began:.2f} s")
-    return reply
+from harness import Garden, add_plant, call, longest_name, most_beds, timed, with_server
 
 
 def run():
-    (_, designer), (client_id, client) = add_person("designer"), add_person("client")
+    garden = Garden()
+    designer, client = garden.designer, garden.client
     plants = [add_plant(designer, number, 50) for number in range(20)]
-
-    def approved(beds):
-        drawn = call(designer, "POST", "/plans", {"name": "Park", "client_id": client_id, "beds": beds})
-        call(client, "POST", f"/revisions/{drawn['revision_id']}/accept")
-        return drawn["id"]
 
     def propose(plan, dropped, chosen):
         wanted = {"plant_id": dropped, "substitute_ids": [chosen], "plan_ids": [plan]}
@@ -40,7 +27,7 @@ def run():
 
     for verb in ["accept", "reject", "withdraw"]:
         for named in [99, 100]:
-            plan = approved(most_beds(plants[:10]))
+            plan = garden.approved(most_beds(plants[:10]))
             for dropped, chosen in zip(plants, plants[10:]):
                 revision = propose(plan, dropped, chosen)
             assert changes(revision) == [(10, 10)] * 100
@@ -53,7 +40,7 @@ def run():
         # Each patch that's removed is compared with all that stay.
         full, small = most_beds(plants[:1])[:2]
         full["patches"] = [{"plant_id": plants[at % 2], "area_m2": at + 1} for at in range(999)]
-        plan = approved([full, small])
+        plan = garden.approved([full, small])
         revision = propose(plan, plants[0], plants[2])
         assert changes(revision) == [(500, 1), (1, 1)]
         assert changes(decide(verb, revision, [0])) == [(1, 1)]
