@@ -7,7 +7,8 @@ import server/test_db
 import ../access { Role }
 import ../database
 import ./helpers {
-  Person, add_person, admin, is_saved, secrets, with_saved_data, with_server, with_token,
+  Person, add_person, admin, is_saved, plant_json, practice, secrets, with_saved_data, with_server,
+  with_token,
 }
 
 with scenarios
@@ -44,6 +45,24 @@ test "whoever's token is asked for, they're left with just one that works" {
         expect with_token("new", reply.text_at("token")).get("/plants").status() == 200
       }
     }
+  })
+}
+
+test "a second admin hands out tokens, but can't replace the first's or reach a plan" {
+  with_server(() => {
+    (the, second) = (practice(), add_person("ada", :admin))
+    plan = the.three_beds()
+    proposal = the.propose(the.box, [the.holly])
+
+    id = second.api.post("/accounts", `{"name":"drew","role":"designer"}`).int_at("id")
+    drew = with_token("drew", second.api.post("/accounts/{id}/token", "").text_at("token"))
+    expect drew.post("/plants", plant_json("Rose", 50)).status() == 201
+
+    refusal = second.api.post("/accounts/1/token", "")
+    expect refusal.status() == 409 and refusal.text_at("code") == "token_is_setting"
+    expect second.api.get("/plans").json_at("items") == "[]"
+    expect second.plan(plan).status() == 404
+    expect second.decide("accept", proposal).status() == 403
   })
 }
 

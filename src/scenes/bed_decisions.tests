@@ -153,6 +153,28 @@ test "naming every changed bed does just what the whole decision does" {
   })
 }
 
+test "a bed that's only in a new order can't be named, and is approved with the last changed bed" {
+  with_server(() => {
+    the = practice()
+    plan = the.three_beds()
+    _ = the.dana.swap(plan, "Front", the.box, the.holly)
+    _ = the.dana.swap(plan, "Front", the.lavender, the.sage)
+    expect the.cleo.decide("accept", the.proposal(plan)).status() == 204
+    expect the.cleo.planting(plan, "approved") == "7 Holly, 10 Sage; 36 Box; 19 Lavender"
+
+    _ = the.dana.swap(plan, "Front", the.holly, the.box)
+    _ = the.dana.swap(plan, "Front", the.box, the.holly)
+    proposal = the.dana.swap(plan, "Back", the.box, the.yew).int_at("revision_id")
+    expect the.cleo.changed_beds(proposal) == "Back: 36 Box to 25 Yew"
+    refusal = the.cleo.decide_beds("accept", proposal, ["Front"])
+    expect refusal.status() == 400 and refusal.text_at("code") == "unchanged_bed"
+
+    accepted = the.cleo.decide_beds("accept", proposal, ["Back"])
+    expect accepted.int_at("approved_id") == proposal and accepted.json_at("proposed_id") == "null"
+    expect the.cleo.planting(plan, "approved") == "10 Sage, 7 Holly; 25 Yew; 19 Lavender"
+  })
+}
+
 test "a decision on beds is refused for a wrong name or caller, and changes nothing" {
   with_server(() => {
     (the, ivan) = (practice(), add_person("ivan", :installer))

@@ -91,6 +91,14 @@ test "other spaces or invisible characters don't make a new name, or a name at a
   })
 }
 
+test "a name with a tab or a mark of direction is malformed, even if it's otherwise taken" {
+  with_server(() => {
+    dana = add_person("dana", :designer)
+    expect dana.try_name("Taxus baccata") == "201"
+    for name in ["Taxus\tbaccata", "Taxus\u{202e} baccata"] { expect dana.try_name(name) == "400" }
+  })
+}
+
 // How one character of a name is typed. A gap is what stands for a space.
 table Gap  | typed: Str {
   plain    | " "

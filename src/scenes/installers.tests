@@ -1,7 +1,7 @@
 // A plan's installer, and its plant list.
 import keys
 import server/scenarios
-import ./helpers { add_person, bed, practice, secrets, with_server }
+import ./helpers { add_person, bed, plant_json, practice, secrets, with_server }
 
 with scenarios
 with Keys, keys.KeyChecks = secrets()
@@ -24,6 +24,16 @@ test "an installer's list is of what the client has approved" {
 
     _ = the.cleo.decide("accept", proposal)
     expect ivan.plant_list(plan) == "4 Holly, 12 Yew"
+  })
+}
+
+test "the plant list is sorted by its names' bytes" {
+  with_server(() => {
+    the = practice()
+    abelia = the.dana.add_plant(plant_json("abelia", 100))
+    maple = the.dana.add_plant(plant_json("Érable", 200))
+    plan = the.approved([bed("Front", [the.yew, abelia, maple, the.box].map(id => (id, 4.0)))])
+    expect the.cleo.plant_list(plan) == "16 Box, 12 Yew, 4 abelia, 1 Érable"
   })
 }
 

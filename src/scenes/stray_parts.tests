@@ -78,6 +78,24 @@ test "a write with a query is refused, and a read still passes over a parameter 
   })
 }
 
+test "a write's query is refused after a stranger is, and before a wrong role or revision" {
+  with_server(() => {
+    (the, ivan) = (practice(), add_person("ivan", :installer))
+    plan = the.three_beds()
+    _ = the.dana.assign(plan, ivan)
+    proposal = the.propose(the.box, [the.holly])
+    expect anonymous().post("/revisions/{proposal}/accept?x=1", "").status() == 401
+
+    carl = add_person("carl", :client)
+    for (person, id) in [(the.dana, proposal), (ivan, proposal), (carl, proposal), (the.cleo, 99)] {
+      refusal = person.api.post("/revisions/{id}/accept?x=1", "")
+      expect refusal.status() == 400 and refusal.text_at("code") == "unexpected_query"
+    }
+
+    expect the.proposal(plan) == proposal
+  })
+}
+
 // ## Every write
 
 fn saved_rows() -> List<List<Text?>> {

@@ -292,6 +292,28 @@ test "a substitute that two substitutions went into is left, and reported as a c
   })
 }
 
+test "choosing again can bring back an approved patch that was swapped out and is now excluded" {
+  with_server(() => {
+    the = practice()
+    plan = the.approved([bed("Front", [(the.box, 4.0), (the.holly, 2.0), (the.lavender, 2.0)])])
+    for (dropped, chosen) in [
+      (the.holly, the.yew),
+      (the.yew, the.sage),
+      (the.lavender, the.box),
+      (the.box, the.holly),
+    ] {
+      expect the.dana.swap(plan, "Front", dropped, chosen).status() == 200
+    }
+
+    expect the.cleo.planting(plan, "proposed") == "10 Sage, 10 Holly"
+    _ = the.cleo.exclude([the.holly])
+    report = the.dana.substitute(the.box, [the.yew])
+    expect the.cleo.planting(plan, "proposed") == "10 Sage, 4 Holly, 12 Yew"
+    expect conflicts_of(report) == "" and the.cleo.conflicts(proposal_of(report)) == ""
+    expect the.cleo.decide("accept", proposal_of(report)).status() == 204
+  })
+}
+
 test "however a substitute stops suiting, sending it again ends as if it had never suited" {
   with_server(() => {
     the = practice()

@@ -147,6 +147,26 @@ test "a swapped plant that's unavailable, or stops suiting, can't be accepted un
   })
 }
 
+test "swapping back leaves a changed bed with a substitute in it, until the bed is withdrawn" {
+  with_server(() => {
+    the = practice()
+    plan = the.three_beds()
+    _ = the.dana.swap(plan, "Back", the.box, the.holly)
+    proposal = the.dana.swap(plan, "Back", the.holly, the.box).int_at("revision_id")
+    expect the.cleo.changed_beds(proposal) == "Back: 36 Box to 36 Box"
+    expect the.cleo.changed_plants(proposal) == ""
+
+    the.make_unavailable(the.box)
+    expect the.cleo.conflicts(proposal) == "Back: {the.box} is unavailable"
+    refusal = the.cleo.decide_beds("accept", proposal, ["Back"])
+    expect refusal.status() == 409 and refusal.text_at("code") == "unsuitable_substitute"
+
+    withdrawn = the.dana.decide_beds("withdraw", proposal, ["Back"])
+    expect withdrawn.status() == 200 and withdrawn.json_at("proposed_id") == "null"
+    expect the.cleo.plant_list(plan) == "52 Box, 32 Lavender"
+  })
+}
+
 test "whatever fails, a swap leaves the other bed's change waiting, and a retry does it once" {
   set_time_limit(5m)
   with_server(() => {
