@@ -1,4 +1,4 @@
-// A bed, how many plants each of its patches takes, and how one plant is swapped for another in it.
+// A bed, how many plants each of its patches takes, and how one plant replaces another in it.
 import json { Json }
 import ./choice { Exclusions, suits }
 import ./plant { Light, Name, Plant, PlantId, Soil, Spacing }
@@ -90,7 +90,7 @@ pub spec fn marks_new_patches(before: [Bed], after: [Bed], base: [Bed]) -> Bool 
 }
 
 // Whether `after` is `before`, with one patch of `chosen` in place of its own and `dropped`'s.
-pub spec fn is_swap(before: Bed, after: Bed, dropped: Plant, chosen: Plant) -> Bool {
+pub spec fn is_replaced(before: Bed, after: Bed, dropped: Plant, chosen: Plant) -> Bool {
   others =
     before.patches.filter(patch => patch.plant_id != dropped.id and patch.plant_id != chosen.id)
   after.patches.last() is some(added)
@@ -111,7 +111,7 @@ pub spec fn is_substituted(
 ) -> Bool {
   first = candidates.find_where(one => suits(one, before.light, before.soil, exclusions))
   if (any patch in before.patches { patch.plant_id == dropped.id }) and first is some(at) {
-    is_swap(before, after, dropped, candidates[at])
+    is_replaced(before, after, dropped, candidates[at])
   } else {
     after == before
   }
@@ -136,14 +136,15 @@ pub fn Bed.substituted(self, dropped: Plant, candidates: [Plant], exclusions: Ex
 
   if not @has(dropped.id) { return self }
   first = choice.first_suitable(candidates, @light, @soil, exclusions) else return self
-  @swapped(dropped, candidates[first])
+  @replaced(dropped, candidates[first])
 }
 
-// Returns the bed with `chosen` in place of `dropped`. The caller has to check that it fits there.
-pub fn Bed.swapped(self, dropped: Plant, chosen: Plant) -> Bed {
+// Returns the bed with `chosen` in place of `dropped`, for a substitution or a swap. The caller has
+// to check that it fits there.
+pub fn Bed.replaced(self, dropped: Plant, chosen: Plant) -> Bed {
   require @has(dropped.id)
   claim result.name == @name and result.light == @light and result.soil == @soil
-  claim is_swap(self, result, dropped, chosen)
+  claim is_replaced(self, result, dropped, chosen)
   claim planted_area(result) == planted_area(self)
   claim bulk(result.patches) <= bulk(@patches)
 

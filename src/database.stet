@@ -129,7 +129,8 @@ pub Migrations is db.Schema {
     // Otherwise another row could take a plan's place, with another client.
     db_rules.on_delete("plan_is_kept", "plan", "false"),
     db_rules.on_update("plan_keeps_its_id", "plan", "new.id = old.id"),
-    // A substitution always leaves a patch that replaces something, and a drawing never has one.
+    // A substitution or a swap always leaves a patch that replaces something, and a drawing never
+    // has one.
     db.step(
       "add_is_drawing",
       """
@@ -137,8 +138,9 @@ pub Migrations is db.Schema {
           not jsonb_path_exists(layout, '$.beds[*].patches[*].replaces[*]')) stored
         """,
     ),
-    // Once a substitution is turned down, its plan has an approved revision or an open drawing.
-    // This doesn't compare their beds, since a rule that reads `layout` slows every update.
+    // Once a substitution or a swap is turned down, its plan has an approved revision or an open
+    // drawing. This doesn't compare their beds, since a rule that reads `layout` slows every
+    // update.
     db_rules.on_update(
       "drawing_outlives_substitution",
       "revision",

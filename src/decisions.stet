@@ -107,7 +107,7 @@ fn withdraw(edit tx: Tx, reviser: Reviser, proposal: Revision) {
 }
 
 // Follows a proposal's being turned down. If the plan's base is superseded, it's a drawing that
-// only substitutions took the place of, so nobody has decided on it yet.
+// only substitutions or swaps took the place of, so nobody has decided on it yet.
 fn restore_drawing(
   edit tx: Tx,
   user: User,

@@ -81,8 +81,9 @@ pub fn latest(edit tx: Tx, designer: Designer, plan_id: Int) -> Revision? {
   current(edit tx, own, plan_id, :proposed) else current(edit tx, own, plan_id, :approved)
 }
 
-// A plan's base is what its waiting substitutions were made on: its approved revision, or else its
-// last drawing. An approved plan can't be redrawn, so that's the plan's newest of these rows.
+// A plan's base is what its waiting substitutions and swaps were made on: its approved revision, or
+// else its last drawing. An approved plan can't be redrawn, so that's the plan's newest of these
+// rows.
 pub fn bases(rows: sql.Rows<Revisions>) -> sql.Rows<Revisions> {
   rows.where("status = 'approved' or is_drawing")
 }

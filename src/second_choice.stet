@@ -63,7 +63,7 @@ pub spec fn is_revised(
 
 fn original_of(proposed: Bed, base: [Bed]) -> read Bed {
   base.first_where(one => one.name == proposed.name)
-    else panic("a substitution keeps a plan's beds")
+    else panic("a proposal has the same beds as its base")
 }
 
 // Returns the plants whose place a patch has taken since the base. A patch names each only once, so

@@ -7,9 +7,9 @@ const yew = shrub(3, 100)
 const lavender = shrub(4, 100)
 const sage = shrub(5, 100)
 
-fn after(start: Bed, swaps: [(Plant, Plant)]) -> Bed {
+fn after(start: Bed, replacements: [(Plant, Plant)]) -> Bed {
   var changed = copy start
-  for (dropped, chosen) in swaps {
+  for (dropped, chosen) in replacements {
     changed = changed.substituted(dropped, [chosen], no_exclusions)
   }
 
@@ -27,14 +27,14 @@ fn sent_again(proposed: Bed, base: Bed) -> Bed {
 
 test "a patch that's mixed with other substitutions is left" {
   base = border([(box, 2), (holly, 1), (lavender, 1)])
-  swaps = each<List<(Plant, Plant)>>(
+  replacements = each<List<(Plant, Plant)>>(
     [(box, holly), (lavender, holly)],
     [(lavender, box), (box, holly)],                 // It only names Box, but is larger.
     [(holly, sage), (box, holly)],                   // It only names Box, but is smaller.
     [(box, sage), (sage, holly)],                    // It has the area, but replaces Sage.
     [(holly, sage), (lavender, box), (box, holly)],  // It has the area by chance.
   )
-  proposed = after(base, swaps)
+  proposed = after(base, replacements)
   expect sent_again(proposed, base) == proposed
 }
 

@@ -41,7 +41,7 @@ fn swap_plant(reviser: Reviser, edit tx: Tx, id: Int, wanted: Swap) -> Swapped {
             and from.beds.find_where(one => one.name == wanted.bed) is some(place)
             and found.by_id.get(wanted.plant_id) is some(dropped)
             and found.by_id.get(wanted.substitute_id) is some(substitute)
-            and bed.is_swap(from.beds[place], saved[place], dropped, substitute)
+            and bed.is_replaced(from.beds[place], saved[place], dropped, substitute)
             and choice.fits(substitute, saved[place].light, saved[place].soil, theirs)
         }
       }
@@ -70,6 +70,6 @@ fn swap_plant(reviser: Reviser, edit tx: Tx, id: Int, wanted: Swap) -> Swapped {
     fail error.conflict("That plant can't go in that bed: {reason}.", code: "unsuitable_substitute")
   }
 
-  beds[at] = beds[at].swapped(plants.get(wanted.plant_id), chosen)
+  beds[at] = beds[at].replaced(plants.get(wanted.plant_id), chosen)
   Swapped { revision_id: revisions.propose(edit tx, reviser, id, beds) }
 }
