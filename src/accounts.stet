@@ -8,7 +8,7 @@ import server/http { Created, Staff }
 import server/row
 import server/verbs { Verbs }
 import ./access { Designer, Role }
-import ./plant { Name }
+import ./names { Name }
 import ./stray { NoBody }
 
 pub fn add_routes(edit router: http.Router<Text>) {

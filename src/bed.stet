@@ -1,7 +1,8 @@
 // A bed, how many plants each of its patches takes, and how one plant replaces another in it.
 import json { Json }
 import ./choice { Exclusions, suits }
-import ./plant { Light, Name, Plant, PlantId, Soil, Spacing }
+import ./names { Name }
+import ./plant { Light, Plant, PlantId, Soil, Spacing }
 
 pub type SquareMeters = Decimal(2)
 

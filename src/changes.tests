@@ -1,5 +1,6 @@
 import ./bed { Area }
-import ./plant { Name, Plant }
+import ./names { Name }
+import ./plant { Plant }
 import ./samples { border, shrub }
 
 // At this spacing, a patch's count is its area.

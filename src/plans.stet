@@ -12,7 +12,8 @@ import ./access { Designer, Plans, Reviser, User }
 import ./accounts
 import ./bed { Area, Bed, Patch }
 import ./catalog
-import ./plant { Light, Name, PlantId, Soil }
+import ./names { Name }
+import ./plant { Light, PlantId, Soil }
 import ./revisions { Revision }
 
 pub fn add_routes(edit router: http.Router<Text>) {

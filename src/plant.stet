@@ -2,6 +2,7 @@
 import json { Json }
 import sql { Row }
 import unicode
+import ./names { Name }
 
 pub type Light = full_sun | part_shade | full_shade
 pub Light is Json
@@ -15,14 +16,6 @@ pub Soil is Row
 pub type Trait = toxic | thorny | allergenic | invasive | attracts_bees | strongly_scented
 pub Trait is Json
 pub Trait is Row
-
-pub type Name = Text where is_name(it), "must have 1 to 100 printable characters"
-
-fn is_name(text: Str) -> Bool {
-  not unicode.trim(text).is_empty()
-    and text.char_count() <= 100
-    and not text.char_list().any(character => character.is_unsafe_to_print())
-}
 
 // Two plants have the same name if they have the same key. It leaves out case, how an accent was
 // typed, invisible characters, and the number and kind of spaces between words.

@@ -2,7 +2,8 @@
 // in for then takes it back out, and chooses again.
 import ./bed { Bed, Patch }
 import ./choice { Exclusions, suits }
-import ./plant { Name, Plant, PlantId }
+import ./names { Name }
+import ./plant { Plant, PlantId }
 import ./recheck
 
 // Whether a patch is a waiting substitute for `dropped` that's in conflict.
