@@ -21,7 +21,7 @@ import ./catalog
 import ./bed
 import ./conflicts
 import ./revisions
-import ./fair_share
+import ./request_order
 
 // No route approves a revision unless the same transaction has found no conflict in it.
 claim before decisions.approve(_, _, proposal) inside db.change {
@@ -123,7 +123,7 @@ fn main() {
         request => access.sign_in(request, admin_token),
         http.json_errors,
         add_routes,
-        order: fair_share.FairShare {},
+        order: request_order.RequestOrder {},
       )
     }
   })
