@@ -211,7 +211,9 @@ fn revisions_in_turn(decider: Decider) -> sql.Writable<Revisions, sql.Everyone> 
   Revisions.rows().restrict_to("plan_id in (select plan.id from {plans})")
 }
 
-// A client decides on a proposal, and rejecting one may propose its plan's drawing again.
+// A client decides on a proposal, and rejecting one may propose its plan's drawing again. Only
+// this can approve, so package.stet and a claim in main.stet say who may call it. It's apart from
+// `revisions_in_turn` so that `proposals_to_split` can use that without being one of those callers.
 pub fn revisions_to_decide(decider: Decider) -> sql.Writable<Revisions, sql.Everyone> {
   revisions_in_turn(decider)
 }

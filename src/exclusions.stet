@@ -7,7 +7,7 @@ import server/verbs { Verbs }
 import ./access { Client, Designer, User }
 import ./catalog
 import ./choice { Exclusions }
-import ./plans { Plan }
+import ./plans
 import ./plant { PlantId, Trait }
 
 pub fn add_routes(edit router: http.Router<Text>) {
@@ -19,7 +19,7 @@ pub fn add_routes(edit router: http.Router<Text>) {
 // Returns what the client of a plan excludes. It's for that client or the plan's designer, and
 // fails for anyone else, so that rows which can't be seen are never taken for no exclusions.
 pub fn of_plan(edit tx: Tx, user: User, plan_id: Int) -> Exclusions {
-  plan = error.found(tx.find<Plan>(access.plans_seen_by(user), plan_id))
+  plan = plans.find(edit tx, user, plan_id)
   if user.id != plan.client_id and user.id != plan.designer_id { fail error.forbidden() }
   of_client(edit tx, user, plan.client_id)
 }

@@ -6,7 +6,7 @@ import server/http
 import server/verbs { Verbs }
 import ./access { Designer, User }
 import ./accounts
-import ./plans { Plan }
+import ./plans
 import ./plant_list
 import ./revisions
 import ./stray { NoBody }
@@ -43,7 +43,7 @@ fn show_plant_list(user: User, edit tx: Tx, id: Int) -> PlantList {
     }
   }
 
-  _ = error.found(tx.find<Plan>(access.plans_seen_by(user), id))
+  plans.check_visible(edit tx, user, id)
   approved = revisions.current(edit tx, access.revisions_seen_by(user), id, :approved)
     else fail error.conflict("The client hasn't approved this plan yet.", code: "not_approved")
   PlantList { revision_id: approved.id, plants: plant_list.of(approved.beds) }

@@ -35,6 +35,19 @@ pub data Plan is Json, Row {
   installer_id: Int?,
 }
 
+// Fails with 404 unless the user is one of the plan's people.
+pub fn find(edit tx: Tx, user: User, id: Int) -> Plan {
+  error.found(tx.find<Plan>(access.plans_seen_by(user), id))
+}
+
+// A handler calls one of these before it reads a plan's revisions. Otherwise someone else's plan
+// would look like one with no revisions, and wouldn't get 404.
+pub fn check_visible(edit tx: Tx, user: User, id: Int) { _ = find(edit tx, user, id) }
+
+pub fn check_own(edit tx: Tx, designer: Designer, id: Int) {
+  _ = error.found(tx.find<Plan>(access.plans_by(designer), id))
+}
+
 // ## Drawing
 
 const max_beds = 100
@@ -87,7 +100,7 @@ data WholeDrawing is Json { beds: Drawing }
 
 // Once a plan is approved only substitutions and swaps revise it, so its beds keep their areas.
 fn redraw(reviser: Reviser, edit tx: Tx, id: Int, new: WholeDrawing) -> Drawn {
-  _ = error.found(tx.find<Plan>(access.plans_by(reviser.designer), id))
+  check_own(edit tx, reviser.designer, id)
   own = access.revisions_seen_by(reviser.designer.user())
   if revisions.current(edit tx, own, id, :approved) is not none {
     fail error.conflict("An approved plan can't be redrawn.", code: "already_approved")
@@ -99,7 +112,7 @@ fn redraw(reviser: Reviser, edit tx: Tx, id: Int, new: WholeDrawing) -> Drawn {
 
 // The reply can be sent to `redraw` as it is.
 fn show_drawing(designer: Designer, edit tx: Tx, id: Int) -> WholeDrawing {
-  _ = error.found(tx.find<Plan>(access.plans_by(designer), id))
+  check_own(edit tx, designer, id)
   WholeDrawing { beds: revisions.last_drawing(edit tx, designer, id).beds.map(as_drawn) }
 }
 
@@ -154,7 +167,7 @@ data PlanView { plan: Plan, approved: Revision?, proposed: Revision? }
 PlanView is Json { writes_null = true }
 
 fn show_plan(user: User, edit tx: Tx, id: Int) -> PlanView {
-  plan = error.found(tx.find<Plan>(access.plans_seen_by(user), id))
+  plan = find(edit tx, user, id)
   visible = access.revisions_seen_by(user)
   approved = revisions.current(edit tx, visible, id, :approved)
   proposed = revisions.current(edit tx, visible, id, :proposed)

@@ -9,7 +9,7 @@ import ./bed
 import ./catalog
 import ./choice
 import ./exclusions
-import ./plans { Plan }
+import ./plans
 import ./plant { PlantId }
 import ./revisions
 
@@ -50,7 +50,7 @@ fn swap_plant(reviser: Reviser, edit tx: Tx, id: Int, wanted: Swap) -> Swapped {
 
   claim if succeeds { revisions.propose returned result.revision_id }
 
-  _ = error.found(tx.find<Plan>(access.plans_by(reviser.designer), id))
+  plans.check_own(edit tx, reviser.designer, id)
   if wanted.substitute_id == wanted.plant_id {
     fail error.bad_request("A plant can't be its own substitute.", code: "own_substitute")
   }
