@@ -7,15 +7,13 @@ import server/db { Tx }
 import server/http { Later }
 import server/verbs { Verbs }
 import ./access { Decider, Reviser, Revisions, User }
-import ./changes { Changes }
+import ./changes
 import ./conflicts
-import ./recheck { Conflict }
+import ./proposals
 import ./revisions { Revision }
 import ./stray { NoBody }
 
 pub fn add_routes(edit router: http.Router<Text>) {
-  router.query("GET /revisions/:id/conflicts", list_conflicts)
-  router.query("GET /revisions/:id/changes", show_changes)
   router.change("POST /revisions/:id/accept", accept_whole)
   router.change("POST /revisions/:id/reject", reject_whole)
   router.change("POST /revisions/:id/withdraw", withdraw_whole)
@@ -28,33 +26,8 @@ pub fn add_routes(edit router: http.Router<Text>) {
   })
 }
 
-fn open_proposal(edit tx: Tx, user: User, id: Int) -> Revision {
-  revision = error.found(revisions.find(edit tx, access.revisions_seen_by(user), id))
-  if revision.status != :proposed {
-    fail error.conflict("That revision is {revision.status}.", code: "not_proposed")
-  }
-
-  revision
-}
-
-data Conflicts is Json { items: List<Conflict> }
-
-fn list_conflicts(user: User, edit tx: Tx, id: Int) -> Conflicts {
-  proposal = open_proposal(edit tx, user, id)
-  Conflicts { items: conflicts.find(edit tx, user, proposal) }
-}
-
-fn base_of(edit tx: Tx, user: User, proposal: Revision) -> Revision {
-  revisions.base(edit tx, access.revisions_seen_by(user), proposal.plan_id)
-}
-
-fn show_changes(user: User, edit tx: Tx, id: Int) -> Changes {
-  proposal = open_proposal(edit tx, user, id)
-  changes.of(base_of(edit tx, user, proposal).beds, proposal.beds)
-}
-
 fn accept_whole(decider: Decider, edit tx: Tx, id: Int, body: Later<NoBody>) {
-  proposal = open_proposal(edit tx, decider.client.user(), id)
+  proposal = proposals.find_open(edit tx, decider.client.user(), id)
   _ = body.read()
   approve_if_suited(edit tx, decider, proposal, id)
 }
@@ -83,7 +56,7 @@ fn approve(edit tx: Tx, decider: Decider, proposal: Revision) {
 }
 
 fn reject_whole(decider: Decider, edit tx: Tx, id: Int, body: Later<NoBody>) {
-  proposal = open_proposal(edit tx, decider.client.user(), id)
+  proposal = proposals.find_open(edit tx, decider.client.user(), id)
   _ = body.read()
   reject(edit tx, decider, proposal)
 }
@@ -95,7 +68,7 @@ fn reject(edit tx: Tx, decider: Decider, proposal: Revision) {
 }
 
 fn withdraw_whole(reviser: Reviser, edit tx: Tx, id: Int, body: Later<NoBody>) {
-  proposal = open_proposal(edit tx, reviser.designer.user(), id)
+  proposal = proposals.find_open(edit tx, reviser.designer.user(), id)
   _ = body.read()
   withdraw(edit tx, reviser, proposal)
 }
@@ -173,8 +146,8 @@ fn accept_beds(decider: Decider, edit tx: Tx, id: Int, body: Later<NamedBeds>) -
   }
 
   user = decider.client.user()
-  proposal = open_proposal(edit tx, user, id)
-  base = base_of(edit tx, user, proposal)
+  proposal = proposals.find_open(edit tx, user, id)
+  base = proposals.base_of(edit tx, user, proposal)
   if base.status != :approved {
     fail error.conflict("A plan is first accepted whole.", code: "not_approved")
   }
@@ -206,7 +179,7 @@ fn reject_beds(decider: Decider, edit tx: Tx, id: Int, body: Later<NamedBeds>) -
           and (last revisions.propose_part returned rest
             and changes.is_rest(rest.beds, base.beds, shown.beds, named))
       } else {
-        open_proposal(id: id) returned shown
+        proposals.find_open(id: id) returned shown
           and reject(proposal: shown) returned _
           and revisions.propose_part never called
       }
@@ -214,8 +187,8 @@ fn reject_beds(decider: Decider, edit tx: Tx, id: Int, body: Later<NamedBeds>) -
   }
 
   user = decider.client.user()
-  proposal = open_proposal(edit tx, user, id)
-  base = base_of(edit tx, user, proposal)
+  proposal = proposals.find_open(edit tx, user, id)
+  base = proposals.base_of(edit tx, user, proposal)
   named = read_names(body, base, proposal)
   if changes.names_every_change(base.beds, proposal.beds, named) {
     reject(edit tx, decider, proposal)
@@ -238,7 +211,7 @@ fn withdraw_beds(reviser: Reviser, edit tx: Tx, id: Int, body: Later<NamedBeds>)
           and (last revisions.propose_part returned rest
             and changes.is_rest(rest.beds, base.beds, shown.beds, named))
       } else {
-        open_proposal(id: id) returned shown
+        proposals.find_open(id: id) returned shown
           and withdraw(proposal: shown) returned _
           and revisions.propose_part never called
       }
@@ -246,8 +219,8 @@ fn withdraw_beds(reviser: Reviser, edit tx: Tx, id: Int, body: Later<NamedBeds>)
   }
 
   user = reviser.designer.user()
-  proposal = open_proposal(edit tx, user, id)
-  base = base_of(edit tx, user, proposal)
+  proposal = proposals.find_open(edit tx, user, id)
+  base = proposals.base_of(edit tx, user, proposal)
   named = read_names(body, base, proposal)
   if changes.names_every_change(base.beds, proposal.beds, named) {
     withdraw(edit tx, reviser, proposal)

@@ -17,6 +17,7 @@ import ./swaps
 import ./exclusions
 import ./decisions
 import ./plans
+import ./proposals
 import ./catalog
 import ./bed
 import ./conflicts
@@ -83,6 +84,7 @@ fn add_routes(edit router: http.Router<Text>) {
   accounts.add_routes(edit router)
   catalog.add_routes(edit router)
   plans.add_routes(edit router)
+  proposals.add_routes(edit router)
   decisions.add_routes(edit router)
   exclusions.add_routes(edit router)
   substitutions.add_routes(edit router)

@@ -1,0 +1,42 @@
+// Reading an open proposal, and the routes that show its changes and its conflicts.
+import error
+import json { Json }
+import server/db { Tx }
+import server/http
+import server/verbs { Verbs }
+import ./access { User }
+import ./changes { Changes }
+import ./conflicts
+import ./recheck { Conflict }
+import ./revisions { Revision }
+
+pub fn add_routes(edit router: http.Router<Text>) {
+  router.query("GET /revisions/:id/conflicts", list_conflicts)
+  router.query("GET /revisions/:id/changes", show_changes)
+}
+
+// Fails with 404 unless the user can see the revision, and with 409 if it's closed.
+pub fn find_open(edit tx: Tx, user: User, id: Int) -> Revision {
+  revision = error.found(revisions.find(edit tx, access.revisions_seen_by(user), id))
+  if revision.status != :proposed {
+    fail error.conflict("That revision is {revision.status}.", code: "not_proposed")
+  }
+
+  revision
+}
+
+pub fn base_of(edit tx: Tx, user: User, proposal: Revision) -> Revision {
+  revisions.base(edit tx, access.revisions_seen_by(user), proposal.plan_id)
+}
+
+fn show_changes(user: User, edit tx: Tx, id: Int) -> Changes {
+  proposal = find_open(edit tx, user, id)
+  changes.of(base_of(edit tx, user, proposal).beds, proposal.beds)
+}
+
+data Conflicts is Json { items: List<Conflict> }
+
+fn list_conflicts(user: User, edit tx: Tx, id: Int) -> Conflicts {
+  proposal = find_open(edit tx, user, id)
+  Conflicts { items: conflicts.find(edit tx, user, proposal) }
+}
