@@ -1,29 +1,140 @@
-// Reads what's needed to check a proposal's substitutes again.
-import server/db { Tx }
-import ./access { User }
-import ./catalog
-import ./exclusions
-import ./recheck { Conflict }
-import ./revisions { Revision }
+// A substitute suits its bed when it's proposed. But the catalog or the client's exclusions may
+// change while the proposal waits, so it's checked again before it's accepted. One that no longer
+// suits is a conflict.
+import json { Json }
+import ./bed { Bed, Patch }
+import ./choice { Exclusions, Objection, suits }
+import ./plant { Plant, PlantId }
 
-pub fn find(edit tx: Tx, user: User, proposal: Revision) -> List<Conflict> {
-  // The proposal is judged by its own plan's approved beds and its own client's exclusions.
-  claim if succeeds {
-    any revisions.current(_, _, plan_id, status) returned standing {
-      plan_id == proposal.plan_id
-        and status == :approved
-        and any exclusions.of_plan(_, _, asked_id) returned theirs {
-          asked_id == proposal.plan_id and any catalog.look_up(_, _) returned found {
-            result.is_empty()
-              == recheck.is_acceptable(proposal.beds, standing?.beds else [], found.by_id, theirs)
-          }
-        }
+pub data Conflict is Json { bed: Text, plant_id: PlantId, reason: Objection }
+
+spec fn suits_now(
+  patch: Patch,
+  home: Bed,
+  plants: Map<PlantId, Plant>,
+  excluded: Exclusions,
+) -> Bool {
+  plants.get(patch.plant_id) is some(found) and suits(found, home.light, home.soil, excluded)
+}
+
+// Whether a patch stands in the way of accepting its proposal.
+pub spec fn is_in_conflict(
+  patch: Patch,
+  home: Bed,
+  approved: [Bed],
+  plants: Map<PlantId, Plant>,
+  excluded: Exclusions,
+) -> Bool {
+  not patch.replaces.is_empty()
+    and not bed.is_in(patch, home, approved)
+    and not suits_now(patch, home, plants, excluded)
+}
+
+pub spec fn is_acceptable(
+  proposed: [Bed],
+  approved: [Bed],
+  plants: Map<PlantId, Plant>,
+  excluded: Exclusions,
+) -> Bool {
+  every one in proposed {
+    every patch in one.patches { not is_in_conflict(patch, one, approved, plants, excluded) }
+  }
+}
+
+// Whether a patch is a substitute that isn't approved as it stands.
+fn is_waiting(patch: Patch, home: Bed, approved: [Bed]) -> Bool {
+  not patch.replaces.is_empty()
+    and not approved.any(one => one.name == home.name and one.patches.has(patch))
+}
+
+fn new_substitutes(proposed: Bed, approved: [Bed]) -> List<PlantId> {
+  proposed.patches
+    .filter(patch => is_waiting(patch, proposed, approved))
+    .map(patch => patch.plant_id)
+}
+
+pub fn plants_to_check(proposed: [Bed], approved: [Bed]) -> List<PlantId> {
+  proposed.flat_map(one => new_substitutes(one, approved))
+}
+
+pub fn has_conflict(
+  patch: Patch,
+  home: Bed,
+  approved: [Bed],
+  plants: Map<PlantId, Plant>,
+  excluded: Exclusions,
+) -> Bool {
+  claim result == is_in_conflict(patch, home, approved, plants, excluded)
+
+  if not is_waiting(patch, home, approved) { return false }
+  substitute = plants.get(patch.plant_id) else panic("it's one of plants_to_check")
+  choice.objection(substitute, home.light, home.soil, excluded) is not none
+}
+
+fn in_bed(
+  home: Bed,
+  approved: [Bed],
+  plants: Map<PlantId, Plant>,
+  excluded: Exclusions,
+) -> List<Conflict> {
+  // None is missed.
+  claim every patch in home.patches {
+    if is_in_conflict(patch, home, approved, plants, excluded) {
+      any found in result { found.plant_id == patch.plant_id }
     }
   }
 
-  approved = revisions.current(edit tx, access.revisions_seen_by(user), proposal.plan_id, :approved)
-  approved_beds = approved?.beds else []
-  plants = catalog.look_up(edit tx, recheck.plants_to_check(proposal.beds, approved_beds))
-  excluded = exclusions.of_plan(edit tx, user, proposal.plan_id)
-  recheck.conflicts(proposal.beds, approved_beds, plants.by_id, excluded)
+  // None is made up, so a sound proposal isn't held back.
+  claim every found in result {
+    found.bed == home.name and any patch in home.patches {
+      patch.plant_id == found.plant_id and is_in_conflict(patch, home, approved, plants, excluded)
+    }
+  }
+
+  new_substitutes(home, approved).filter_map(plant_id => {
+    substitute = plants.get(plant_id) else panic("it's one of plants_to_check")
+    reason = try choice.objection(substitute, home.light, home.soil, excluded)
+    Conflict { bed: home.name, plant_id, reason }
+  })
+}
+
+// `plants` has to have each of `plants_to_check`.
+pub fn of(
+  proposed: [Bed],
+  approved: [Bed],
+  plants: Map<PlantId, Plant>,
+  excluded: Exclusions,
+) -> List<Conflict> {
+  claim result.is_empty() == is_acceptable(proposed, approved, plants, excluded)
+
+  var found = List<Conflict>()
+  for one in proposed { found.append(in_bed(one, approved, plants, excluded)) }
+
+  found
+}
+
+// Whatever a substitution has put in a bed, and however the catalog and the exclusions have changed
+// since, the client can't accept a plant that would die there or that they've ruled out, unless
+// they had approved just that patch already.
+pub proof fn no_substitute_gets_by(
+  before: Bed,
+  dropped: Plant,
+  candidates: [Plant],
+  excluded_then: Exclusions,
+  proposed: [Bed],
+  approved: [Bed],
+  plants: Map<PlantId, Plant>,
+  excluded: Exclusions,
+) {
+  claim if is_acceptable(proposed, approved, plants, excluded) {
+    every after in proposed {
+      if bed.is_substituted(before, after, dropped, candidates, excluded_then) {
+        every patch in after.patches {
+          before.patches.has(patch)
+            or bed.is_in(patch, after, approved)
+            or suits_now(patch, after, plants, excluded)
+        }
+      }
+    }
+  }
 }

@@ -8,7 +8,6 @@ import server/http { Later }
 import server/verbs { Verbs }
 import ./access { Decider, Reviser, Revisions, User }
 import ./changes
-import ./conflicts
 import ./proposals
 import ./revisions { Revision }
 import ./stray { NoBody }
@@ -34,7 +33,7 @@ fn accept_whole(decider: Decider, edit tx: Tx, id: Int, body: Later<NoBody>) {
 
 // `shown_id` is the revision that the client named. `proposal` may be a part of it.
 fn approve_if_suited(edit tx: Tx, decider: Decider, proposal: Revision, shown_id: Int) {
-  if not conflicts.find(edit tx, decider.client.user(), proposal).is_empty() {
+  if not proposals.conflicts_of(edit tx, decider.client.user(), proposal).is_empty() {
     fail error.conflict(
       "A substitute no longer suits. See /revisions/{shown_id}/conflicts.",
       code: "unsuitable_substitute",

@@ -20,13 +20,14 @@ import ./plans
 import ./proposals
 import ./catalog
 import ./bed
-import ./conflicts
 import ./revisions
 import ./request_order
 
 // No route approves a revision unless the same transaction has found no conflict in it.
 claim before decisions.approve(_, _, proposal) inside db.change {
-  any conflicts.find(_, _, checked) returned found { checked == proposal and found.is_empty() }
+  any proposals.conflicts_of(_, _, checked) returned found {
+    checked == proposal and found.is_empty()
+  }
 }
 
 claim never uses access.revisions_to_decide except [decisions.approve, decisions.reject]

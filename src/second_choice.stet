@@ -2,9 +2,9 @@
 // in for then takes it back out, and chooses again.
 import ./bed { Bed, Patch }
 import ./choice { Exclusions, suits }
+import ./conflicts
 import ./names { Name }
 import ./plant { Plant, PlantId }
-import ./recheck
 
 // Whether a patch is a waiting substitute for `dropped` that's in conflict.
 pub spec fn has_failed(
@@ -15,7 +15,7 @@ pub spec fn has_failed(
   plants: Map<PlantId, Plant>,
   excluded: Exclusions,
 ) -> Bool {
-  patch.replaces.has(dropped.name) and recheck.is_in_conflict(patch, home, base, plants, excluded)
+  patch.replaces.has(dropped.name) and conflicts.is_in_conflict(patch, home, base, plants, excluded)
 }
 
 // Whether `after` is `before`, but that failed substitutes may have given way to the base's
@@ -116,7 +116,7 @@ fn combined_into(waiting: Patch, proposed: Bed, base: [Bed], dropped: Plant) -> 
 }
 
 // Returns the bed with the base's patches in place of any substitute for `dropped` that's in
-// conflict. `plants` has to have each of `recheck.plants_to_check`.
+// conflict. `plants` has to have each of `conflicts.plants_to_check`.
 pub fn reopened(
   proposed: Bed,
   base: [Bed],
@@ -143,7 +143,7 @@ pub fn reopened(
     invariant patches == proposed.patches[..at] or any one in patches { one.plant_id == dropped.id }
 
     if patch.replaces.has(dropped.name)
-        and recheck.has_conflict(patch, proposed, base, plants, excluded)
+        and conflicts.has_conflict(patch, proposed, base, plants, excluded)
         and combined_into(patch, proposed, base, dropped) is some(both) {
       patches.extend(both)
     } else {

@@ -10,10 +10,10 @@ import ./access { Designer, Reviser }
 import ./bed { Bed }
 import ./catalog
 import ./choice { Exclusions, Objection }
+import ./conflicts { Conflict }
 import ./exclusions
 import ./plans
 import ./plant { Plant, PlantId }
-import ./recheck { Conflict }
 import ./revisions { Revision }
 import ./second_choice
 
@@ -117,7 +117,7 @@ fn is_being_replaced(edit tx: Tx, designer: Designer, plan_id: Int, dropped: Pla
 // candidates are kept as they were first read, so that one can't both suit a bed and conflict in
 // it.
 fn substitutes_in(edit tx: Tx, beds: [Bed], candidates: [Plant]) -> Map<PlantId, Plant> {
-  var plants = copy catalog.look_up(edit tx, recheck.plants_to_check(beds, [])).by_id
+  var plants = copy catalog.look_up(edit tx, conflicts.plants_to_check(beds, [])).by_id
   for candidate in candidates { plants[candidate.id] = candidate }
   plants
 }
@@ -132,7 +132,7 @@ fn base_if_needed(
   excluded: Exclusions,
 ) -> List<Bed> {
   claim if succeeds {
-    if recheck.is_acceptable(from.beds, [], plants, excluded) {
+    if conflicts.is_acceptable(from.beds, [], plants, excluded) {
       result.is_empty()
     } else if from.status == :approved {
       result == from.beds
@@ -143,7 +143,7 @@ fn base_if_needed(
     }
   }
 
-  if recheck.conflicts(from.beds, [], plants, excluded).is_empty() { return [] }
+  if conflicts.of(from.beds, [], plants, excluded).is_empty() { return [] }
   if from.status == :approved { return from.beds }
   revisions.base(edit tx, access.revisions_seen_by(designer.user()), from.plan_id).beds
 }
@@ -194,19 +194,25 @@ fn revise(
     .filter(one => second_choice.reopened(one, base, dropped, plants, excluded).has(dropped.id))
     .map(one => report_on(one, candidates, excluded))
   if beds.all(report => report.substitute_id is none) {
-    conflicts = recheck.conflicts(from.beds, base, plants, excluded)
+    left = conflicts.of(from.beds, base, plants, excluded)
     return if beds.is_empty() {
-      PlanReport { plan_id, outcome: :already_proposed, revision_id: from.id, beds, conflicts }
+      PlanReport {
+        plan_id,
+        outcome: :already_proposed,
+        revision_id: from.id,
+        beds,
+        conflicts: left,
+      }
     } else {
-      PlanReport { plan_id, outcome: :no_substitute, revision_id: none, beds, conflicts }
+      PlanReport { plan_id, outcome: :no_substitute, revision_id: none, beds, conflicts: left }
     }
   }
 
   revised =
     from.beds.map(one => second_choice.revised(one, base, dropped, candidates, plants, excluded))
-  conflicts = recheck.conflicts(revised, base, plants, excluded)
+  left = conflicts.of(revised, base, plants, excluded)
   revision_id = revisions.propose(edit tx, reviser, plan_id, revised)
-  PlanReport { plan_id, outcome: :proposed, revision_id, beds, conflicts }
+  PlanReport { plan_id, outcome: :proposed, revision_id, beds, conflicts: left }
 }
 
 fn report_on(affected: Bed, candidates: [Plant], excluded: Exclusions) -> BedReport {

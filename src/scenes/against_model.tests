@@ -3,8 +3,8 @@
 import json
 import keys
 import server/scenarios { Reply }
+import ../conflicts { Conflict }
 import ../plant { Light }
-import ../recheck { Conflict }
 import ./helpers {
   Person, Practice, Shrub, add_person, bed, plant_json, practice, secrets, with_server,
 }

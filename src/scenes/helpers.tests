@@ -8,11 +8,11 @@ import server/scenarios { Call, Reply, TestClient, as_user, set_peer }
 import server/test_db
 import ../access { Role }
 import ../choice
+import ../conflicts { Conflict }
 import ../database
 import ../main
 import ../plant { Light, Soil, Trait }
 import ../plant_list
-import ../recheck { Conflict }
 
 // ## The server
 
