@@ -1,6 +1,3 @@
-import ./bed { Area }
-import ./names { Name }
-import ./plant { Plant }
 import ./samples { border, shrub }
 
 // At this spacing, a patch's count is its area.
@@ -40,17 +37,4 @@ test "totals are over the whole plan, and by name" {
   base = [border([(holly, 2), (box, 1)]), border([(box, 3)])]
   found = of(base, [border([(box, 3)]), border([(yew, 2), (box, 1)])])
   expect totals_of(found) == "Shrub 10: 0 to 2, Shrub 2: 2 to 0"
-}
-
-fn called(name: Name, patches: [(Plant, Area)]) -> Bed {
-  Bed.new(name, :full_sun, :loam, border(patches).patches) else panic("it's small")
-}
-
-test "a bed that's only in another order can't be named, and keeps the base's order" {
-  base = [called("A", [(box, 1)]), called("B", [(box, 1), (yew, 2)]), called("C", [(box, 3)])]
-  proposed = [called("A", [(yew, 1)]), called("B", [(yew, 2), (box, 1)]), called("C", [(yew, 3)])]
-  expect wrong_name(base, proposed, ["A", "B"]) == :unchanged_bed
-  expect names_every_change(base, proposed, ["C", "A"])
-  expect accepted(base, proposed, ["A"]) == [proposed[0], base[1], base[2]]
-  expect left_waiting(base, proposed, ["A"]) == [base[0], base[1], proposed[2]]
 }

@@ -7,7 +7,7 @@ import server/db { Tx }
 import server/http { Later }
 import server/verbs { Verbs }
 import ./access { Decider, Reviser, Revisions, User }
-import ./changes
+import ./named_beds
 import ./proposals
 import ./revisions { Revision }
 import ./stray { NoBody }
@@ -102,7 +102,7 @@ fn read_names(body: Later<NamedBeds>, base: Revision, proposal: Revision) -> Lis
     fail error.bad_request("Name at least one bed.", code: "no_beds")
   }
 
-  wrong = changes.wrong_name(base.beds, proposal.beds, named) else return named
+  wrong = named_beds.wrong_name(base.beds, proposal.beds, named) else return named
   fail match wrong {
     :unknown_bed => error.bad_request("The plan has no bed of that name.", code: "unknown_bed")
     :unchanged_bed => error.bad_request("A named bed isn't changed.", code: "unchanged_bed")
@@ -126,7 +126,7 @@ fn accept_beds(decider: Decider, edit tx: Tx, id: Int, body: Later<NamedBeds>) -
     any read_names(_, base, shown) returned named {
       base.status == :approved
         and approved.plan_id == shown.plan_id
-        and changes.approves_only(approved.beds, base.beds, shown.beds, named)
+        and named_beds.approves_only(approved.beds, base.beds, shown.beds, named)
     }
   }
 
@@ -134,9 +134,9 @@ fn accept_beds(decider: Decider, edit tx: Tx, id: Int, body: Later<NamedBeds>) -
   claim if succeeds {
     any read_names(_, base, shown) returned named {
       any approve(_, _, approved) returned _ {
-        if changes.is_any_left(base.beds, shown.beds, named) {
+        if named_beds.is_any_left(base.beds, shown.beds, named) {
           (last revisions.propose_part returned rest
-            and changes.is_rest(rest.beds, approved.beds, shown.beds, named))
+            and named_beds.is_rest(rest.beds, approved.beds, shown.beds, named))
         } else {
           approved == shown and revisions.propose_part never called
         }
@@ -152,15 +152,15 @@ fn accept_beds(decider: Decider, edit tx: Tx, id: Int, body: Later<NamedBeds>) -
   }
 
   named = read_names(body, base, proposal)
-  if changes.names_every_change(base.beds, proposal.beds, named) {
+  if named_beds.names_every_change(base.beds, proposal.beds, named) {
     approve_if_suited(edit tx, decider, proposal, id)
   } else {
     // The named beds become a proposal of their own, which is checked and approved like any other.
     // If it has a conflict, the failure rolls all of this back.
     own = access.proposals_to_split(decider)
-    beds = changes.accepted(base.beds, proposal.beds, named)
+    beds = named_beds.accepted(base.beds, proposal.beds, named)
     approve_if_suited(edit tx, decider, revisions.propose_part(edit tx, own, proposal, beds), id)
-    rest = changes.left_waiting(beds, proposal.beds, named)
+    rest = named_beds.left_waiting(beds, proposal.beds, named)
     _ = revisions.propose_part(edit tx, own, proposal, rest)
   }
 
@@ -173,10 +173,10 @@ fn reject_beds(decider: Decider, edit tx: Tx, id: Int, body: Later<NamedBeds>) -
   // The whole proposal is only rejected if no other changed bed is left to wait.
   claim if succeeds {
     any read_names(_, base, shown) returned named {
-      if changes.is_any_left(base.beds, shown.beds, named) {
+      if named_beds.is_any_left(base.beds, shown.beds, named) {
         reject never called
           and (last revisions.propose_part returned rest
-            and changes.is_rest(rest.beds, base.beds, shown.beds, named))
+            and named_beds.is_rest(rest.beds, base.beds, shown.beds, named))
       } else {
         proposals.find_open(id: id) returned shown
           and reject(proposal: shown) returned _
@@ -189,10 +189,10 @@ fn reject_beds(decider: Decider, edit tx: Tx, id: Int, body: Later<NamedBeds>) -
   proposal = proposals.find_open(edit tx, user, id)
   base = proposals.base_of(edit tx, user, proposal)
   named = read_names(body, base, proposal)
-  if changes.names_every_change(base.beds, proposal.beds, named) {
+  if named_beds.names_every_change(base.beds, proposal.beds, named) {
     reject(edit tx, decider, proposal)
   } else {
-    rest = changes.left_waiting(base.beds, proposal.beds, named)
+    rest = named_beds.left_waiting(base.beds, proposal.beds, named)
     _ = revisions.propose_part(edit tx, access.proposals_to_split(decider), proposal, rest)
   }
 
@@ -205,10 +205,10 @@ fn withdraw_beds(reviser: Reviser, edit tx: Tx, id: Int, body: Later<NamedBeds>)
   // The whole proposal is only withdrawn if no other changed bed is left to wait.
   claim if succeeds {
     any read_names(_, base, shown) returned named {
-      if changes.is_any_left(base.beds, shown.beds, named) {
+      if named_beds.is_any_left(base.beds, shown.beds, named) {
         withdraw never called
           and (last revisions.propose_part returned rest
-            and changes.is_rest(rest.beds, base.beds, shown.beds, named))
+            and named_beds.is_rest(rest.beds, base.beds, shown.beds, named))
       } else {
         proposals.find_open(id: id) returned shown
           and withdraw(proposal: shown) returned _
@@ -221,10 +221,10 @@ fn withdraw_beds(reviser: Reviser, edit tx: Tx, id: Int, body: Later<NamedBeds>)
   proposal = proposals.find_open(edit tx, user, id)
   base = proposals.base_of(edit tx, user, proposal)
   named = read_names(body, base, proposal)
-  if changes.names_every_change(base.beds, proposal.beds, named) {
+  if named_beds.names_every_change(base.beds, proposal.beds, named) {
     withdraw(edit tx, reviser, proposal)
   } else {
-    rest = changes.left_waiting(base.beds, proposal.beds, named)
+    rest = named_beds.left_waiting(base.beds, proposal.beds, named)
     _ = revisions.propose_part(edit tx, access.proposals_by(reviser), proposal, rest)
   }
 
