@@ -1,5 +1,5 @@
-// The routes that end a proposal. Each names a revision and not a plan, so a client can't accept
-// something that took the place of what they were looking at.
+// The routes that decide on a proposal, whole or bed by bed. Each names a revision and not a plan,
+// so a client can't accept something that took the place of what they were looking at.
 import error
 import json { Json }
 import sql
@@ -9,7 +9,7 @@ import server/verbs { Verbs }
 import ./access { Decider, Reviser, Revisions, User }
 import ./named_beds
 import ./proposals
-import ./revisions { Revision }
+import ./revisions { Revision, Status }
 import ./stray { NoBody }
 
 pub fn add_routes(edit router: http.Router<Text>) {
@@ -25,9 +25,29 @@ pub fn add_routes(edit router: http.Router<Text>) {
   })
 }
 
-fn accept_whole(decider: Decider, edit tx: Tx, id: Int, body: Later<NoBody>) {
-  proposal = proposals.find_open(edit tx, decider.client.user(), id)
+// Whoever turns a proposal down: its client, who rejects it, or its designer, who withdraws it. The
+// two share all but their handlers, since a handler's first parameter says who may call its route.
+type Objector = client(Decider) | designer(Reviser)
+
+fn Objector.user(self) -> User {
+  match self {
+    :client(decider) => decider.client.user()
+    :designer(reviser) => reviser.designer.user()
+  }
+}
+
+// ## The whole proposal
+
+// The body is only read to refuse one. That has to come after the refusal of someone else's
+// revision or a closed one, and before a conflict's.
+fn whole_proposal(edit tx: Tx, user: User, id: Int, body: Later<NoBody>) -> Revision {
+  proposal = proposals.find_open(edit tx, user, id)
   _ = body.read()
+  proposal
+}
+
+fn accept_whole(decider: Decider, edit tx: Tx, id: Int, body: Later<NoBody>) {
+  proposal = whole_proposal(edit tx, decider.client.user(), id, body)
   approve_if_suited(edit tx, decider, proposal, id)
 }
 
@@ -55,27 +75,23 @@ fn approve(edit tx: Tx, decider: Decider, proposal: Revision) {
 }
 
 fn reject_whole(decider: Decider, edit tx: Tx, id: Int, body: Later<NoBody>) {
-  proposal = proposals.find_open(edit tx, decider.client.user(), id)
-  _ = body.read()
-  reject(edit tx, decider, proposal)
-}
-
-fn reject(edit tx: Tx, decider: Decider, proposal: Revision) {
-  own = access.revisions_to_decide(decider)
-  tx.must_change("update {own} set status = 'rejected' where id = {proposal.id}")
-  restore_drawing(edit tx, decider.client.user(), own, proposal.plan_id)
+  proposal = whole_proposal(edit tx, decider.client.user(), id, body)
+  turn_down(edit tx, :client(decider), proposal)
 }
 
 fn withdraw_whole(reviser: Reviser, edit tx: Tx, id: Int, body: Later<NoBody>) {
-  proposal = proposals.find_open(edit tx, reviser.designer.user(), id)
-  _ = body.read()
-  withdraw(edit tx, reviser, proposal)
+  proposal = whole_proposal(edit tx, reviser.designer.user(), id, body)
+  turn_down(edit tx, :designer(reviser), proposal)
 }
 
-fn withdraw(edit tx: Tx, reviser: Reviser, proposal: Revision) {
-  own = access.proposals_by(reviser)
-  tx.must_change("update {own} set status = 'withdrawn' where id = {proposal.id}")
-  restore_drawing(edit tx, reviser.designer.user(), own, proposal.plan_id)
+fn turn_down(edit tx: Tx, by: Objector, proposal: Revision) {
+  (own, ending) = match by {
+    :client(decider) => (access.revisions_to_decide(decider), Status.rejected)
+    :designer(reviser) => (access.proposals_by(reviser), Status.withdrawn)
+  }
+
+  tx.must_change("update {own} set status = {ending} where id = {proposal.id}")
+  restore_drawing(edit tx, by.user(), own, proposal.plan_id)
 }
 
 // Follows a proposal's being turned down. If the plan's base is superseded, it's a drawing that
@@ -168,64 +184,49 @@ fn accept_beds(decider: Decider, edit tx: Tx, id: Int, body: Later<NamedBeds>) -
 }
 
 fn reject_beds(decider: Decider, edit tx: Tx, id: Int, body: Later<NamedBeds>) -> Standing {
-  claim approve never called
+  claim if succeeds { turn_down_beds(id: id) returned result }
 
-  // The whole proposal is only rejected if no other changed bed is left to wait.
-  claim if succeeds {
-    any read_names(_, base, shown) returned named {
-      if named_beds.is_any_left(base.beds, shown.beds, named) {
-        reject never called
-          and (last revisions.propose_part returned rest
-            and named_beds.is_rest(rest.beds, base.beds, shown.beds, named))
-      } else {
-        proposals.find_open(id: id) returned shown
-          and reject(proposal: shown) returned _
-          and revisions.propose_part never called
-      }
-    }
-  }
-
-  user = decider.client.user()
-  proposal = proposals.find_open(edit tx, user, id)
-  base = proposals.base_of(edit tx, user, proposal)
-  named = read_names(body, base, proposal)
-  if named_beds.names_every_change(base.beds, proposal.beds, named) {
-    reject(edit tx, decider, proposal)
-  } else {
-    rest = named_beds.left_waiting(base.beds, proposal.beds, named)
-    _ = revisions.propose_part(edit tx, access.proposals_to_split(decider), proposal, rest)
-  }
-
-  standing(edit tx, user, proposal.plan_id)
+  turn_down_beds(edit tx, :client(decider), id, body)
 }
 
 fn withdraw_beds(reviser: Reviser, edit tx: Tx, id: Int, body: Later<NamedBeds>) -> Standing {
+  claim if succeeds { turn_down_beds(id: id) returned result }
+
+  turn_down_beds(edit tx, :designer(reviser), id, body)
+}
+
+fn turn_down_beds(edit tx: Tx, by: Objector, id: Int, body: Later<NamedBeds>) -> Standing {
   claim approve never called
 
-  // The whole proposal is only withdrawn if no other changed bed is left to wait.
+  // The whole proposal is only turned down if no other changed bed is left to wait.
   claim if succeeds {
     any read_names(_, base, shown) returned named {
       if named_beds.is_any_left(base.beds, shown.beds, named) {
-        withdraw never called
+        turn_down never called
           and (last revisions.propose_part returned rest
             and named_beds.is_rest(rest.beds, base.beds, shown.beds, named))
       } else {
         proposals.find_open(id: id) returned shown
-          and withdraw(proposal: shown) returned _
+          and turn_down(proposal: shown) returned _
           and revisions.propose_part never called
       }
     }
   }
 
-  user = reviser.designer.user()
+  user = by.user()
   proposal = proposals.find_open(edit tx, user, id)
   base = proposals.base_of(edit tx, user, proposal)
   named = read_names(body, base, proposal)
   if named_beds.names_every_change(base.beds, proposal.beds, named) {
-    withdraw(edit tx, reviser, proposal)
+    turn_down(edit tx, by, proposal)
   } else {
+    own = match by {
+      :client(decider) => access.proposals_to_split(decider)
+      :designer(reviser) => access.proposals_by(reviser)
+    }
+
     rest = named_beds.left_waiting(base.beds, proposal.beds, named)
-    _ = revisions.propose_part(edit tx, access.proposals_by(reviser), proposal, rest)
+    _ = revisions.propose_part(edit tx, own, proposal, rest)
   }
 
   standing(edit tx, user, proposal.plan_id)

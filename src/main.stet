@@ -30,7 +30,9 @@ claim before decisions.approve(_, _, proposal) inside db.change {
   }
 }
 
-claim never uses access.revisions_to_decide except [decisions.approve, decisions.reject]
+claim never uses access.revisions_to_decide except [decisions.approve, decisions.turn_down]
+
+claim never uses decisions.approve except [decisions.accept_whole, decisions.accept_beds]
 
 // No route proposes other beds or areas for a plan, or passes a new patch off as one that was
 // drawn or approved, unless the plan is new or has never been approved.
@@ -73,11 +75,11 @@ claim never uses revisions.replace_proposal except [revisions.propose, revisions
 
 claim never uses access.proposals_by except [
   revisions.propose,
-  decisions.withdraw,
-  decisions.withdraw_beds,
+  decisions.turn_down,
+  decisions.turn_down_beds,
 ]
 
-claim never uses access.proposals_to_split except [decisions.accept_beds, decisions.reject_beds]
+claim never uses access.proposals_to_split except [decisions.accept_beds, decisions.turn_down_beds]
 
 claim never uses access.plants_to_rekey except [catalog.update_name_keys]
 
