@@ -76,12 +76,17 @@ fn newly_replaced(patch: Patch, original: Bed) -> List<Name> {
   if added.is_empty() { patch.replaces } else { added }
 }
 
-// Whether a waiting substitute in the bed newly replaces `dropped`.
-pub fn is_being_replaced(proposed: Bed, base: [Bed], dropped: Plant) -> Bool {
-  original = original_of(proposed, base)
+// Whether any of a bed's patches has taken this plant's place since the base. The second test
+// implies the first, which is there for speed: the second searches the whole bed for each patch.
+fn is_newly_replaced(name: Name, proposed: Bed, original: Bed) -> Bool {
   proposed.patches.any(
-    patch => patch.replaces.has(dropped.name) and newly_replaced(patch, original).has(dropped.name)
+    patch => patch.replaces.has(name) and newly_replaced(patch, original).has(name)
   )
+}
+
+// Whether a waiting substitute in the bed newly replaces `dropped`.
+pub fn has_waiting_substitute(proposed: Bed, base: [Bed], dropped: Plant) -> Bool {
+  is_newly_replaced(dropped.name, proposed, original_of(proposed, base))
 }
 
 // Returns the base's patches that were combined into `waiting`, unless it's more than a substitute
@@ -104,11 +109,7 @@ fn combined_into(waiting: Patch, proposed: Bed, base: [Bed], dropped: Plant) -> 
 
   // If the substitute's own patches were replaced, the areas only agree by chance, and bringing
   // those back would undo that change.
-  name = waiting.plant_name
-  if original.has(waiting.plant_id)
-      and proposed.patches.any(
-        one => one.replaces.has(name) and newly_replaced(one, original).has(name)
-      ) {
+  if original.has(waiting.plant_id) and is_newly_replaced(waiting.plant_name, proposed, original) {
     return none
   }
 

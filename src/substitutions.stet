@@ -2,11 +2,12 @@
 // plan gets its proposal or none does.
 import error
 import json { Json }
+import sql
 import server/db { Tx }
 import server/http
 import server/row_ids
 import server/verbs { Verbs }
-import ./access { Designer, Reviser }
+import ./access { Designer, Plans, Reviser }
 import ./bed { Bed }
 import ./catalog
 import ./choice { Exclusions, Objection }
@@ -71,47 +72,75 @@ fn substitute(reviser: Reviser, edit tx: Tx, wanted: Substitution) -> Report {
   plants = catalog.look_up(edit tx, [wanted.plant_id] + wanted.substitute_ids)
   dropped = plants.get(wanted.plant_id)
   candidates = wanted.substitute_ids.map(id => copy plants.get(id))
-  affected = affected_plans(edit tx, reviser.designer, dropped, wanted.plan_ids)
-  Report { plans: affected.map(id => revise(edit tx, reviser, id, dropped, candidates)) }
-}
-
-// Returns the plans that have the plant, and those where a waiting substitute newly replaces it.
-fn affected_plans(edit tx: Tx, designer: Designer, dropped: Plant, only: List<Int>?) -> List<Int> {
-  var using = plans.using(designer.user(), dropped.id)
-  var replacing = plans.replacing(designer.user(), dropped.name)
-  if only is some(named) {
-    own = tx.all<Int>("select id from {access.plans_by(designer)} where id = any({named})")
-    if Set.of(own) != Set.of(named) {
-      fail error.bad_request("One of those isn't a plan of yours.", code: "unknown_plan")
-    }
-
-    using = using.where("id = any({own})")
-    replacing = replacing.where("id = any({own})")
-  }
-
-  var ids = tx.all<Int>("select id from {using} order by id limit {max_plans + 1}")
-  for id in tx.all<Int>("select id from {replacing} where id <> all({ids}) order by id") {
-    if ids.size > max_plans { break }
-    if is_being_replaced(edit tx, designer, id, dropped) { ids.push(id) }
-  }
-
-  if ids.size > max_plans {
+  only = wanted.plan_ids.map(named => own_plans(edit tx, reviser.designer, named))
+  affected = affected_plans(edit tx, reviser.designer, dropped, only, most: max_plans + 1)
+  if affected.size > max_plans {
     fail error.bad_request(
       "Over {max_plans} plans have that plant. Name some at a time in plan_ids.",
       code: "too_many_plans",
     )
   }
 
-  ids.sorted()
+  Report { plans: affected.map(id => revise(edit tx, reviser, id, dropped, candidates)) }
 }
 
-fn is_being_replaced(edit tx: Tx, designer: Designer, plan_id: Int, dropped: Plant) -> Bool {
-  own = access.revisions_seen_by(designer.user())
-  proposal = revisions.current(edit tx, own, plan_id, :proposed)
-    else panic("the plan was found by its proposal")
-  base = revisions.base(edit tx, own, plan_id)
-  proposal.beds.any(one => second_choice.is_being_replaced(one, base.beds, dropped))
+// ## Finding the plans
+
+// Returns the named plans, once each, or fails with 400 unless they're all the designer's.
+fn own_plans(edit tx: Tx, designer: Designer, named: [Int]) -> List<Int> {
+  own = tx.all<Int>("select id from {access.plans_by(designer)} where id = any({named})")
+  if Set.of(own) != Set.of(named) {
+    fail error.bad_request("One of those isn't a plan of yours.", code: "unknown_plan")
+  }
+
+  own
 }
+
+fn limited_to(only: List<Int>?, rows: sql.Rows<Plans>) -> sql.Rows<Plans> {
+  if only is some(ids) { rows.where("id = any({ids})") } else { rows }
+}
+
+// Returns the plans that have the plant, and those where a waiting substitute newly replaces it. It
+// stops looking once it has `most`.
+fn affected_plans(
+  edit tx: Tx,
+  designer: Designer,
+  dropped: Plant,
+  only: List<Int>?,
+  most: Int,
+) -> List<Int> {
+  using = limited_to(only, plans.using(designer.user(), dropped.id))
+  ids = tx.all<Int>("select id from {using} order by id limit {most}")
+  others =
+    limited_to(only, plans.replacing(designer.user(), dropped.name)).where("id <> all({ids})")
+  (ids + plans_replacing(edit tx, designer, others, dropped, most - ids.size)).sorted()
+}
+
+// Returns up to `most` of the plans in `among` where a waiting substitute newly replaces `dropped`.
+// SQL can't tell that from one that's approved already, so each plan's revisions are read.
+fn plans_replacing(
+  edit tx: Tx,
+  designer: Designer,
+  among: sql.Rows<Plans>,
+  dropped: Plant,
+  most: Int,
+) -> List<Int> {
+  own = access.revisions_seen_by(designer.user())
+  var found = List<Int>()
+  for id in tx.all<Int>("select id from {among} order by id") {
+    if found.size == most { break }
+    proposal = revisions.current(edit tx, own, id, :proposed)
+      else panic("the plan was found by its proposal")
+    base = revisions.base(edit tx, own, id)
+    if proposal.beds.any(one => second_choice.has_waiting_substitute(one, base.beds, dropped)) {
+      found.push(id)
+    }
+  }
+
+  found
+}
+
+// ## Revising one plan
 
 // Returns every plant that may be a substitute in these beds, before or after the substitution. The
 // candidates are kept as they were first read, so that one can't both suit a bed and conflict in
