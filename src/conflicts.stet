@@ -1,6 +1,7 @@
 // A substitute suits its bed when it's proposed. But the catalog or the client's exclusions may
 // change while the proposal waits, so it's checked again before it's accepted. One that no longer
-// suits is a conflict.
+// suits is a conflict, unless it's already in `approved`. That's always the beds of the plan's
+// approved revision, so it's only empty if the plan has none.
 import json { Json }
 import ./bed { Bed, Patch }
 import ./choice { Exclusions, Objection, suits }
@@ -41,6 +42,44 @@ pub spec fn is_acceptable(
   }
 }
 
+// Whether every substitute suits its bed, so that there's no conflict whatever is approved.
+pub spec fn all_suit(beds: [Bed], plants: Map<PlantId, Plant>, excluded: Exclusions) -> Bool {
+  every one in beds {
+    every patch in one.patches {
+      patch.replaces.is_empty() or suits_now(patch, one, plants, excluded)
+    }
+  }
+}
+
+// Returns the plant of each substitute, whether it's waiting or approved.
+pub fn all_substitutes(beds: [Bed]) -> List<PlantId> {
+  beds.flat_map(
+    one => one.patches.filter(patch => not patch.replaces.is_empty()).map(patch => patch.plant_id)
+  )
+}
+
+fn has_stopped_suiting(
+  patch: Patch,
+  home: Bed,
+  plants: Map<PlantId, Plant>,
+  excluded: Exclusions,
+) -> Bool {
+  if patch.replaces.is_empty() { return false }
+  substitute = plants.get(patch.plant_id) else panic("the caller has looked this substitute up")
+  choice.objection(substitute, home.light, home.soil, excluded) is not none
+}
+
+// `plants` has to have each of `all_substitutes`.
+pub fn has_any_stopped_suiting(
+  beds: [Bed],
+  plants: Map<PlantId, Plant>,
+  excluded: Exclusions,
+) -> Bool {
+  claim result == not all_suit(beds, plants, excluded)
+
+  beds.any(one => one.patches.any(patch => has_stopped_suiting(patch, one, plants, excluded)))
+}
+
 // Whether a patch is a substitute that isn't approved as it stands.
 fn is_waiting(patch: Patch, home: Bed, approved: [Bed]) -> Bool {
   not patch.replaces.is_empty()
@@ -66,9 +105,7 @@ pub fn has_conflict(
 ) -> Bool {
   claim result == is_in_conflict(patch, home, approved, plants, excluded)
 
-  if not is_waiting(patch, home, approved) { return false }
-  substitute = plants.get(patch.plant_id) else panic("it's one of plants_to_check")
-  choice.objection(substitute, home.light, home.soil, excluded) is not none
+  is_waiting(patch, home, approved) and has_stopped_suiting(patch, home, plants, excluded)
 }
 
 fn in_bed(

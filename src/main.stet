@@ -43,8 +43,8 @@ claim before revisions.propose(_, _, id, beds) inside db.change {
       read_id == id
         and bed.same_ground(from.beds, beds)
         and (bed.marks_new_patches(from.beds, beds, [])
-          or any substitutions.base_if_needed(_, _, of, _, _) returned base {
-            of == from and bed.marks_new_patches(from.beds, beds, base)
+          or any substitutions.base_if_needed(_, _, of, _, _) returned some(base) {
+            of == from and bed.marks_new_patches(from.beds, beds, base.beds)
           })
     }
 }

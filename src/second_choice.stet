@@ -6,16 +6,25 @@ import ./conflicts
 import ./names { Name }
 import ./plant { Plant, PlantId }
 
+// A plan's approved beds, or else those of its last drawing.
+pub data Base { beds: List<Bed>, is_approved: Bool }
+
+pub fn Base.approved_beds(self) -> [Bed] {
+  if @is_approved { @beds } else { [] }
+}
+
 // Whether a patch is a waiting substitute for `dropped` that's in conflict.
 pub spec fn has_failed(
   patch: Patch,
   home: Bed,
-  base: [Bed],
+  base: Base,
   dropped: Plant,
   plants: Map<PlantId, Plant>,
   excluded: Exclusions,
 ) -> Bool {
-  patch.replaces.has(dropped.name) and conflicts.is_in_conflict(patch, home, base, plants, excluded)
+  approved = if base.is_approved { base.beds } else { [] }
+  patch.replaces.has(dropped.name)
+    and conflicts.is_in_conflict(patch, home, approved, plants, excluded)
 }
 
 // Whether `after` is `before`, but that failed substitutes may have given way to the base's
@@ -23,7 +32,7 @@ pub spec fn has_failed(
 spec fn is_reopened(
   before: Bed,
   after: Bed,
-  base: [Bed],
+  base: Base,
   dropped: Plant,
   plants: Map<PlantId, Plant>,
   excluded: Exclusions,
@@ -33,7 +42,7 @@ spec fn is_reopened(
     and after.soil == before.soil
     and bed.planted_area(after) == bed.planted_area(before)
     and (every patch in after.patches {
-      before.patches.has(patch) or bed.is_in(patch, before, base)
+      before.patches.has(patch) or bed.is_in(patch, before, base.beds)
     })
     and (every patch in before.patches {
       after.patches.has(patch) or has_failed(patch, before, base, dropped, plants, excluded)
@@ -46,7 +55,7 @@ spec fn is_reopened(
 pub spec fn is_revised(
   before: Bed,
   after: Bed,
-  base: [Bed],
+  base: Base,
   dropped: Plant,
   candidates: [Plant],
   plants: Map<PlantId, Plant>,
@@ -120,7 +129,7 @@ fn combined_into(waiting: Patch, proposed: Bed, base: [Bed], dropped: Plant) -> 
 // conflict. `plants` has to have each of `conflicts.plants_to_check`.
 pub fn reopened(
   proposed: Bed,
-  base: [Bed],
+  base: Base,
   dropped: Plant,
   plants: Map<PlantId, Plant>,
   excluded: Exclusions,
@@ -132,7 +141,10 @@ pub fn reopened(
   for at, patch in proposed.patches {
     invariant patches.sum(one => one.area_m2.units)
       == proposed.patches[..at].sum(one => one.area_m2.units)
-    invariant every one in patches { proposed.patches.has(one) or bed.is_in(one, proposed, base) }
+    invariant every one in patches {
+      proposed.patches.has(one) or bed.is_in(one, proposed, base.beds)
+    }
+
     invariant every one in proposed.patches[..at] {
       patches.has(one) or has_failed(one, proposed, base, dropped, plants, excluded)
     }
@@ -144,8 +156,8 @@ pub fn reopened(
     invariant patches == proposed.patches[..at] or any one in patches { one.plant_id == dropped.id }
 
     if patch.replaces.has(dropped.name)
-        and conflicts.has_conflict(patch, proposed, base, plants, excluded)
-        and combined_into(patch, proposed, base, dropped) is some(both) {
+        and conflicts.has_conflict(patch, proposed, base.approved_beds(), plants, excluded)
+        and combined_into(patch, proposed, base.beds, dropped) is some(both) {
       patches.extend(both)
     } else {
       patches.push(patch)
@@ -158,7 +170,7 @@ pub fn reopened(
 // Returns what a substitution makes of a bed. If no candidate suits it, nothing is taken back.
 pub fn revised(
   proposed: Bed,
-  base: [Bed],
+  base: Base,
   dropped: Plant,
   candidates: [Plant],
   plants: Map<PlantId, Plant>,
@@ -181,7 +193,7 @@ pub fn revised(
   // Nothing is put in but the base's own patches, and a substitute that suits.
   claim every patch in result.patches {
     proposed.patches.has(patch)
-      or bed.is_in(patch, proposed, base)
+      or bed.is_in(patch, proposed, base.beds)
       or (not patch.replaces.is_empty() and any candidate in candidates {
         candidate.id == patch.plant_id and suits(candidate, proposed.light, proposed.soil, excluded)
       })

@@ -19,7 +19,8 @@ fn after(start: Bed, replacements: [(Plant, Plant)]) -> Bed {
 // Excludes Holly, and replaces Box from Holly, then Yew.
 fn sent_again(proposed: Bed, base: Bed) -> Bed {
   plants = Map.of([box, holly, yew, lavender, sage], one => (one.id, copy one))
-  revised(proposed, [base], box, [holly, yew], plants, Exclusions {
+  approved = Base { beds: [base], is_approved: true }
+  revised(proposed, approved, box, [holly, yew], plants, Exclusions {
     plant_ids: [holly.id],
     traits: [],
   })

@@ -16,7 +16,7 @@ import ./exclusions
 import ./plans
 import ./plant { Plant, PlantId }
 import ./revisions { Revision }
-import ./second_choice
+import ./second_choice { Base }
 
 pub fn add_routes(edit router: http.Router<Text>) {
   // The largest report is about 100 MB, and can take more than the usual 250 ms to write out.
@@ -146,35 +146,40 @@ fn plans_replacing(
 // candidates are kept as they were first read, so that one can't both suit a bed and conflict in
 // it.
 fn substitutes_in(edit tx: Tx, beds: [Bed], candidates: [Plant]) -> Map<PlantId, Plant> {
-  var plants = copy catalog.look_up(edit tx, conflicts.plants_to_check(beds, [])).by_id
+  var plants = copy catalog.look_up(edit tx, conflicts.all_substitutes(beds)).by_id
   for candidate in candidates { plants[candidate.id] = candidate }
   plants
 }
 
-// Returns the beds of the plan's base. They only matter once a substitute in `from` has stopped
-// suiting, so until then it returns none of them, which saves reading a second large revision.
+// Returns the plan's base, or none if every substitute in `from` still suits. There's then no
+// conflict and nothing to choose again, so a second large revision needn't be read.
 fn base_if_needed(
   edit tx: Tx,
   designer: Designer,
   from: Revision,
   plants: Map<PlantId, Plant>,
   excluded: Exclusions,
-) -> List<Bed> {
+) -> Base? {
   claim if succeeds {
-    if conflicts.is_acceptable(from.beds, [], plants, excluded) {
-      result.is_empty()
-    } else if from.status == :approved {
-      result == from.beds
+    (result is none) == conflicts.all_suit(from.beds, plants, excluded)
+  }
+
+  claim if succeeds and result is some(base) {
+    if from.status == :approved {
+      base.beds == from.beds and base.is_approved
     } else {
       any revisions.base(_, _, plan_id) returned found {
-        plan_id == from.plan_id and result == found.beds
+        plan_id == from.plan_id
+          and base.beds == found.beds
+          and base.is_approved == (found.status == :approved)
       }
     }
   }
 
-  if conflicts.of(from.beds, [], plants, excluded).is_empty() { return [] }
-  if from.status == :approved { return from.beds }
-  revisions.base(edit tx, access.revisions_seen_by(designer.user()), from.plan_id).beds
+  if not conflicts.has_any_stopped_suiting(from.beds, plants, excluded) { return none }
+  if from.status == :approved { return Base { beds: from.beds, is_approved: true } }
+  found = revisions.base(edit tx, access.revisions_seen_by(designer.user()), from.plan_id)
+  Base { beds: found.beds, is_approved: found.status == :approved }
 }
 
 fn revise(
@@ -192,7 +197,11 @@ fn revise(
         and substitutes_in returned plants
         and bed.same_ground(from.beds, saved)
         and every at, one in from.beds {
-          second_choice.is_revised(one, saved[at], base, dropped, candidates, plants, theirs)
+          if base is some(known) {
+            second_choice.is_revised(one, saved[at], known, dropped, candidates, plants, theirs)
+          } else {
+            bed.is_substituted(one, saved[at], dropped, candidates, theirs)
+          }
         }
     }
   }
@@ -203,7 +212,13 @@ fn revise(
       revisions.latest(plan_id: plan_id) returned some(from)
         and exclusions.of_plan(plan_id: plan_id) returned theirs
         and (result.outcome is :proposed) == any one in from.beds {
-          second_choice.reopened(one, base, dropped, plants, theirs).has(dropped.id)
+          start = if base is some(known) {
+            second_choice.reopened(one, known, dropped, plants, theirs)
+          } else {
+            one
+          }
+
+          start.has(dropped.id)
             and any candidate in candidates { choice.suits(candidate, one.light, one.soil, theirs) }
         }
     }
@@ -220,28 +235,56 @@ fn revise(
   base = base_if_needed(edit tx, reviser.designer, from, plants, excluded)
 
   beds = from.beds
-    .filter(one => second_choice.reopened(one, base, dropped, plants, excluded).has(dropped.id))
+    .filter(one => match base {
+      some(known) => second_choice.reopened(one, known, dropped, plants, excluded).has(dropped.id)
+      none => one.has(dropped.id)
+    })
     .map(one => report_on(one, candidates, excluded))
   if beds.all(report => report.substitute_id is none) {
-    left = conflicts.of(from.beds, base, plants, excluded)
-    return if beds.is_empty() {
-      PlanReport {
-        plan_id,
-        outcome: :already_proposed,
-        revision_id: from.id,
-        beds,
-        conflicts: left,
-      }
-    } else {
-      PlanReport { plan_id, outcome: :no_substitute, revision_id: none, beds, conflicts: left }
+    left = conflicts_in(from.beds, base, plants, excluded)
+    if beds.is_empty() {
+      revision_id = from.id
+      return PlanReport { plan_id, outcome: :already_proposed, revision_id, beds, conflicts: left }
     }
+
+    return PlanReport { plan_id, outcome: :no_substitute, revision_id: none, beds, conflicts: left }
   }
 
-  revised =
-    from.beds.map(one => second_choice.revised(one, base, dropped, candidates, plants, excluded))
-  left = conflicts.of(revised, base, plants, excluded)
+  revised = revised_beds(from.beds, base, dropped, candidates, plants, excluded)
+  left = conflicts_in(revised, base, plants, excluded)
   revision_id = revisions.propose(edit tx, reviser, plan_id, revised)
   PlanReport { plan_id, outcome: :proposed, revision_id, beds, conflicts: left }
+}
+
+fn revised_beds(
+  beds: [Bed],
+  base: Base?,
+  dropped: Plant,
+  candidates: [Plant],
+  plants: Map<PlantId, Plant>,
+  excluded: Exclusions,
+) -> List<Bed> {
+  claim bed.same_ground(beds, result)
+  claim if base is some(known) {
+    bed.marks_new_patches(beds, result, known.beds)
+  } else {
+    bed.marks_new_patches(beds, result, [])
+  }
+
+  known = base else return beds.map(one => one.substituted(dropped, candidates, excluded))
+  beds.map(one => second_choice.revised(one, known, dropped, candidates, plants, excluded))
+}
+
+// `base` is from `base_if_needed`. If that's none, the earlier substitutes all suit, and so does
+// any that has just been chosen.
+fn conflicts_in(
+  beds: [Bed],
+  base: Base?,
+  plants: Map<PlantId, Plant>,
+  excluded: Exclusions,
+) -> List<Conflict> {
+  known = base else return []
+  conflicts.of(beds, known.approved_beds(), plants, excluded)
 }
 
 fn report_on(affected: Bed, candidates: [Plant], excluded: Exclusions) -> BedReport {
