@@ -23,6 +23,7 @@ None.
 **Patches and the plant list**
 - Plants stand on a square grid, so a count is area / spacing², rounded up. The patches that are combined are those of the dropped plant and of its substitute, in one bed, and their areas are added before the rounding. Two patches of any other plant stay as they were drawn.
 - A patch's `replaces` names the plants whose place it took, and not what those had replaced. So swapping back doesn't undo a swap: the bed stays changed, and the plant that's back counts as a substitute. Withdrawing the bed does undo it.
+- A bed doesn't grow as one substitute follows another, apart from the base's patches that come back when it's chosen for again.
 - A bed's conditions and a client's exclusions don't bind what the designer draws herself.
 - A new exclusion, or a change to the catalog, alters no existing patch, and nobody is warned. Each keeps the spacing that it was counted at, even while it waits. The plant list doesn't say that an approved plant has since become unavailable, unsuited or excluded.
 - The plant list is sorted by its names' bytes, so it goes Box, Yew, abelia, Érable.
@@ -31,8 +32,9 @@ None.
 - A substitution neither needs the dropped plant to be marked unavailable, nor marks it.
 - A plan with an open proposal has that proposal's plants and its base's: for a substitution, for its limit of plans, and in the list of plans by plant. An installer learns only of what's approved.
 - A substitution also reports each plan where a waiting substitute newly replaces the dropped plant. That plan obeys `plan_ids` and counts toward the limit, but isn't in the list of plans by plant.
+- To find those, a substitution also reads each plan with an open proposal where the dropped plant's substitute is already approved. These don't count toward the limit, and nothing limits how many there are.
 - A substitution reads the plants that it names as it starts. It reads a client's exclusions, and any other waiting substitutes, as it comes to each plan.
-- A substitution's report of over 1 MiB isn't kept, so a retry under the same `Idempotency-Key` gets 409 `already_done`.
+- The largest substitution can take 20 s and 250 MB of memory, for a report of about 100 MB. A report of over 1 MiB isn't kept, so a retry under the same `Idempotency-Key` gets 409 `already_done`.
 
 **Choosing again**
 - A substitution chooses again for what a swap put in, as for any waiting substitute, but a swap itself never chooses again.
@@ -50,6 +52,7 @@ None.
 - The admin sees no plans, and can't decide for a client, but is trusted to hand out everyone's tokens. They may add more admins, who keep their tokens when `ADMIN_TOKEN` is changed. No route lists accounts.
 - It's one practice. Designers share the catalog, and may name any client or installer by their id, but don't share their plans. So any designer can read a client's exclusions, by drawing them a plan.
 - Any designer can correct any plant, and so take off a trait that another garden's client excludes. A correction's list replaces the old one, and no route shows who made it.
+- Each time it starts, the server brings the saved plants' names under today's comparison, so those that an earlier build saved are taken too.
 - A plant's name never changes, and plants and revisions are never deleted.
 - Plans and revisions are numbered in order, so gaps in my ids show how many others were made, but not whose they are or what's in them.
 - A name with a control character, such as a tab, or with a mark that changes the text's direction gets 400, even if it's also another plant's.
